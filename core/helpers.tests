@@ -1,0 +1,19 @@
+// Short ways to build a family in a test.
+import ./register { Register }
+import ./tree { Name, Parents, PersonId, Sex }
+
+pub fn founder(edit register: Register, sex: Sex, born: Int) -> PersonId {
+  register.add_person(Name { given: "Founder", surname: "" }, sex, born, none)
+}
+
+pub fn child(edit register: Register, parents: Parents, sex: Sex, born: Int) -> PersonId {
+  register.add_person(Name { given: "Child", surname: "" }, sex, born, parents)
+}
+
+// Adds a woman and a man who are no kin to anyone.
+pub fn strangers(edit register: Register, born: Int) -> Parents {
+  Parents {
+    mother: founder(edit register, :female, born),
+    father: founder(edit register, :male, born),
+  }
+}

@@ -1,0 +1,90 @@
+// The register of births and deaths. Every change to the family tree goes through here, and is
+// refused if it would break a custom. So the code that makes the random choices can't break one.
+import ./customs { Ages, Customs }
+import ./tree { Name, Parents, Person, PersonId, Sex, Tree }
+
+pub type Register {
+  pub readonly customs: Customs,
+  pub readonly year: Int,
+  pub readonly tree: Tree = Tree {},
+}
+  claim @tree.is_ordered()
+  claim every person in @tree.people { person.born <= @year }
+  claim every person in @tree.people { is_lawful_birth(@tree, @customs, person) }
+
+// Why a change to the population wasn't made.
+pub type Refusal = not_born_yet | dead | wrong_sex | wrong_age
+
+Refusal is Shown {
+  fn text(self) -> Text {
+    match self {
+      :not_born_yet => "that year of birth is still to come"
+      :dead => "that person has died"
+      :wrong_sex => "a couple is a woman and a man"
+      :wrong_age => "the customs don't allow it at that age"
+    }
+  }
+}
+
+// A child has a mother and a father, who were alive and of the allowed ages in the year of birth.
+pub spec fn is_lawful_birth(tree: Tree, customs: Customs, child: Person) -> Bool {
+  if child.parents is some(parents) {
+    could_be_parent(tree, parents.mother, :female, customs.mothers, child.born)
+      and could_be_parent(tree, parents.father, :male, customs.fathers, child.born)
+  }
+}
+
+pub spec fn could_be_parent(tree: Tree, id: PersonId, sex: Sex, ages: Ages, year: Int) -> Bool {
+  tree.has(id)
+    and tree.people[id].sex == sex
+    and max(ages.youngest, 1) <= year - tree.people[id].born <= ages.oldest
+    and (tree.people[id].died else year) >= year
+}
+
+pub fn Register.new(take customs: Customs, year: Int) -> Register { Register { customs, year } }
+
+pub fn Register.person(self, id: PersonId) -> read Person { @tree.people[id] }
+
+pub fn Register.age(self, id: PersonId) -> Int { @year - id.born }
+
+pub fn Register.begin_year(edit self) { @year += 1 }
+
+// Says why these two can't have a child who was born in that year, if they can't.
+pub fn Register.birth_refusal(self, parents: Parents, born: Int) -> Refusal? {
+  mother = @person(parents.mother)
+  father = @person(parents.father)
+  if mother.sex != :female or father.sex != :male { return :wrong_sex }
+  if not mother.is_alive() or not father.is_alive() { return :dead }
+  is_allowed = born > max(mother.born, father.born)
+    and @customs.mothers.has(born - mother.born)
+    and @customs.fathers.has(born - father.born)
+  if is_allowed { none } else { :wrong_age }
+}
+
+pub fn Register.add_person(
+  edit self,
+  take name: Name,
+  sex: Sex,
+  born: Int,
+  parents: Parents?,
+) -> PersonId fails Refusal {
+  claim if fails { identical(self, old self) }
+
+  if born > @year { fail :not_born_yet }
+  if parents is some(couple) and @birth_refusal(couple, born) is some(refusal) { fail refusal }
+
+  id = PersonId(@tree.people.size)
+  @tree.people.push(Person { id, name, sex, born, parents })
+  if parents is some(couple) {
+    @tree.people[couple.mother].children.push(id)
+    @tree.people[couple.father].children.push(id)
+  }
+
+  id
+}
+
+pub fn Register.record_death(edit self, id: PersonId) {
+  require @person(id).is_alive()
+
+  @tree.people[id].died = @year
+}

@@ -1,0 +1,70 @@
+// People, and the links from each to their parents.
+
+pub type PersonId = index of Tree.people
+pub type Sex = female | male
+pub data Parents { mother: PersonId, father: PersonId }
+pub data Name { given: Text, surname: Text }
+
+Name is Shown {
+  fn text(self) -> Text {
+    if @surname.is_empty() { @given } else { "{@given} {@surname}" }
+  }
+}
+
+pub data Person {
+  id: PersonId,
+  name: Name,
+  sex: Sex,
+  born: Int,
+  died: Int? = none,
+  // This is none for someone whose parents aren't in the population.
+  parents: Parents? = none,
+  children: List<PersonId> = [],
+}
+
+pub fn Person.is_alive(self) -> Bool { @died is none }
+
+// Everyone who has lived, in the order they were recorded.
+pub data Tree { people: List<Person> = [] }
+
+pub spec fn Tree.has(self, id: PersonId) -> Bool { Int(id) < @people.size }
+
+pub spec fn Person.is_child_of(self, parent: PersonId) -> Bool {
+  @parents is some(parents) and (parent == parents.mother or parent == parents.father)
+}
+
+// Every parent is in the tree, and was born in an earlier year than their child.
+pub spec fn Tree.is_ordered(self) -> Bool {
+  every person in @people {
+    every parent: PersonId {
+      if person.is_child_of(parent) { @has(parent) and @people[parent].born < person.born }
+    }
+  }
+}
+
+// Whether `elder` is `start`, or is reached from them by going up at most this many generations.
+pub spec fn Tree.reaches(self, start: PersonId, elder: PersonId, generations: Int) -> Bool {
+  decreases max(generations, 0)
+
+  start == elder
+    or (generations > 0 and any child: PersonId {
+      @has(child) and @people[child].is_child_of(elder) and @reaches(start, child, generations - 1)
+    })
+}
+
+pub proof fn ancestors_are_older(tree: Tree, start: PersonId, elder: PersonId, generations: Int) {
+  require tree.is_ordered() and tree.has(start) and tree.reaches(start, elder, generations)
+  claim tree.has(elder)
+  claim start == elder or tree.people[elder].born < tree.people[start].born
+  decreases max(generations, 0)
+
+  if generations > 0 {
+    prove every child: PersonId {
+      if tree.reaches(start, child, generations - 1) {
+        tree.has(child) and tree.people[child].born <= tree.people[start].born
+      }
+    } by {
+      ancestors_are_older(tree, start, child, generations - 1)
+    }
+  }
+}

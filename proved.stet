@@ -1,0 +1,18 @@
+// Laws that follow from the package's claims. Users can't import this file.
+import ./core/register { Register }
+import ./core/tree { PersonId, ancestors_are_older }
+
+// Going up from someone's parent never leads back to them, however far it goes.
+pub proof fn nobody_is_their_own_ancestor(
+  register: Register,
+  id: PersonId,
+  parent: PersonId,
+  generations: Int,
+) {
+  require register.tree.has(id) and register.tree.people[id].is_child_of(parent)
+  claim not register.tree.reaches(parent, id, generations)
+
+  if register.tree.reaches(parent, id, generations) {
+    ancestors_are_older(register.tree, parent, id, generations)
+  }
+}

@@ -9,10 +9,11 @@ pub proof fn nobody_is_their_own_ancestor(
   parent: PersonId,
   generations: Int,
 ) {
-  require register.tree.has(id) and register.tree.people[id].is_child_of(parent)
-  claim not register.tree.reaches(parent, id, generations)
+  require register.tree.has(id)
+    and register.tree.people[id].is_child_of(parent, :birth_and_adoption)
+  claim not register.tree.reaches(parent, id, generations, :birth_and_adoption)
 
-  if register.tree.reaches(parent, id, generations) {
-    ancestors_are_older(register.tree, parent, id, generations)
+  if register.tree.reaches(parent, id, generations, :birth_and_adoption) {
+    ancestors_are_older(register.tree, parent, id, generations, :birth_and_adoption)
   }
 }

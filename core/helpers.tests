@@ -17,3 +17,12 @@ pub fn strangers(edit register: Register, born: Int) -> Parents {
     father: founder(edit register, :male, born),
   }
 }
+
+// Adds a newborn whose parents then die.
+pub fn orphan(edit register: Register, sex: Sex) -> PersonId {
+  parents = strangers(edit register, register.year - 20)
+  id = child(edit register, parents, sex, register.year)
+  register.record_death(parents.mother)
+  register.record_death(parents.father)
+  id
+}

@@ -1,7 +1,8 @@
-// The register of births and deaths. Every change to the family tree goes through here, and is
-// refused if it would break a custom. So the code that makes the random choices can't break one.
+// The register of births, adoptions and deaths. Every change to the family tree goes through here,
+// and is refused if it would break a custom. So the code that makes the random choices can't break
+// one.
 import ./customs { Ages, Customs }
-import ./tree { Name, Parents, Person, PersonId, Sex, Tree }
+import ./tree { Adoption, Name, Parents, Person, PersonId, Sex, Tree }
 
 pub type Register {
   pub readonly customs: Customs,
@@ -13,7 +14,7 @@ pub type Register {
   claim every person in @tree.people { is_lawful_birth(@tree, @customs, person) }
 
 // Why a change to the population wasn't made.
-pub type Refusal = not_born_yet | dead | wrong_sex | wrong_age
+pub type Refusal = not_born_yet | dead | wrong_sex | wrong_age | not_adoptable
 
 Refusal is Shown {
   fn text(self) -> Text {
@@ -22,6 +23,7 @@ Refusal is Shown {
       :dead => "that person has died"
       :wrong_sex => "a couple is a woman and a man"
       :wrong_age => "the customs don't allow it at that age"
+      :not_adoptable => "only an orphan with no family of their own can be adopted, and only once"
     }
   }
 }
@@ -47,14 +49,20 @@ pub fn Register.person(self, id: PersonId) -> read Person { @tree.people[id] }
 
 pub fn Register.age(self, id: PersonId) -> Int { @year - id.born }
 
+pub fn Register.is_adult(self, id: PersonId) -> Bool { @age(id) >= @customs.adult_age }
+
 pub fn Register.begin_year(edit self) { @year += 1 }
+
+fn Register.couple_refusal(self, woman: PersonId, man: PersonId) -> Refusal? {
+  if @person(woman).sex != :female or @person(man).sex != :male { return :wrong_sex }
+  if @person(woman).is_alive() and @person(man).is_alive() { none } else { :dead }
+}
 
 // Says why these two can't have a child who was born in that year, if they can't.
 pub fn Register.birth_refusal(self, parents: Parents, born: Int) -> Refusal? {
+  if @couple_refusal(parents.mother, parents.father) is some(refusal) { return refusal }
   mother = @person(parents.mother)
   father = @person(parents.father)
-  if mother.sex != :female or father.sex != :male { return :wrong_sex }
-  if not mother.is_alive() or not father.is_alive() { return :dead }
   is_allowed = born > max(mother.born, father.born)
     and @customs.mothers.has(born - mother.born)
     and @customs.fathers.has(born - father.born)
@@ -87,4 +95,33 @@ pub fn Register.record_death(edit self, id: PersonId) {
   require @person(id).is_alive()
 
   @tree.people[id].died = @year
+}
+
+// Whether this is a living minor who has lost both parents, and has no other family yet.
+pub fn Register.is_adoptable(self, id: PersonId) -> Bool {
+  child = @person(id)
+  parents = child.parents else return false
+  child.is_alive()
+    and not @is_adult(id)
+    and not @person(parents.mother).is_alive()
+    and not @person(parents.father).is_alive()
+    and child.adoption is none
+    and child.children.is_empty()
+}
+
+pub fn Register.adoption_refusal(self, id: PersonId, parents: Parents) -> Refusal? {
+  if not @is_adoptable(id) { return :not_adoptable }
+  if @couple_refusal(parents.mother, parents.father) is some(refusal) { return refusal }
+  gap = @person(id).born - max(@person(parents.mother).born, @person(parents.father).born)
+  are_adults = @is_adult(parents.mother) and @is_adult(parents.father)
+  if are_adults and gap > 0 and gap >= @customs.adoption.least_age_gap { none } else { :wrong_age }
+}
+
+pub fn Register.adopt(edit self, id: PersonId, parents: Parents) fails Refusal {
+  claim if fails { identical(self, old self) }
+
+  if @adoption_refusal(id, parents) is some(refusal) { fail refusal }
+  @tree.people[id].adoption = Adoption { parents, year: @year }
+  @tree.people[parents.mother].children.push(id)
+  @tree.people[parents.father].children.push(id)
 }

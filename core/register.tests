@@ -1,4 +1,4 @@
-import ./helpers { child, founder, strangers }
+import ./helpers { child, founder, orphan, strangers }
 
 test "a birth is allowed at both ends of the mother's ages, and not beyond them" {
   var register = Register(Customs {}, 100)
@@ -42,4 +42,36 @@ test "nobody is born in a year that is still to come" {
   expect founder(edit register, :male, 21) fails :not_born_yet
   register.begin_year()
   expect register.age(founder(edit register, :male, 21)) == 0
+}
+
+test "an orphan is adopted once, by a couple who are old enough" {
+  var register = Register(Customs {}, 100)
+  id = orphan(edit register, :female)
+  too_young = strangers(edit register, 83)
+  old_enough = strangers(edit register, 82)
+  expect register.adopt(id, too_young) fails :wrong_age
+  register.adopt(id, old_enough)
+  expect register.person(id).adoption == Adoption { parents: old_enough, year: 100 }
+  expect register.person(old_enough.father).children == [id]
+  expect register.person(id).all_parents(:birth).size == 2
+  expect register.person(id).all_parents(:birth_and_adoption).size == 4
+  expect register.adopt(id, old_enough) fails :not_adoptable
+}
+
+test "a child with a living parent isn't adopted" {
+  var register = Register(Customs {}, 20)
+  parents = strangers(edit register, 0)
+  id = child(edit register, parents, :male, 20)
+  register.record_death(each(parents.mother, parents.father))
+  others = strangers(edit register, 0)
+  expect register.adopt(id, others) fails :not_adoptable
+}
+
+test "an orphan who has come of age isn't adopted" {
+  var register = Register(Customs {}, 100)
+  id = orphan(edit register, :male)
+  for _ in 0..15 { register.begin_year() }
+  expect register.is_adoptable(id)
+  register.begin_year()
+  expect not register.is_adoptable(id)
 }

@@ -3,6 +3,11 @@
 pub type PersonId = index of Tree.people
 pub type Sex = female | male
 pub data Parents { mother: PersonId, father: PersonId }
+pub data Adoption { parents: Parents, year: Int }
+
+// Which links from child to parent to follow.
+pub type Ties = birth | birth_and_adoption
+
 pub data Name { given: Text, surname: Text }
 
 Name is Shown {
@@ -19,52 +24,85 @@ pub data Person {
   died: Int? = none,
   // This is none for someone whose parents aren't in the population.
   parents: Parents? = none,
+  adoption: Adoption? = none,
+  // Children by birth and by adoption, in the order they were recorded.
   children: List<PersonId> = [],
 }
 
 pub fn Person.is_alive(self) -> Bool { @died is none }
+
+pub fn Person.all_parents(self, ties: Ties) -> List<PersonId> {
+  claim every parent: PersonId { result.has(parent) == @is_child_of(parent, ties) }
+
+  var found = List<PersonId>()
+  if @parents is some(parents) { found.extend([parents.mother, parents.father]) }
+  if ties is :birth_and_adoption and @adoption is some(adoption) {
+    found.extend([adoption.parents.mother, adoption.parents.father])
+  }
+
+  found
+}
 
 // Everyone who has lived, in the order they were recorded.
 pub data Tree { people: List<Person> = [] }
 
 pub spec fn Tree.has(self, id: PersonId) -> Bool { Int(id) < @people.size }
 
-pub spec fn Person.is_child_of(self, parent: PersonId) -> Bool {
-  @parents is some(parents) and (parent == parents.mother or parent == parents.father)
+pub spec fn Person.is_child_of(self, parent: PersonId, ties: Ties) -> Bool {
+  (@parents is some(parents) and (parent == parents.mother or parent == parents.father))
+    or (ties is :birth_and_adoption
+      and @adoption is some(adoption)
+      and (parent == adoption.parents.mother or parent == adoption.parents.father))
 }
 
 // Every parent is in the tree, and was born in an earlier year than their child.
 pub spec fn Tree.is_ordered(self) -> Bool {
   every person in @people {
     every parent: PersonId {
-      if person.is_child_of(parent) { @has(parent) and @people[parent].born < person.born }
+      if person.is_child_of(parent, :birth_and_adoption) {
+        @has(parent) and @people[parent].born < person.born
+      }
     }
   }
 }
 
 // Whether `elder` is `start`, or is reached from them by going up at most this many generations.
-pub spec fn Tree.reaches(self, start: PersonId, elder: PersonId, generations: Int) -> Bool {
+pub spec fn Tree.reaches(
+  self,
+  start: PersonId,
+  elder: PersonId,
+  generations: Int,
+  ties: Ties,
+) -> Bool {
   decreases max(generations, 0)
 
   start == elder
     or (generations > 0 and any child: PersonId {
-      @has(child) and @people[child].is_child_of(elder) and @reaches(start, child, generations - 1)
+      @has(child)
+        and @people[child].is_child_of(elder, ties)
+        and @reaches(start, child, generations - 1, ties)
     })
 }
 
-pub proof fn ancestors_are_older(tree: Tree, start: PersonId, elder: PersonId, generations: Int) {
-  require tree.is_ordered() and tree.has(start) and tree.reaches(start, elder, generations)
+pub proof fn ancestors_are_older(
+  tree: Tree,
+  start: PersonId,
+  elder: PersonId,
+  generations: Int,
+  ties: Ties,
+) {
+  require tree.is_ordered() and tree.has(start) and tree.reaches(start, elder, generations, ties)
   claim tree.has(elder)
   claim start == elder or tree.people[elder].born < tree.people[start].born
   decreases max(generations, 0)
 
   if generations > 0 {
     prove every child: PersonId {
-      if tree.reaches(start, child, generations - 1) {
+      if tree.reaches(start, child, generations - 1, ties) {
         tree.has(child) and tree.people[child].born <= tree.people[start].born
       }
     } by {
-      ancestors_are_older(tree, start, child, generations - 1)
+      ancestors_are_older(tree, start, child, generations - 1, ties)
     }
   }
 }

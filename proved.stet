@@ -1,4 +1,5 @@
 // Laws that follow from the package's claims. Users can't import this file.
+import ./core/kinship
 import ./core/register { Register }
 import ./core/tree { PersonId, ancestors_are_older }
 

@@ -1,7 +1,6 @@
 // Laws that follow from the package's claims. Users can't import this file.
-import ./core/kinship
 import ./core/register { Register }
-import ./core/tree { PersonId, ancestors_are_older }
+import ./core/tree { PartnershipId, PersonId, ancestors_are_older }
 
 // Going up from someone's parent never leads back to them, however far it goes.
 pub proof fn nobody_is_their_own_ancestor(
@@ -16,5 +15,17 @@ pub proof fn nobody_is_their_own_ancestor(
 
   if register.tree.reaches(parent, id, generations, :birth_and_adoption) {
     ancestors_are_older(register.tree, parent, id, generations, :birth_and_adoption)
+  }
+}
+
+// If two partnerships that are going on have someone in common, they are the same partnership.
+pub proof fn nobody_has_two_partners(register: Register, a: PartnershipId, b: PartnershipId) {
+  spec all = register.tree.partnerships
+
+  require Int(a) < all.size and all[a].ended is none
+  require Int(b) < all.size and all[b].ended is none
+
+  claim if all[a].woman == all[b].woman or all[a].man == all[b].man or all[a].woman == all[b].man {
+    a == b
   }
 }

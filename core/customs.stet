@@ -1,9 +1,30 @@
 // The customs that a population lives by.
+import ./tree { Sex, Ties }
 
 // A span of ages in years, which includes both ends.
 pub data Ages { youngest: Int, oldest: Int }
 
 pub fn Ages.has(self, age: Int) -> Bool { @youngest <= age <= @oldest }
+
+pub data PartnerCustoms {
+  // The ages at which a partnership may begin.
+  women: Ages = Ages { youngest: 18, oldest: 50 },
+  men: Ages = Ages { youngest: 18, oldest: 65 },
+  largest_age_gap: Size = 12,
+  // Kin of this degree or closer may not be partners. Siblings are 2, an uncle and his niece 3,
+  // first cousins 4 and second cousins 6. An ancestor is forbidden at any distance.
+  forbidden_degree: Size = 4,
+  // Whether adoption counts toward that degree.
+  ties: Ties = :birth_and_adoption,
+  // How many partnerships one person may have in a lifetime, or none for no limit.
+  most_in_a_life: Size? = none,
+  // How many years pass between the end of one and the start of the next.
+  years_between: Size = 1,
+}
+
+pub fn PartnerCustoms.ages(self, sex: Sex) -> Ages {
+  if sex is :female { @women } else { @men }
+}
 
 pub data AdoptionCustoms {
   // Each adoptive parent is at least this many years older than the child.
@@ -15,5 +36,6 @@ pub data Customs {
   adult_age: Int = 16,
   mothers: Ages = Ages { youngest: 18, oldest: 45 },
   fathers: Ages = Ages { youngest: 18, oldest: 70 },
+  partners: PartnerCustoms = PartnerCustoms {},
   adoption: AdoptionCustoms = AdoptionCustoms {},
 }

@@ -1,8 +1,13 @@
-// The register of births, adoptions and deaths. Every change to the family tree goes through here,
-// and is refused if it would break a custom. So the code that makes the random choices can't break
-// one.
-import ./customs { Ages, Customs }
-import ./tree { Adoption, Name, Parents, Person, PersonId, Sex, Tree }
+// The register of births, partnerships, adoptions and deaths. Every change to the family tree goes
+// through here, and is refused if it would break a custom. So the code that makes the random
+// choices can't break one.
+import ./customs { Ages, Customs, PartnerCustoms }
+import ./kinship { are_within, descends, is_descendant, is_kin_within }
+import ./tree {
+  Adoption, Ending, Name, Parents, Partnership, PartnershipId, Person, PersonId, Sex, Ties, Tree,
+}
+
+part proofs/register
 
 pub type Register {
   pub readonly customs: Customs,
@@ -12,9 +17,20 @@ pub type Register {
   claim @tree.is_ordered()
   claim every person in @tree.people { person.born <= @year }
   claim every person in @tree.people { is_lawful_birth(@tree, @customs, person) }
+  claim lists_every_child(@tree)
+  claim lists_every_partnership(@tree)
+  claim has_no_forbidden_kin(@tree, @customs.partners)
 
 // Why a change to the population wasn't made.
-pub type Refusal = not_born_yet | dead | wrong_sex | wrong_age | not_adoptable
+pub type Refusal =
+  | not_born_yet
+  | dead
+  | wrong_sex
+  | wrong_age
+  | not_adoptable
+  | not_free
+  | age_gap
+  | too_close
 
 Refusal is Shown {
   fn text(self) -> Text {
@@ -24,6 +40,9 @@ Refusal is Shown {
       :wrong_sex => "a couple is a woman and a man"
       :wrong_age => "the customs don't allow it at that age"
       :not_adoptable => "only an orphan with no family of their own can be adopted, and only once"
+      :not_free => "that person isn't free to take a partner"
+      :age_gap => "their ages are too far apart"
+      :too_close => "they are too closely related"
     }
   }
 }
@@ -41,6 +60,51 @@ pub spec fn could_be_parent(tree: Tree, id: PersonId, sex: Sex, ages: Ages, year
     and tree.people[id].sex == sex
     and max(ages.youngest, 1) <= year - tree.people[id].born <= ages.oldest
     and (tree.people[id].died else year) >= year
+}
+
+pub spec fn are_forbidden_kin(
+  tree: Tree,
+  customs: PartnerCustoms,
+  a: PersonId,
+  b: PersonId,
+) -> Bool {
+  are_within(tree, a, b, customs.forbidden_degree, customs.ties)
+    or descends(tree, a, b)
+    or descends(tree, b, a)
+}
+
+// This is about the tree as it is now, so it covers adoptions that came after a partnership.
+pub spec fn has_no_forbidden_kin(tree: Tree, customs: PartnerCustoms) -> Bool {
+  every couple in tree.partnerships {
+    not are_forbidden_kin(tree, customs, couple.woman, couple.man)
+  }
+}
+
+pub spec fn lists_every_child(tree: Tree) -> Bool {
+  every id: PersonId {
+    every parent: PersonId {
+      if tree.has(id)
+          and tree.has(parent)
+          and tree.people[id].is_child_of(parent, :birth_and_adoption) {
+        tree.people[parent].children.has(id)
+      }
+    }
+  }
+}
+
+pub spec fn lists_every_partnership(tree: Tree) -> Bool {
+  every at, couple in tree.partnerships {
+    is_listed(tree, at, couple, couple.woman, :female)
+      and is_listed(tree, at, couple, couple.man, :male)
+  }
+}
+
+// A partnership that's still going on is the latest of someone who is alive.
+pub spec fn is_listed(tree: Tree, at: Int, couple: Partnership, id: PersonId, sex: Sex) -> Bool {
+  if not tree.has(id) { return false }
+  person = tree.people[id]
+  latest = person.partnerships.last() else return false
+  person.sex == sex and (couple.ended is not none or (person.died is none and Int(latest) == at))
 }
 
 pub fn Register.new(take customs: Customs, year: Int) -> Register { Register { customs, year } }
@@ -88,13 +152,19 @@ pub fn Register.add_person(
     @tree.people[couple.father].children.push(id)
   }
 
+  proof kinship_is_kept(old @tree, @tree, none, @customs.partners)
   id
 }
 
 pub fn Register.record_death(edit self, id: PersonId) {
   require @person(id).is_alive()
 
+  if @tree.current_partnership(id) is some(current) {
+    @tree.partnerships[current].ended = Ending { year: @year, cause: :death }
+  }
+
   @tree.people[id].died = @year
+  proof kinship_is_kept(old @tree, @tree, none, @customs.partners)
 }
 
 // Whether this is a living minor who has lost both parents, and has no other family yet.
@@ -107,6 +177,7 @@ pub fn Register.is_adoptable(self, id: PersonId) -> Bool {
     and not @person(parents.father).is_alive()
     and child.adoption is none
     and child.children.is_empty()
+    and child.partnerships.is_empty()
 }
 
 pub fn Register.adoption_refusal(self, id: PersonId, parents: Parents) -> Refusal? {
@@ -124,4 +195,53 @@ pub fn Register.adopt(edit self, id: PersonId, parents: Parents) fails Refusal {
   @tree.people[id].adoption = Adoption { parents, year: @year }
   @tree.people[parents.mother].children.push(id)
   @tree.people[parents.father].children.push(id)
+  proof kinship_is_kept(old @tree, @tree, id, @customs.partners)
+}
+
+// Says why this person can't take any partner this year, if they can't.
+pub fn Register.single_refusal(self, id: PersonId) -> Refusal? {
+  person = @person(id)
+  customs = @customs.partners
+  if not person.is_alive() { return :dead }
+  if not customs.ages(person.sex).has(@age(id)) { return :wrong_age }
+  if customs.most_in_a_life is some(most) and person.partnerships.size >= most { return :not_free }
+  latest = person.partnerships.last() else return none
+  ended = @tree.partnerships[latest].ended else return :not_free
+  if @year - ended.year < customs.years_between { :not_free } else { none }
+}
+
+pub fn Register.are_too_close(self, a: PersonId, b: PersonId) -> Bool {
+  claim result == are_forbidden_kin(@tree, @customs.partners, a, b)
+
+  is_kin_within(@tree, a, b, @customs.partners.forbidden_degree, @customs.partners.ties)
+    or is_descendant(@tree, a, b)
+    or is_descendant(@tree, b, a)
+}
+
+pub fn Register.partnership_refusal(self, woman: PersonId, man: PersonId) -> Refusal? {
+  if @couple_refusal(woman, man) is some(refusal) { return refusal }
+  if @single_refusal(woman) is some(refusal) { return refusal }
+  if @single_refusal(man) is some(refusal) { return refusal }
+  if (woman.born - man.born).abs() > @customs.partners.largest_age_gap { return :age_gap }
+  if @are_too_close(woman, man) { :too_close } else { none }
+}
+
+pub fn Register.unite(edit self, woman: PersonId, man: PersonId) -> PartnershipId fails Refusal {
+  claim if fails { identical(self, old self) }
+
+  if @partnership_refusal(woman, man) is some(refusal) { fail refusal }
+  id = PartnershipId(@tree.partnerships.size)
+  @tree.partnerships.push(Partnership { woman, man, began: @year })
+  @tree.people[woman].partnerships.push(id)
+  @tree.people[man].partnerships.push(id)
+  proof couple_is_kept(old @tree, @tree, none, @customs.partners, woman, man)
+  proof kinship_is_kept(old @tree, @tree, none, @customs.partners)
+  id
+}
+
+pub fn Register.separate(edit self, id: PartnershipId) {
+  require @tree.partnerships[id].ended is none
+
+  @tree.partnerships[id].ended = Ending { year: @year, cause: :separation }
+  proof kinship_is_kept(old @tree, @tree, none, @customs.partners)
 }

@@ -75,3 +75,67 @@ test "an orphan who has come of age isn't adopted" {
   register.begin_year()
   expect not register.is_adoptable(id)
 }
+
+test "first cousins may be partners only where degree 4 isn't forbidden" {
+  forbidden_degree = each(3, 4)
+  var register = Register(Customs { partners: PartnerCustoms { forbidden_degree } }, 60)
+  grandparents = strangers(edit register, 0)
+  aunt = child(edit register, grandparents, :female, 20)
+  uncle = child(edit register, grandparents, :male, 20)
+  others = strangers(edit register, 20)
+  her = child(edit register, Parents { mother: aunt, father: others.father }, :female, 40)
+  him = child(edit register, Parents { mother: others.mother, father: uncle }, :male, 40)
+  expect register.unite(aunt, uncle) fails :too_close
+  expect register.partnership_refusal(her, him)
+    == if forbidden_degree == 4 { some(:too_close) } else { none }
+}
+
+test "an ancestor is no partner, even where all other kin may be" {
+  partners = PartnerCustoms { forbidden_degree: 0, largest_age_gap: 99, ties: :birth }
+  var register = Register(Customs { partners }, 20)
+  parents = strangers(edit register, 0)
+  son = child(edit register, parents, :male, 20)
+  daughter = child(edit register, parents, :female, 20)
+  adopted = orphan(edit register, :female)
+  register.adopt(adopted, parents)
+  for _ in 0..20 { register.begin_year() }
+  expect register.unite(parents.mother, son) fails :too_close
+  expect register.unite(each(daughter, adopted), parents.father) fails :too_close
+  _ = register.unite(daughter, son)
+}
+
+test "a second partnership waits for the first to end, and for the years between" {
+  partners = PartnerCustoms { years_between: 2, most_in_a_life: 2 }
+  var register = Register(Customs { partners }, 20)
+  woman = founder(edit register, :female, 0)
+  men = [0, 1, 2].map(_ => founder(edit register, :male, 0))
+  first = register.unite(woman, men[0])
+  expect register.tree.partner(men[0]) == woman
+  expect register.unite(woman, men[1]) fails :not_free
+  register.record_death(men[0])
+  expect register.tree.partnerships[first].ended == Ending { year: 20, cause: :death }
+  register.begin_year()
+  expect register.unite(woman, men[1]) fails :not_free
+  register.begin_year()
+  register.separate(register.unite(woman, men[1]))
+  expect register.tree.partner(woman) is none
+  for _ in 0..5 { register.begin_year() }
+  expect register.unite(woman, men[2]) fails :not_free
+}
+
+test "partners are of the allowed ages, and near enough in age" {
+  var register = Register(Customs {}, 100)
+  woman = founder(edit register, :female, 82)
+  expect register.unite(woman, founder(edit register, :male, 83)) fails :wrong_age
+  expect register.unite(woman, founder(edit register, :male, 69)) fails :age_gap
+  _ = register.unite(woman, founder(edit register, :male, 70))
+}
+
+test "an orphan who has had a partner isn't adopted, since that could make the two kin" {
+  var register = Register(Customs { adult_age: 21 }, 100)
+  id = orphan(edit register, :female)
+  for _ in 0..18 { register.begin_year() }
+  parents = strangers(edit register, 70)
+  _ = register.unite(id, child(edit register, parents, :male, 100))
+  expect register.adopt(id, parents) fails :not_adoptable
+}

@@ -1,6 +1,7 @@
-// People, and the links from each to their parents.
+// People, and the links between them.
 
 pub type PersonId = index of Tree.people
+pub type PartnershipId = index of Tree.partnerships
 pub type Sex = female | male
 pub data Parents { mother: PersonId, father: PersonId }
 pub data Adoption { parents: Parents, year: Int }
@@ -27,6 +28,8 @@ pub data Person {
   adoption: Adoption? = none,
   // Children by birth and by adoption, in the order they were recorded.
   children: List<PersonId> = [],
+  // Earliest first. Only the last can still be going on.
+  partnerships: List<PartnershipId> = [],
 }
 
 pub fn Person.is_alive(self) -> Bool { @died is none }
@@ -43,8 +46,25 @@ pub fn Person.all_parents(self, ties: Ties) -> List<PersonId> {
   found
 }
 
-// Everyone who has lived, in the order they were recorded.
-pub data Tree { people: List<Person> = [] }
+pub type Parting = death | separation
+pub data Ending { year: Int, cause: Parting }
+pub data Partnership { woman: PersonId, man: PersonId, began: Int, ended: Ending? = none }
+
+pub fn Partnership.partner_of(self, id: PersonId) -> PersonId {
+  if id == @woman { @man } else { @woman }
+}
+
+// Everyone who has lived and every partnership, in the order they were recorded.
+pub data Tree { people: List<Person> = [], partnerships: List<Partnership> = [] }
+
+pub fn Tree.current_partnership(self, id: PersonId) -> PartnershipId? {
+  latest = try @people[id].partnerships.last()
+  if @partnerships[latest].ended is none { latest } else { none }
+}
+
+pub fn Tree.partner(self, id: PersonId) -> PersonId? {
+  @partnerships[try @current_partnership(id)].partner_of(id)
+}
 
 pub spec fn Tree.has(self, id: PersonId) -> Bool { Int(id) < @people.size }
 

@@ -31,6 +31,21 @@ pub data AdoptionCustoms {
   least_age_gap: Int = 18,
 }
 
+// A line is a child and all their descendants, who come before the next sibling. `eldest_line` is
+// primogeniture, `youngest_line` is ultimogeniture, and `eldest_living` is seniority.
+pub type Order = eldest_line | youngest_line | eldest_living
+
+// With `only`, a title passes neither to the other sex nor through it.
+pub type Preference = either | first(Sex) | only(Sex)
+pub type AdoptedHeirs = excluded | after_birth_heirs | equal
+
+// The declared order in which the descendants of a title's first holder inherit it.
+pub data Succession {
+  order: Order = :eldest_line,
+  sex: Preference = :either,
+  adopted: AdoptedHeirs = :excluded,
+}
+
 pub data Customs {
   // Anyone younger is a minor.
   adult_age: Int = 16,
@@ -38,4 +53,5 @@ pub data Customs {
   fathers: Ages = Ages { youngest: 18, oldest: 70 },
   partners: PartnerCustoms = PartnerCustoms {},
   adoption: AdoptionCustoms = AdoptionCustoms {},
+  succession: Succession = Succession {},
 }

@@ -34,6 +34,10 @@ pub data Person {
 
 pub fn Person.is_alive(self) -> Bool { @died is none }
 
+pub fn Person.was_born_to(self, parent: PersonId) -> Bool {
+  @parents is some(parents) and (parent == parents.mother or parent == parents.father)
+}
+
 pub fn Person.all_parents(self, ties: Ties) -> List<PersonId> {
   claim every parent: PersonId { result.has(parent) == @is_child_of(parent, ties) }
 
@@ -67,6 +71,8 @@ pub fn Tree.partner(self, id: PersonId) -> PersonId? {
 }
 
 pub spec fn Tree.has(self, id: PersonId) -> Bool { Int(id) < @people.size }
+
+pub spec fn Tree.is_living(self, id: PersonId) -> Bool { @has(id) and @people[id].died is none }
 
 pub spec fn Person.is_child_of(self, parent: PersonId, ties: Ties) -> Bool {
   (@parents is some(parents) and (parent == parents.mother or parent == parents.father))

@@ -1,0 +1,51 @@
+// Why the declared order has everyone with a claim.
+part of succession
+
+spec fn leaves_nobody_out(
+  tree: Tree,
+  law: Succession,
+  first: PersonId,
+  listed: Set<PersonId>,
+  waiting: [PersonId],
+) -> Bool {
+  (listed.has(first) or waiting.has(first)) and every parent in listed {
+    every id: PersonId {
+      if tree.has(id) and passes_to(law, parent, tree.people[id]) {
+        listed.has(id) or waiting.has(id)
+      }
+    }
+  }
+}
+
+proof fn has_claimant(
+  tree: Tree,
+  law: Succession,
+  first: PersonId,
+  listed: Set<PersonId>,
+  id: PersonId,
+  generations: Int,
+) {
+  require leaves_nobody_out(tree, law, first, listed, [])
+    and has_claim(tree, law, first, id, generations)
+  claim listed.has(id)
+  decreases max(generations, 0)
+
+  if generations > 0 {
+    prove every parent: PersonId {
+      if has_claim(tree, law, first, parent, generations - 1) { listed.has(parent) }
+    } by {
+      has_claimant(tree, law, first, listed, parent, generations - 1)
+    }
+  }
+}
+
+proof fn has_every_claimant(tree: Tree, law: Succession, first: PersonId, listed: Set<PersonId>) {
+  require leaves_nobody_out(tree, law, first, listed, [])
+  claim every id: PersonId {
+    every generations: Size {
+      if has_claim(tree, law, first, id, generations) { listed.has(id) }
+    }
+  } by {
+    has_claimant(tree, law, first, listed, id, generations)
+  }
+}

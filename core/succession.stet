@@ -1,0 +1,93 @@
+// The order in which people inherit a title.
+import ./customs { Succession }
+import ./register { Register, lists_every_child }
+import ./tree { Person, PersonId, Tree }
+
+part proofs/succession
+
+// Whether a claim to a title passes from this parent to this child.
+pub spec fn passes_to(law: Succession, parent: PersonId, child: Person) -> Bool {
+  child.is_child_of(parent, if law.adopted is :excluded { :birth } else { :birth_and_adoption })
+    and (law.sex is not :only(sex) or child.sex == sex)
+}
+
+// Whether the first holder's claim comes down to this person, in at most this many generations.
+pub spec fn has_claim(
+  tree: Tree,
+  law: Succession,
+  first: PersonId,
+  id: PersonId,
+  generations: Int,
+) -> Bool {
+  decreases max(generations, 0)
+
+  id == first
+    or (generations > 0 and tree.has(id) and any parent: PersonId {
+      passes_to(law, parent, tree.people[id])
+        and has_claim(tree, law, first, parent, generations - 1)
+    })
+}
+
+// Returns everyone who has a claim, living or dead, with the best claim first.
+pub fn declared_order(register: Register, law: Succession, first: PersonId) -> List<PersonId> {
+  claim every id: PersonId {
+    every generations: Size {
+      if has_claim(register.tree, law, first, id, generations) { result.has(id) }
+    }
+  }
+
+  var order = by_lines(register, law, first)
+  if law.order is :eldest_living {
+    by_birth = Set.of(by_lines(register, Succession { ..law, adopted: :excluded }, first))
+    order.sort_by(id => rank(law, register.person(id), by_birth.has(id)))
+  }
+
+  order
+}
+
+// Lists each person before their descendants, and those before the person's next sibling. Someone
+// who descends by several lines takes the best of their places.
+fn by_lines(register: Register, law: Succession, first: PersonId) -> List<PersonId> {
+  claim every id: PersonId {
+    every generations: Size {
+      if has_claim(register.tree, law, first, id, generations) { result.has(id) }
+    }
+  }
+
+  var listed = Set<PersonId>(), waiting: List<PersonId> = [first]
+  while waiting.pop() is some(next) {
+    invariant leaves_nobody_out(register.tree, law, first, listed, waiting)
+
+    if listed.has(next) { continue }
+    listed.add(next)
+    waiting.extend(heirs(register, law, next).reversed())
+  }
+
+  proof has_every_claimant(register.tree, law, first, listed)
+  listed.keys()
+}
+
+// Returns the children to whom this parent's claim passes, best first.
+fn heirs(register: Register, law: Succession, parent: PersonId) -> List<PersonId> {
+  claim every id: PersonId {
+    if register.tree.has(id) and passes_to(law, parent, register.tree.people[id]) { result.has(id) }
+  }
+
+  var children =
+    register.person(parent).children.filter(id => may_inherit(law, parent, register.person(id)))
+  children.sort_by(id => rank(law, register.person(id), register.person(id).was_born_to(parent)))
+  children
+}
+
+fn may_inherit(law: Succession, parent: PersonId, child: Person) -> Bool {
+  if law.sex is :only(sex) and child.sex != sex { return false }
+  law.adopted is not :excluded or child.was_born_to(parent)
+}
+
+// A lower rank is a better claim. Of two born in one year, the first recorded is the elder.
+fn rank(law: Succession, person: Person, is_by_birth: Bool) -> (Bool, Bool, Int, Int) {
+  yields_by_adoption = law.adopted is :after_birth_heirs and not is_by_birth
+  yields_by_sex = law.sex is :first(sex) and person.sex != sex
+  direction = if law.order is :youngest_line { -1 } else { 1 }
+  (yields_by_adoption, yields_by_sex, direction * person.born, direction * Int(person.id))
+}

@@ -1,4 +1,5 @@
 // The customs that a population lives by.
+import ./dice { Chance }
 import ./tree { Sex, Ties }
 
 // A span of ages in years, which includes both ends.
@@ -31,6 +32,35 @@ pub data AdoptionCustoms {
   least_age_gap: Int = 18,
 }
 
+// `both` joins the father's and the mother's with a hyphen, taking the first part of each.
+// `patronymic` is the father's given name with a suffix, and `matronymic` is the mother's.
+pub type ChildSurname = fathers | mothers | both | patronymic(Suffixes) | matronymic(Suffixes)
+pub data Suffixes { daughter: Text, son: Text }
+pub type PartnerSurname = each_keeps_own | wife_takes_his | husband_takes_hers
+
+pub data NamingCustoms {
+  female_names: List<Text> = [
+    "Ada", "Beatrix", "Clara", "Edith", "Freya", "Greta", "Hester", "Ida", "Joan", "Lena", "Maud",
+    "Nell", "Orla", "Petra", "Rosa", "Sybil", "Thea", "Una", "Vera", "Winifred",
+  ],
+  male_names: List<Text> = [
+    "Alban", "Bram", "Conrad", "Edmund", "Felix", "Giles", "Hugh", "Ivo", "Jasper", "Leif",
+    "Martin", "Niall", "Osric", "Piers", "Ralph", "Simon", "Tobias", "Ulric", "Victor", "Walter",
+  ],
+  outsider_surnames: List<Text> = [
+    "Ashby", "Brook", "Carver", "Dunn", "Elder", "Fenn", "Garth", "Holt", "Ingram", "Kemp", "Lowe",
+    "Mercer", "Noakes", "Pike", "Reeve", "Stroud", "Thorne", "Webb",
+  ],
+  // The chance that a child is named after a grandparent or a parent.
+  namesake_chance: Chance = 0.3,
+  child_surname: ChildSurname = :fathers,
+  partner_surname: PartnerSurname = :each_keeps_own,
+}
+
+pub fn NamingCustoms.given_names(self, sex: Sex) -> [Text] {
+  if sex is :female { @female_names } else { @male_names }
+}
+
 // A line is a child and all their descendants, who come before the next sibling. `eldest_line` is
 // primogeniture, `youngest_line` is ultimogeniture, and `eldest_living` is seniority.
 pub type Order = eldest_line | youngest_line | eldest_living
@@ -52,6 +82,7 @@ pub data Customs {
   mothers: Ages = Ages { youngest: 18, oldest: 45 },
   fathers: Ages = Ages { youngest: 18, oldest: 70 },
   partners: PartnerCustoms = PartnerCustoms {},
+  naming: NamingCustoms = NamingCustoms {},
   adoption: AdoptionCustoms = AdoptionCustoms {},
   succession: Succession = Succession {},
 }

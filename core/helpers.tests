@@ -3,11 +3,11 @@ import ./register { Register }
 import ./tree { Name, Parents, PersonId, Sex }
 
 pub fn founder(edit register: Register, sex: Sex, born: Int) -> PersonId {
-  register.add_person(Name { given: "Founder", surname: "" }, sex, born, none)
+  register.add_person(Name("Founder", ""), sex, born, none)
 }
 
 pub fn child(edit register: Register, parents: Parents, sex: Sex, born: Int) -> PersonId {
-  register.add_person(Name { given: "Child", surname: "" }, sex, born, parents)
+  register.add_person(Name("Child", ""), sex, born, parents)
 }
 
 // Adds a woman and a man who are no kin to anyone.

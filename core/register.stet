@@ -156,6 +156,11 @@ pub fn Register.add_person(
   id
 }
 
+pub fn Register.rename(edit self, id: PersonId, take name: Name) {
+  @tree.people[id].name = name
+  proof kinship_is_kept(old @tree, @tree, none, @customs.partners)
+}
+
 pub fn Register.record_death(edit self, id: PersonId) {
   require @person(id).is_alive()
 

@@ -9,7 +9,18 @@ pub data Adoption { parents: Parents, year: Int }
 // Which links from child to parent to follow.
 pub type Ties = birth | birth_and_adoption
 
-pub data Name { given: Text, surname: Text }
+pub data Name {
+  given: Text,
+  // The surname that they go by, which may be a partner's.
+  surname: Text,
+  // The one from their parents, by birth or adoption. It's the one that they pass on.
+  own_surname: Text,
+  birth_surname: Text,
+}
+
+pub fn Name.new(given: Str, surname: Str) -> Name {
+  Name { given, surname, own_surname: surname, birth_surname: surname }
+}
 
 Name is Shown {
   fn text(self) -> Text {

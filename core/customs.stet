@@ -61,6 +61,21 @@ pub fn NamingCustoms.given_names(self, sex: Sex) -> [Text] {
   if sex is :female { @female_names } else { @male_names }
 }
 
+// Where a new couple lives.
+// - `own_household`: in one that either of them heads, or else in a new one.
+// - `eldest_stays`: the same, but a head's eldest child at home brings their partner there.
+// - `husbands_household` and `wifes_household`: wherever that partner lives.
+pub type Residence = own_household | eldest_stays | husbands_household | wifes_household
+
+pub data HouseholdCustoms {
+  residence: Residence = :own_household,
+  // A couple starts a new household rather than join one that has this many people, unless one of
+  // them is its head. With none, a household never splits for its size.
+  crowded_at: Size? = 12,
+  // The parent whom the children live with after a separation.
+  custody: Sex = :female,
+}
+
 // A line is a child and all their descendants, who come before the next sibling. `eldest_line` is
 // primogeniture, `youngest_line` is ultimogeniture, and `eldest_living` is seniority.
 pub type Order = eldest_line | youngest_line | eldest_living
@@ -83,6 +98,7 @@ pub data Customs {
   fathers: Ages = Ages { youngest: 18, oldest: 70 },
   partners: PartnerCustoms = PartnerCustoms {},
   naming: NamingCustoms = NamingCustoms {},
+  households: HouseholdCustoms = HouseholdCustoms {},
   adoption: AdoptionCustoms = AdoptionCustoms {},
   succession: Succession = Succession {},
 }

@@ -115,6 +115,11 @@ pub fn Register.age(self, id: PersonId) -> Int { @year - id.born }
 
 pub fn Register.is_adult(self, id: PersonId) -> Bool { @age(id) >= @customs.adult_age }
 
+// Whether this is a minor who has never had a partner or a child.
+pub fn Register.is_dependent(self, id: PersonId) -> Bool {
+  not @is_adult(id) and @person(id).partnerships.is_empty() and @person(id).children.is_empty()
+}
+
 pub fn Register.begin_year(edit self) { @year += 1 }
 
 fn Register.couple_refusal(self, woman: PersonId, man: PersonId) -> Refusal? {
@@ -176,13 +181,8 @@ pub fn Register.record_death(edit self, id: PersonId) {
 pub fn Register.is_adoptable(self, id: PersonId) -> Bool {
   child = @person(id)
   parents = child.parents else return false
-  child.is_alive()
-    and not @is_adult(id)
-    and not @person(parents.mother).is_alive()
-    and not @person(parents.father).is_alive()
-    and child.adoption is none
-    and child.children.is_empty()
-    and child.partnerships.is_empty()
+  is_orphan = not @person(parents.mother).is_alive() and not @person(parents.father).is_alive()
+  is_orphan and child.is_alive() and @is_dependent(id) and child.adoption is none
 }
 
 pub fn Register.adoption_refusal(self, id: PersonId, parents: Parents) -> Refusal? {

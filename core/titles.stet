@@ -2,10 +2,7 @@
 import ./customs { Succession }
 import ./register { Register }
 import ./succession { declared_order, has_claim }
-import ./tree { PersonId }
-
-// Someone's time in an office, which lasts until the next tenure begins or the office ends.
-pub data Tenure { holder: PersonId, since: Int }
+import ./tree { PersonId, Tenure }
 
 pub data Title {
   name: Text,

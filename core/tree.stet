@@ -69,6 +69,9 @@ pub fn Partnership.partner_of(self, id: PersonId) -> PersonId {
   if id == @woman { @man } else { @woman }
 }
 
+// Someone's time with a title or as head of a household. It lasts until the next tenure begins.
+pub data Tenure { holder: PersonId, since: Int }
+
 // Everyone who has lived and every partnership, in the order they were recorded.
 pub data Tree { people: List<Person> = [], partnerships: List<Partnership> = [] }
 

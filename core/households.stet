@@ -1,0 +1,184 @@
+// Who lives with whom, and who heads each household.
+import ./register { Register }
+import ./tree { Partnership, PersonId, Tenure }
+
+pub type HouseholdId = index of Households.all
+
+pub data Household {
+  id: HouseholdId,
+  // The surname of the person who founded it.
+  name: Text,
+  // In the order they came.
+  members: List<PersonId>,
+  // Everyone who has headed it, from its founder on.
+  heads: List<Tenure>,
+  // The year in which its last member died or left.
+  ended_in: Int? = none,
+} where heads.size > 0
+
+// Returns none if the household has ended.
+pub fn Household.head(self) -> PersonId? {
+  if @ended_in is none { @heads[@heads.size - 1].holder } else { none }
+}
+
+pub type Households { pub readonly all: List<Household>, homes: Map<PersonId, HouseholdId> }
+
+pub fn Households.new() -> Households { Households { all: [], homes: Map() } }
+
+// Returns none for the dead, and for a newcomer who hasn't been housed yet.
+pub fn Households.home(self, id: PersonId) -> HouseholdId? { @homes.get(id) }
+
+// Starts a household that's headed by the first of these people.
+pub fn Households.found(edit self, register: Register, people: [PersonId]) {
+  require people.size > 0
+
+  id = HouseholdId(@all.size)
+  heads: List<Tenure> = [Tenure { holder: people[0], since: register.year }]
+  @all.push(Household { id, name: register.person(people[0]).name.surname, members: [], heads })
+  @move(register, people, id)
+}
+
+pub fn Households.move_in_with(edit self, register: Register, id: PersonId, host: PersonId) {
+  @move(register, [id], @home(host) else panic("a host has a home"))
+}
+
+// Takes the dead out together, so that none of them succeeds another as head.
+pub fn Households.remove(edit self, register: Register, dead: [PersonId]) {
+  left = dead.filter_map(id => @leave(id))
+  for home in left { @settle(register, home) }
+}
+
+pub fn Households.house_couple(edit self, register: Register, woman: PersonId, man: PersonId) {
+  (first, second) = match register.customs.households.residence {
+    :husbands_household => (man, woman)
+    :wifes_household => (woman, man)
+    :own_household | :eldest_stays => if is_elder(register, man, woman) {
+      (man, woman)
+    } else {
+      (woman, man)
+    }
+  }
+
+  family = [first, second] + @dependents(register, first) + @dependents(register, second)
+  if @home_for_couple(register, first, second) is some(home) {
+    @move(register, family, home)
+  } else {
+    @found(register, family)
+  }
+}
+
+// Returns none if they're to start a household.
+fn Households.home_for_couple(
+  self,
+  register: Register,
+  first: PersonId,
+  second: PersonId,
+) -> HouseholdId? {
+  headed = @headed_by(first) else @headed_by(second)
+  match register.customs.households.residence {
+    :own_household => headed
+    :eldest_stays =>
+      headed else @home_as_eldest(register, first) else @home_as_eldest(register, second)
+    :husbands_household | :wifes_household =>
+      @headed_by(first) else @home_with_room(register, first)
+  }
+}
+
+fn Households.headed_by(self, id: PersonId) -> HouseholdId? {
+  home = try @home(id)
+  if @all[home].head() == id { home } else { none }
+}
+
+fn Households.home_with_room(self, register: Register, id: PersonId) -> HouseholdId? {
+  home = try @home(id)
+  limit = register.customs.households.crowded_at else return home
+  if @all[home].members.size < limit { home } else { none }
+}
+
+fn Households.home_as_eldest(self, register: Register, id: PersonId) -> HouseholdId? {
+  home = try @home_with_room(register, id)
+  if eldest(register, @children_at(register, try @all[home].head(), home)) == id {
+    home
+  } else {
+    none
+  }
+}
+
+// The partner who came later starts a household, and takes the children that they're to keep.
+pub fn Households.split_couple(edit self, register: Register, couple: Partnership) {
+  home = @home(couple.woman) else panic("a couple has a home")
+  first = @all[home].members.first_where(id => id == couple.woman or id == couple.man)
+  stayer = first else panic("a couple lives at their home")
+  leaver = couple.partner_of(stayer)
+  has_custody = register.person(leaver).sex == register.customs.households.custody
+  children = @dependents(register, leaver)
+    .filter(id => has_custody or not register.person(stayer).children.has(id))
+  @found(register, [leaver] + children)
+}
+
+// Returns the children who move when this parent does.
+fn Households.dependents(self, register: Register, parent: PersonId) -> List<PersonId> {
+  home = @home(parent) else return []
+  @children_at(register, parent, home).filter(id => register.is_dependent(id))
+}
+
+fn Households.children_at(
+  self,
+  register: Register,
+  parent: PersonId,
+  home: HouseholdId,
+) -> List<PersonId> {
+  register.person(parent).children.filter(id => @home(id) == home)
+}
+
+fn Households.move(edit self, register: Register, people: [PersonId], home: HouseholdId) {
+  var left = List<HouseholdId>()
+  for id in people {
+    if @home(id) == home { continue }
+    if @leave(id) is some(old_home) { left.push(old_home) }
+    @all[home].members.push(id)
+    @homes[id] = home
+  }
+
+  for old_home in left { @settle(register, old_home) }
+}
+
+// Returns the household that they left, which then has to be settled.
+fn Households.leave(edit self, id: PersonId) -> HouseholdId? {
+  home = try @homes.swap_remove(id)
+  @all[home].members.retain(member => member != id)
+  home
+}
+
+// If a household has lost its head, it passes to their widow or widower, their eldest adult child
+// at home, or its eldest member. If it's empty, it ends.
+fn Households.settle(edit self, register: Register, home: HouseholdId) {
+  head = @all[home].head() else return
+  if @home(head) == home { return }
+  adult_children = @children_at(register, head, home).filter(id => register.is_adult(id))
+  next = @bereaved_at(register, head, home)
+    else eldest(register, adult_children)
+    else eldest(register, @all[home].members)
+  if next is some(holder) {
+    @all[home].heads.push(Tenure { holder, since: register.year })
+  } else {
+    @all[home].ended_in = register.year
+  }
+}
+
+fn Households.bereaved_at(
+  self,
+  register: Register,
+  head: PersonId,
+  home: HouseholdId,
+) -> PersonId? {
+  couple = register.tree.partnerships[try register.person(head).partnerships.last()]
+  partner = couple.partner_of(head)
+  if couple.ended?.cause == :death and @home(partner) == home { partner } else { none }
+}
+
+fn is_elder(register: Register, a: PersonId, b: PersonId) -> Bool { eldest(register, [a, b]) == a }
+
+fn eldest(register: Register, people: [PersonId]) -> PersonId? {
+  people.min_by(id => (register.person(id).born, Int(id)))
+}

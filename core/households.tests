@@ -1,0 +1,99 @@
+import ./customs { Customs, HouseholdCustoms, Residence }
+import ./helpers { child, founder, strangers }
+import ./tree { Parents, Sex }
+
+type Village { register: Register, households: Households }
+
+fn Village.new(households: HouseholdCustoms) -> Village {
+  Village { register: Register(Customs { households }, 50), households: Households() }
+}
+
+// Adds a couple in a household that the man heads.
+fn Village.couple(edit self) -> Parents {
+  parents = strangers(edit @register, 5)
+  _ = @register.unite(parents.mother, parents.father)
+  @households.found(@register, [parents.father, parents.mother])
+  parents
+}
+
+fn Village.child(edit self, parents: Parents, sex: Sex, born: Int) -> PersonId {
+  id = child(edit @register, parents, sex, born)
+  @households.move_in_with(@register, id, parents.mother)
+  id
+}
+
+fn Village.marry(edit self, woman: PersonId, man: PersonId) {
+  _ = @register.unite(woman, man)
+  @households.house_couple(@register, woman, man)
+}
+
+fn Village.bury(edit self, dead: [PersonId]) {
+  for id in dead { @register.record_death(id) }
+  @households.remove(@register, dead)
+}
+
+fn Village.household(self, id: PersonId) -> Household {
+  @households.all[@households.home(id) else panic("no home")]
+}
+
+// The groom is a younger son, and the bride an eldest child. His household is 0, hers is 1, and a
+// new one is 2.
+fn home_of_newlyweds(residence: Residence, crowded_at: Size?) -> Int {
+  var village = Village(HouseholdCustoms { residence, crowded_at })
+  his = village.couple()
+  _ = village.child(his, :male, 25)
+  groom = village.child(his, :male, 26)
+  bride = village.child(village.couple(), :female, 30)
+  village.marry(bride, groom)
+  expect village.household(bride).members.has(groom)
+  Int(village.household(bride).id)
+}
+
+expect home_of_newlyweds(:own_household, none) == 2
+expect home_of_newlyweds(:wifes_household, none) == 1
+expect home_of_newlyweds(:eldest_stays, none) == 1
+expect home_of_newlyweds(:eldest_stays, 3) == 2
+expect home_of_newlyweds(:husbands_household, 5) == 0
+expect home_of_newlyweds(:husbands_household, 4) == 2
+
+test "a household passes to the widow and then to the eldest child, and ends when it's empty" {
+  var village = Village(HouseholdCustoms {})
+  parents = village.couple()
+  younger = village.child(parents, :male, 30)
+  elder = village.child(parents, :female, 25)
+  lodger = founder(edit village.register, :male, 0)
+  village.households.move_in_with(village.register, lodger, elder)
+  village.bury([parents.father])
+  village.bury([parents.mother])
+  village.bury([elder, lodger])
+  village.bury([younger])
+  household = village.households.all[0]
+  expect household.heads.map(tenure => tenure.holder)
+    == [parents.father, parents.mother, elder, younger]
+  expect household.ended_in == 50 and household.head() is none and household.members == []
+}
+
+test "a widow brings her young children to her new husband's, and the grown one keeps the house" {
+  var village = Village(HouseholdCustoms { residence: :husbands_household })
+  parents = village.couple()
+  grown = village.child(parents, :male, 30)
+  young = village.child(parents, :male, 45)
+  village.bury([parents.father])
+  village.register.begin_year()
+  widower = founder(edit village.register, :male, 5)
+  village.households.found(village.register, [widower])
+  village.marry(parents.mother, widower)
+  expect village.household(widower).members == [widower, parents.mother, young]
+  expect village.household(grown).head() == grown
+}
+
+test "after a separation, the children live with the parent who has custody" {
+  custody = each(Sex.all)
+  var village = Village(HouseholdCustoms { custody })
+  parents = village.couple()
+  young = village.child(parents, :male, 45)
+  village.households.split_couple(village.register, village.register.tree.partnerships[0])
+  expect Int(village.household(parents.father).id) == 0
+  expect village.household(young).head()
+    == if custody is :female { parents.mother } else { parents.father }
+}

@@ -1,8 +1,175 @@
-// Write the library here. Stet code can use whatever it marks `pub`, and other languages each
-// `export fn`. If only other languages will call it, remove the line `pub module`.
+// Grows a fictional population through partnerships, births and deaths under your customs, passing
+// down names, households and titles.
+//
+// An id belongs to the population that gave it out, and stays valid there for good.
 
 pub module
 
-import ./core/register
+import ./core/customs
+import ./core/dice
+import ./core/households { Households }
+import ./core/naming
+import ./core/rates
+import ./core/register { Register }
+import ./core/setup
+import ./core/titles
+import ./core/tree
 
+// What you give.
+pub type Rates = rates.Rates
+pub type Band = rates.Band
+pub type Chance = dice.Chance
+pub type Customs = customs.Customs
+pub type Ages = customs.Ages
+pub type PartnerCustoms = customs.PartnerCustoms
+pub type Ties = tree.Ties
+pub type NamingCustoms = customs.NamingCustoms
+pub type ChildSurname = customs.ChildSurname
+pub type PartnerSurname = customs.PartnerSurname
+pub type Suffixes = customs.Suffixes
+pub type HouseholdCustoms = customs.HouseholdCustoms
+pub type Residence = customs.Residence
+pub type AdoptionCustoms = customs.AdoptionCustoms
+pub type Succession = customs.Succession
+pub type Order = customs.Order
+pub type Preference = customs.Preference
+pub type AdoptedHeirs = customs.AdoptedHeirs
+
+// What you get back.
+pub type Person = tree.Person
+pub type PersonId = tree.PersonId
+pub type Name = tree.Name
+pub type Sex = tree.Sex
+pub type Parents = tree.Parents
+pub type Adoption = tree.Adoption
+pub type Partnership = tree.Partnership
+pub type PartnershipId = tree.PartnershipId
+pub type Ending = tree.Ending
+pub type Parting = tree.Parting
+pub type Household = households.Household
+pub type HouseholdId = households.HouseholdId
+pub type Title = titles.Title
+pub type TitleId = index of Population.titles
+pub type Tenure = tree.Tenure
+pub type SetupError = setup.SetupError
 pub type Refusal = register.Refusal
+
+// Someone whom you put into the population yourself. To start with a family, add the parents first.
+pub data Founder { given_name: Text, surname: Text, sex: Sex, born: i32, parents: Parents? = none }
+
+pub type Population {
+  register: Register,
+  rates: Rates,
+  households: Households,
+  titles: List<Title> = [],
+  // A year's work depends on how many are alive, and not on how many have ever lived.
+  living: List<PersonId> = [],
+}
+
+pub fn Population.new(
+  year: i32,
+  take rates: Rates,
+  take customs: Customs = Customs {},
+) -> Population fails SetupError {
+  claim if succeeds { identical(result.register.customs, old customs) }
+
+  setup.check_rates(rates)
+  setup.check_customs(customs)
+  Population { register: Register(customs, year), rates, households: Households() }
+}
+
+// Changes the rates for the years to come, as for a plague.
+pub fn Population.set_rates(edit self, take rates: Rates) fails SetupError {
+  setup.check_rates(rates)
+  @rates = rates
+}
+
+// Adds someone, in any year. They live with their mother if they have parents, and otherwise alone.
+// Those parents have to be alive, and to have been of the allowed ages at the birth.
+pub fn Population.add_founder(edit self, founder: Founder) -> PersonId fails Refusal {
+  @add_resident(
+    Name(founder.given_name, founder.surname),
+    founder.sex,
+    founder.born,
+    founder.parents,
+  )
+}
+
+fn Population.add_resident(
+  edit self,
+  take name: Name,
+  sex: Sex,
+  born: Int,
+  parents: Parents?,
+) -> PersonId fails Refusal {
+  id = @register.add_person(name, sex, born, parents)
+  @living.push(id)
+  if parents is some(couple) {
+    @households.move_in_with(@register, id, couple.mother)
+  } else {
+    @households.found(@register, [id])
+  }
+
+  id
+}
+
+// Makes two people partners from this year, if the customs allow it. They can be in either order.
+pub fn Population.add_partnership(edit self, a: PersonId, b: PersonId) -> PartnershipId
+    fails Refusal {
+  (woman, man) = if @person(a).sex is :female { (a, b) } else { (b, a) }
+  id = @register.unite(woman, man)
+  naming.share_surname(edit @register, woman, man)
+  @households.house_couple(@register, woman, man)
+  id
+}
+
+// Creates a title for a living person and their descendants. It follows the customs' order of
+// succession, unless you give it one of its own.
+pub fn Population.add_title(
+  edit self,
+  name: Str,
+  holder: PersonId,
+  succession: Succession? = none,
+) -> TitleId fails Refusal {
+  if not @person(holder).is_alive() { fail :dead }
+  tenures: List<Tenure> = [Tenure { holder, since: @year() }]
+  @titles.push(Title { name, succession: succession else @register.customs.succession, tenures })
+  TitleId(@titles.size - 1)
+}
+
+pub fn Population.year(self) -> Int { @register.year }
+
+// Everyone who has lived, in the order they were added.
+pub fn Population.people(self) -> [Person] { @register.tree.people }
+
+pub fn Population.living(self) -> [PersonId] { @living }
+
+pub fn Population.person(self, id: PersonId) -> read Person { @register.person(id) }
+
+// Returns the person's present partner.
+pub fn Population.partner(self, id: PersonId) -> PersonId? { @register.tree.partner(id) }
+
+// Every partnership, including those that have ended.
+pub fn Population.partnerships(self) -> [Partnership] { @register.tree.partnerships }
+
+pub fn Population.partnership(self, id: PartnershipId) -> Partnership {
+  @register.tree.partnerships[id]
+}
+
+// Every household, including those that have ended.
+pub fn Population.households(self) -> [Household] { @households.all }
+
+// Returns none for the dead.
+pub fn Population.household_of(self, id: PersonId) -> read Household? {
+  @households.all[try @households.home(id)]
+}
+
+// Every title, including those that are extinct.
+pub fn Population.titles(self) -> [Title] { @titles }
+
+pub fn Population.title(self, id: TitleId) -> read Title { @titles[id] }
+
+// Returns the living people who would inherit a title, next heir first.
+pub fn Population.line_of_succession(self, title: Title) -> List<PersonId> {
+  titles.line_of_succession(title, @register)
+}

@@ -1,6 +1,5 @@
 // Laws that follow from the package's claims. Users can't import this file.
 import ./core/register { Register }
-import ./core/titles
 import ./core/tree { PartnershipId, PersonId, ancestors_are_older }
 
 // Going up from someone's parent never leads back to them, however far it goes.

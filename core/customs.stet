@@ -29,7 +29,7 @@ pub fn PartnerCustoms.ages(self, sex: Sex) -> Ages {
 
 pub data AdoptionCustoms {
   // Each adoptive parent is at least this many years older than the child.
-  least_age_gap: Int = 18,
+  least_age_gap: Size = 18,
 }
 
 // `both` joins the father's and the mother's with a hyphen, taking the first part of each.
@@ -93,7 +93,7 @@ pub data Succession {
 
 pub data Customs {
   // Anyone younger is a minor.
-  adult_age: Int = 16,
+  adult_age: Size = 16,
   mothers: Ages = Ages { youngest: 18, oldest: 45 },
   fathers: Ages = Ages { youngest: 18, oldest: 70 },
   partners: PartnerCustoms = PartnerCustoms {},

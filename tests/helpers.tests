@@ -1,0 +1,22 @@
+// Short ways to start a population in a test.
+import families { Founder, Parents, PersonId, Population, Rates, Sex }
+
+// Nobody is born, and nobody dies.
+pub const still = Rates { births: [], deaths: [] }
+
+pub fn add(
+  edit world: Population,
+  given_name: Str,
+  sex: Sex,
+  born: i32,
+  parents: Parents? = none,
+) -> PersonId {
+  world.add_founder(Founder { given_name, surname: "Vale", sex, born, parents })
+}
+
+pub fn add_couple(edit world: Population, born: i32) -> Parents {
+  mother = world.add_founder(Founder { given_name: "Eve", surname: "Moor", sex: :female, born })
+  father = add(edit world, "Tom", :male, born)
+  _ = world.add_partnership(mother, father)
+  Parents { mother, father }
+}

@@ -15,6 +15,8 @@ import ./core/setup
 import ./core/titles
 import ./core/tree
 
+part core/year
+
 // What you give.
 pub type Rates = rates.Rates
 pub type Band = rates.Band
@@ -57,14 +59,18 @@ pub type Refusal = register.Refusal
 // Someone whom you put into the population yourself. To start with a family, add the parents first.
 pub data Founder { given_name: Text, surname: Text, sex: Sex, born: i32, parents: Parents? = none }
 
+// Something that happened in a year.
+pub type Event = born(PersonId) | died(PersonId) | inherited(TitleId, PersonId) | extinct(TitleId)
+
 pub type Population {
   register: Register,
   rates: Rates,
   households: Households,
   titles: List<Title> = [],
-  // A year's work depends on how many are alive, and not on how many have ever lived.
+  // This saves going through the dead in each year.
   living: List<PersonId> = [],
 }
+  claim every method { identical(@register.customs, old @register.customs) }
 
 pub fn Population.new(
   year: i32,
@@ -135,6 +141,23 @@ pub fn Population.add_title(
   tenures: List<Tenure> = [Tenure { holder, since: @year() }]
   @titles.push(Title { name, succession: succession else @register.customs.succession, tenures })
   TitleId(@titles.size - 1)
+}
+
+// Lives through the next year, and returns what happened in it, in order. Each call of `draw` has
+// to give 64 random bits, as `() => rng.next()` does. The same numbers give the same year.
+pub fn Population.advance(edit self, draw: fn() -> u64) -> List<Event> {
+  claim @register.year == old @register.year + 1
+  claim @titles.size == old @titles.size
+  claim every at, title in @titles { titles.is_handed_on((old @titles)[at], title, @register) }
+
+  @register.begin_year()
+  var events = List<Event>()
+  @give_birth(edit events, draw)
+
+  // Deaths come after births, so that the rate for age 0 applies to this year's newborns.
+  @bury(edit events, draw)
+  pass_titles(edit @titles, @register, edit events)
+  events
 }
 
 pub fn Population.year(self) -> Int { @register.year }

@@ -1,4 +1,5 @@
 // Laws that follow from the package's claims. Users can't import this file.
+import ./families { Event, Population }
 import ./core/register { Register }
 import ./core/tree { PartnershipId, PersonId, ancestors_are_older }
 
@@ -28,4 +29,10 @@ pub proof fn nobody_has_two_partners(register: Register, a: PartnershipId, b: Pa
   claim if all[a].woman == all[b].woman or all[a].man == all[b].man or all[a].woman == all[b].man {
     a == b
   }
+}
+
+// The claims of a function that takes a closure are proved where something calls it. Nothing is
+// known of these numbers, so the proof holds for any.
+pub fn advance_with(edit population: Population, edit numbers: List<u64>) -> List<Event> {
+  population.advance(() => numbers.pop() else 0)
 }

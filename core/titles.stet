@@ -30,19 +30,30 @@ pub fn line_of_succession(title: Title, register: Register) -> List<PersonId> {
   order.filter(id => id != holder and register.person(id).is_alive())
 }
 
+// A title stays as it is unless its holder has died. Then it goes to the first living person in the
+// declared order, or is recorded as extinct.
+pub spec fn is_handed_on(before: Title, after: Title, register: Register) -> Bool {
+  if before.extinct_in is not none
+      or register.tree.is_living(before.tenures[before.tenures.size - 1].holder) {
+    return after == before
+  }
+
+  order = declared_order(register, before.succession, before.tenures[0].holder)
+  after.name == before.name
+    and after.succession == before.succession
+    and match order.find_where(id => register.tree.is_living(id)) {
+      some(at) => after.extinct_in is none
+        and after.tenures == before.tenures + [Tenure { holder: order[at], since: register.year }]
+      none => after.extinct_in == register.year and after.tenures == before.tenures
+    }
+}
+
 pub fn fill_vacancy(edit title: Title, register: Register) {
   spec tree = register.tree
   spec first = (old title).tenures[0].holder
-  spec order = declared_order(register, (old title).succession, first)
 
   require is_vacant(title, register)
-  claim match order.find_where(id => tree.is_living(id)) {
-    some(at) => title == Title {
-      ..old title,
-      tenures: old title.tenures + [Tenure { holder: order[at], since: register.year }],
-    }
-    none => title == Title { ..old title, extinct_in: register.year }
-  }
+  claim is_handed_on(old title, title, register)
 
   // Whatever the order, no title is held by the dead, or dies out while someone with a claim lives.
   claim if title.holder() is some(holder) { tree.is_living(holder) }

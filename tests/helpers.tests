@@ -1,5 +1,6 @@
 // Short ways to start a population in a test.
-import families { Founder, Parents, PersonId, Population, Rates, Sex }
+import families { Event, Founder, Parents, PersonId, Population, Rates, Sex }
+import random
 
 // Nobody is born, and nobody dies.
 pub const still = Rates { births: [], deaths: [] }
@@ -19,4 +20,10 @@ pub fn add_couple(edit world: Population, born: i32) -> Parents {
   father = add(edit world, "Tom", :male, born)
   _ = world.add_partnership(mother, father)
   Parents { mother, father }
+}
+
+pub fn run(edit world: Population, years: Int, seed: Int = 1) -> List<Event> {
+  var rng = random.new(seed), events = List<Event>()
+  for _ in 0..years { events.append(world.advance(() => rng.next())) }
+  events
 }

@@ -1,0 +1,45 @@
+import families { Ages, Customs, Population, Rates }
+import ./helpers { add, add_couple, run }
+
+test "however high the rate, children come only at the allowed ages" {
+  customs = Customs {
+    mothers: Ages { youngest: 22, oldest: 30 },
+    fathers: Ages { youngest: 18, oldest: 24 },
+  }
+
+  var world = Population(20, Rates { births: [(0, 1.0)], deaths: [] }, customs)
+  parents = add_couple(edit world, 0)
+  _ = run(edit world, 12)
+  expect world.person(parents.mother).children.map(id => world.person(id).born) == [22, 23, 24]
+}
+
+test "the death rate for age 0 applies in the year of birth" {
+  var world = Population(20, Rates { births: [(0, 1.0)], deaths: [(0, 1.0), (1, 0.0)] })
+  _ = add_couple(edit world, 0)
+  events = run(edit world, 1)
+  baby = world.people()[2].id
+  expect events == [:born(baby), :died(baby)]
+  expect world.household_of(baby) is none and world.living().size == 2
+}
+
+test "a title skips an heir who dies in the same year as its holder, and ends with the line" {
+  var world = Population(40, Rates { births: [], deaths: [] })
+  parents = add_couple(edit world, 0)
+  son = add(edit world, "Hal", :male, 20, parents)
+  daughter = add(edit world, "Ida", :female, 21, parents)
+  crown = world.add_title("Crown", parents.father)
+  world.set_rates(Rates { births: [], deaths: [(50, 1.0)], male_deaths: [(0, 1.0)] })
+  expect run(edit world, 1) == [:died(parents.father), :died(son), :inherited(crown, daughter)]
+  expect run(edit world, 99) == [:died(parents.mother), :died(daughter), :extinct(crown)]
+  expect world.title(crown).extinct_in == 71 and world.year() == 140
+  expect world.add_title("Earldom", son) fails :dead
+}
+
+test "births and deaths come at about the given rates" {
+  var world = Population(20, Rates { births: [(0, 0.5)], deaths: [(1, 0.1)], daughters: 0.25 })
+  for _ in 0..2000 { _ = add_couple(edit world, 0) }
+  events = run(edit world, 1)
+  expect 920 < events.count(event => event is :born(_)) < 1080
+  expect 200 < events.count(event => event is :born(id) and world.person(id).sex is :female) < 300
+  expect 340 < events.count(event => event is :died(_)) < 460
+}

@@ -8,6 +8,7 @@ pub module
 import ./core/customs
 import ./core/dice
 import ./core/households { Households }
+import ./core/matchmaking { Singles }
 import ./core/naming
 import ./core/rates
 import ./core/register { Register }
@@ -24,6 +25,7 @@ pub type Chance = dice.Chance
 pub type Customs = customs.Customs
 pub type Ages = customs.Ages
 pub type PartnerCustoms = customs.PartnerCustoms
+pub type Outsiders = customs.Outsiders
 pub type Ties = tree.Ties
 pub type NamingCustoms = customs.NamingCustoms
 pub type ChildSurname = customs.ChildSurname
@@ -60,7 +62,14 @@ pub type Refusal = register.Refusal
 pub data Founder { given_name: Text, surname: Text, sex: Sex, born: i32, parents: Parents? = none }
 
 // Something that happened in a year.
-pub type Event = born(PersonId) | died(PersonId) | inherited(TitleId, PersonId) | extinct(TitleId)
+pub type Event =
+  | born(PersonId)
+  | separated(PartnershipId)
+  | arrived(PersonId)
+  | partnered(PartnershipId)
+  | died(PersonId)
+  | inherited(TitleId, PersonId)
+  | extinct(TitleId)
 
 pub type Population {
   register: Register,
@@ -153,6 +162,9 @@ pub fn Population.advance(edit self, draw: fn() -> u64) -> List<Event> {
   @register.begin_year()
   var events = List<Event>()
   @give_birth(edit events, draw)
+
+  @separate_couples(edit events, draw)
+  @form_couples(edit events, draw)
 
   // Deaths come after births, so that the rate for age 0 applies to this year's newborns.
   @bury(edit events, draw)

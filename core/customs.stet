@@ -7,7 +7,15 @@ pub data Ages { youngest: Int, oldest: Int }
 
 pub fn Ages.has(self, age: Int) -> Bool { @youngest <= age <= @oldest }
 
+// Whether partners come from outside the population. If they're welcome, someone who seeks a
+// partner finds one outside with this chance, and also whenever nobody inside will do.
+pub type Outsiders = barred | welcome(Chance)
+
 pub data PartnerCustoms {
+  // The chance in each year that a single person seeks a partner, and that a couple separates.
+  seeking_chance: Chance = 0.15,
+  separation_chance: Chance = 0.005,
+  outsiders: Outsiders = :welcome(0.1),
   // The ages at which a partnership may begin.
   women: Ages = Ages { youngest: 18, oldest: 50 },
   men: Ages = Ages { youngest: 18, oldest: 65 },

@@ -204,7 +204,7 @@ pub fn Register.adopt(edit self, id: PersonId, parents: Parents) fails Refusal {
 }
 
 // Says why this person can't take any partner this year, if they can't.
-pub fn Register.single_refusal(self, id: PersonId) -> Refusal? {
+fn Register.single_refusal(self, id: PersonId) -> Refusal? {
   person = @person(id)
   customs = @customs.partners
   if not person.is_alive() { return :dead }
@@ -214,6 +214,8 @@ pub fn Register.single_refusal(self, id: PersonId) -> Refusal? {
   ended = @tree.partnerships[latest].ended else return :not_free
   if @year - ended.year < customs.years_between { :not_free } else { none }
 }
+
+pub fn Register.is_free(self, id: PersonId) -> Bool { @single_refusal(id) is none }
 
 pub fn Register.are_too_close(self, a: PersonId, b: PersonId) -> Bool {
   claim result == are_forbidden_kin(@tree, @customs.partners, a, b)

@@ -3,6 +3,11 @@
 pub type PersonId = index of Tree.people
 pub type PartnershipId = index of Tree.partnerships
 pub type Sex = female | male
+
+pub fn Sex.opposite(self) -> Sex {
+  if self is :female { :male } else { :female }
+}
+
 pub data Parents { mother: PersonId, father: PersonId }
 pub data Adoption { parents: Parents, year: Int }
 

@@ -15,6 +15,64 @@ fn Population.give_birth(edit self, edit events: List<Event>, draw: fn() -> u64)
   }
 }
 
+fn Population.separate_couples(edit self, edit events: List<Event>, draw: fn() -> u64) {
+  for woman in @living {
+    if @person(woman).sex is not :female { continue }
+    id = @register.tree.current_partnership(woman) else continue
+    if not dice.happens(@register.customs.partners.separation_chance, draw) { continue }
+
+    couple = @partnership(id)
+    @register.separate(id)
+    naming.resume_own_surname(edit @register, couple.woman)
+    naming.resume_own_surname(edit @register, couple.man)
+    @households.split_couple(@register, couple)
+    events.push(:separated(id))
+  }
+}
+
+fn Population.form_couples(edit self, edit events: List<Event>, draw: fn() -> u64) {
+  free = @living.filter(id => @register.is_free(id))
+  var singles = Singles(@register, free)
+  var seekers = free.filter(_ => dice.happens(@register.customs.partners.seeking_chance, draw))
+
+  // Otherwise the eldest would always have the first choice.
+  dice.shuffle(edit seekers, draw)
+  for seeker in seekers {
+    if not @register.is_free(seeker) { continue }
+    partner = match @register.customs.partners.outsiders {
+      :barred => singles.take_match(@register, seeker, draw) else continue
+      :welcome(chance) => {
+        insider = if dice.happens(chance, draw) {
+          none
+        } else {
+          singles.take_match(@register, seeker, draw)
+        }
+
+        insider else @admit_outsider(seeker, edit events, draw) else continue
+      }
+    }
+
+    id = @add_partnership(seeker, partner) catch _ { panic("the match was allowed") }
+    events.push(:partnered(id))
+  }
+}
+
+// Adds a stranger to be the seeker's partner. They get a home when the couple does.
+fn Population.admit_outsider(
+  edit self,
+  seeker: PersonId,
+  edit events: List<Event>,
+  draw: fn() -> u64,
+) -> PersonId? {
+  sex = @person(seeker).sex.opposite()
+  age = try matchmaking.outsider_age(@register, seeker, draw)
+  name = naming.name_outsider(@register.customs.naming, sex, draw)
+  id = @register.add_person(name, sex, @year() - age, none) catch _ { panic("no age is negative") }
+  @living.push(id)
+  events.push(:arrived(id))
+  id
+}
+
 fn Population.bury(edit self, edit events: List<Event>, draw: fn() -> u64) {
   var dead = List<PersonId>()
   for id in @living {

@@ -1,9 +1,16 @@
 // Short ways to start a population in a test.
-import families { Event, Founder, Parents, PersonId, Population, Rates, Sex }
+import families {
+  Customs, Event, Founder, Parents, PartnerCustoms, PersonId, Population, Rates, Sex,
+}
 import random
 
 // Nobody is born, and nobody dies.
 pub const still = Rates { births: [], deaths: [] }
+
+// No partnership begins or ends by choice.
+pub const settled = Customs {
+  partners: PartnerCustoms { seeking_chance: 0.0, separation_chance: 0.0 },
+}
 
 pub fn add(
   edit world: Population,

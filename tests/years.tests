@@ -1,8 +1,9 @@
 import families { Ages, Customs, Population, Rates }
-import ./helpers { add, add_couple, run }
+import ./helpers { add, add_couple, run, settled }
 
 test "however high the rate, children come only at the allowed ages" {
   customs = Customs {
+    ..settled,
     mothers: Ages { youngest: 22, oldest: 30 },
     fathers: Ages { youngest: 18, oldest: 24 },
   }
@@ -14,7 +15,7 @@ test "however high the rate, children come only at the allowed ages" {
 }
 
 test "the death rate for age 0 applies in the year of birth" {
-  var world = Population(20, Rates { births: [(0, 1.0)], deaths: [(0, 1.0), (1, 0.0)] })
+  var world = Population(20, Rates { births: [(0, 1.0)], deaths: [(0, 1.0), (1, 0.0)] }, settled)
   _ = add_couple(edit world, 0)
   events = run(edit world, 1)
   baby = world.people()[2].id
@@ -23,7 +24,7 @@ test "the death rate for age 0 applies in the year of birth" {
 }
 
 test "a title skips an heir who dies in the same year as its holder, and ends with the line" {
-  var world = Population(40, Rates { births: [], deaths: [] })
+  var world = Population(40, Rates { births: [], deaths: [] }, settled)
   parents = add_couple(edit world, 0)
   son = add(edit world, "Hal", :male, 20, parents)
   daughter = add(edit world, "Ida", :female, 21, parents)
@@ -36,7 +37,8 @@ test "a title skips an heir who dies in the same year as its holder, and ends wi
 }
 
 test "births and deaths come at about the given rates" {
-  var world = Population(20, Rates { births: [(0, 0.5)], deaths: [(1, 0.1)], daughters: 0.25 })
+  var world =
+    Population(20, Rates { births: [(0, 0.5)], deaths: [(1, 0.1)], daughters: 0.25 }, settled)
   for _ in 0..2000 { _ = add_couple(edit world, 0) }
   events = run(edit world, 1)
   expect 920 < events.count(event => event is :born(_)) < 1080

@@ -1,0 +1,81 @@
+// Finds partners for those who seek one.
+import ./dice { below }
+import ./register { Register }
+import ./tree { PersonId, Sex }
+
+type Cohort { sex: Sex, born: Int, members: List<PersonId> }
+
+// Those who were free at the start of the year's matchmaking. They're grouped by sex and year of
+// birth, so that a seeker never has to look at someone of the wrong age.
+pub type Singles { cohorts: List<Cohort> }
+
+pub fn Singles.new(register: Register, free: [PersonId]) -> Singles {
+  var cohorts = List<Cohort>()
+  for (sex, born), members in free.group_by(
+    id => (register.person(id).sex, register.person(id).born)
+  ) {
+    cohorts.push(Cohort { sex, born, members })
+  }
+
+  Singles { cohorts }
+}
+
+// Removes and returns someone whom the customs allow as the seeker's partner, each as likely as
+// another. It returns none only if there's nobody.
+pub fn Singles.take_match(
+  edit self,
+  register: Register,
+  seeker: PersonId,
+  draw: fn() -> u64,
+) -> PersonId? {
+  var kin = List<(Int, PersonId)>(), found: PersonId? = none
+  while found is none and @take_any(register, seeker, draw) is some((cohort, candidate)) {
+    // Someone who found a partner by seeking is still listed, and is dropped here.
+    if not register.is_free(candidate) { continue }
+    if register.are_too_close(seeker, candidate) {
+      kin.push((cohort, candidate))
+    } else {
+      found = candidate
+    }
+  }
+
+  for (cohort, relative) in kin { @cohorts[cohort].members.push(relative) }
+  found
+}
+
+// Removes someone of a suitable sex and age at random, and returns them with their cohort's index.
+fn Singles.take_any(
+  edit self,
+  register: Register,
+  seeker: PersonId,
+  draw: fn() -> u64,
+) -> (Int, PersonId)? {
+  sex = register.person(seeker).sex.opposite()
+  born = register.person(seeker).born
+  gap = register.customs.partners.largest_age_gap
+  counts = @cohorts.map(cohort => if cohort.sex == sex and (cohort.born - born).abs() <= gap {
+    cohort.members.size
+  } else {
+    0
+  })
+
+  total = counts.sum()
+  if total == 0 { return none }
+
+  var place = below(total, draw), cohort = 0
+  while place >= counts[cohort] {
+    place -= counts[cohort]
+    cohort += 1
+  }
+
+  (cohort, @cohorts[cohort].members.swap_remove(place))
+}
+
+// Returns an age at which a stranger may be the seeker's partner, or none if there's no such age.
+pub fn outsider_age(register: Register, seeker: PersonId, draw: fn() -> u64) -> Int? {
+  customs = register.customs.partners
+  allowed = customs.ages(register.person(seeker).sex.opposite())
+  youngest = max(allowed.youngest, register.age(seeker) - customs.largest_age_gap)
+  oldest = min(allowed.oldest, register.age(seeker) + customs.largest_age_gap)
+  if youngest > oldest { none } else { youngest + below(oldest - youngest + 1, draw) }
+}

@@ -1,0 +1,60 @@
+import families { Ages, Customs, NamingCustoms, PartnerCustoms, Population, Rates }
+import ./helpers { add, add_couple, run, still }
+
+const eager = PartnerCustoms { seeking_chance: 1.0, separation_chance: 0.0, outsiders: :barred }
+
+test "the one man who isn't her brother is always found" (seed: u32) {
+  var world = Population(40, still, Customs { partners: eager })
+  parents = add_couple(edit world, 0)
+  sister = add(edit world, "Ida", :female, 20, parents)
+  for _ in 0..5 { _ = add(edit world, "Hal", :male, 20, parents) }
+  stranger = add(edit world, "Ivo", :male, 8)
+  _ = add(edit world, "Old", :male, 7)
+  _ = run(edit world, 3, seed)
+  expect world.partner(sister) == stranger and world.partnerships().size == 2
+}
+
+test "an outsider comes when nobody inside will do, and only if outsiders are welcome" {
+  is_welcome = each(true, false)
+  partners = PartnerCustoms { ..eager, outsiders: if is_welcome { :welcome(0.0) } else { :barred } }
+  var world = Population(20, still, Customs { partners })
+  woman = add(edit world, "Ida", :female, 0)
+  events = run(edit world, 1)
+  expect events.is_empty() != is_welcome
+  if not is_welcome { return }
+  outsider = world.people()[1]
+  expect events == [:arrived(outsider.id), :partnered(outsider.partnerships[0])]
+  expect world.household_of(woman)?.members == [woman, outsider.id]
+}
+
+test "no outsider comes if no age is both allowed and near enough" {
+  partners = PartnerCustoms {
+    ..eager,
+    outsiders: :welcome(1.0),
+    men: Ages { youngest: 40, oldest: 50 },
+  }
+
+  var world = Population(20, still, Customs { partners })
+  woman = add(edit world, "Ida", :female, 0)
+  expect run(edit world, 7) == []
+  _ = run(edit world, 1)
+  expect world.person(world.partner(woman) else panic("single")).born == -12
+}
+
+test "a widow takes a second partner after the years of waiting" {
+  partners = PartnerCustoms { ..eager, outsiders: :welcome(1.0), years_between: 3 }
+  var world = Population(20, Rates { ..still, male_deaths: [(0, 1.0)] }, Customs { partners })
+  _ = add_couple(edit world, 0)
+  _ = run(edit world, 4)
+  expect world.partnerships().map(couple => couple.began) == [20, 24]
+}
+
+test "a couple who separate live apart, under their own surnames" {
+  partners = PartnerCustoms { ..eager, separation_chance: 1.0 }
+  naming = NamingCustoms { partner_surname: :wife_takes_his }
+  var world = Population(20, still, Customs { partners, naming })
+  couple = add_couple(edit world, 0)
+  expect run(edit world, 1) == [:separated(world.person(couple.mother).partnerships[0])]
+  expect world.person(couple.mother).name.surname == "Moor"
+  expect world.household_of(couple.father)?.members == [couple.father]
+}

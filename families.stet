@@ -10,6 +10,7 @@ import ./core/dice
 import ./core/households { Households }
 import ./core/matchmaking { Singles }
 import ./core/naming
+import ./core/orphans
 import ./core/rates
 import ./core/register { Register }
 import ./core/setup
@@ -68,6 +69,7 @@ pub type Event =
   | arrived(PersonId)
   | partnered(PartnershipId)
   | died(PersonId)
+  | adopted(PersonId)
   | inherited(TitleId, PersonId)
   | extinct(TitleId)
 
@@ -168,6 +170,8 @@ pub fn Population.advance(edit self, draw: fn() -> u64) -> List<Event> {
 
   // Deaths come after births, so that the rate for age 0 applies to this year's newborns.
   @bury(edit events, draw)
+  @adopt_orphans(edit events, draw)
+  @shelter_children()
   pass_titles(edit @titles, @register, edit events)
   events
 }

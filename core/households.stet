@@ -28,6 +28,11 @@ pub fn Households.new() -> Households { Households { all: [], homes: Map() } }
 // Returns none for the dead, and for a newcomer who hasn't been housed yet.
 pub fn Households.home(self, id: PersonId) -> HouseholdId? { @homes.get(id) }
 
+// Whether this person's household has someone who isn't a dependent child.
+pub fn Households.has_guardian(self, register: Register, id: PersonId) -> Bool {
+  @home(id) is some(home) and @all[home].members.any(member => not register.is_dependent(member))
+}
+
 // Starts a household that's headed by the first of these people.
 pub fn Households.found(edit self, register: Register, people: [PersonId]) {
   require people.size > 0

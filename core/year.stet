@@ -87,6 +87,31 @@ fn Population.bury(edit self, edit events: List<Event>, draw: fn() -> u64) {
   @households.remove(@register, dead)
 }
 
+fn Population.adopt_orphans(edit self, edit events: List<Event>, draw: fn() -> u64) {
+  chance = @register.customs.adoption.chance
+  offered = @living.filter(id => @register.is_adoptable(id) and dice.happens(chance, draw))
+  if offered.is_empty() { return }
+
+  couples = orphans.couples_by_age(@register, @living)
+  for child in offered {
+    parents = orphans.choose_parents(@register, child, couples, draw) else continue
+    @register.adopt(child, parents) catch _ { panic("the adoption was allowed") }
+    naming.take_adoptive_surname(edit @register, child, parents)
+    @households.move_in_with(@register, child, parents.mother)
+    events.push(:adopted(child))
+  }
+}
+
+// Children who are left with no adult at home go to live with a relative, if they have one.
+fn Population.shelter_children(edit self) {
+  alone =
+    @living.filter(id => @register.is_dependent(id) and not @households.has_guardian(@register, id))
+  for child in alone {
+    guardian = orphans.guardians(@register, child).first() else continue
+    @households.move_in_with(@register, child, guardian)
+  }
+}
+
 fn pass_titles(edit all: [Title], register: Register, edit events: List<Event>) {
   claim every at, title in all { titles.is_handed_on((old all)[at], title, register) }
 

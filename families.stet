@@ -13,6 +13,7 @@ import ./core/naming
 import ./core/orphans
 import ./core/rates
 import ./core/register { Register }
+import ./core/relation
 import ./core/setup
 import ./core/titles
 import ./core/tree
@@ -56,6 +57,11 @@ pub type HouseholdId = households.HouseholdId
 pub type Title = titles.Title
 pub type TitleId = index of Population.titles
 pub type Tenure = tree.Tenure
+pub type Relation = relation.Relation
+pub type Connection = relation.Connection
+pub type Link = relation.Link
+pub type Tie = relation.Tie
+pub type Kinship = relation.Kinship
 pub type SetupError = setup.SetupError
 pub type Refusal = register.Refusal
 
@@ -211,4 +217,9 @@ pub fn Population.title(self, id: TitleId) -> read Title { @titles[id] }
 // Returns the living people who would inherit a title, next heir first.
 pub fn Population.line_of_succession(self, title: Title) -> List<PersonId> {
   titles.line_of_succession(title, @register)
+}
+
+// Says what `b` is to `a`, whether they're living or dead.
+pub fn Population.relation(self, a: PersonId, b: PersonId) -> Relation {
+  relation.relation(@register, a, b)
 }

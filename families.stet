@@ -17,6 +17,7 @@ import ./core/relation
 import ./core/setup
 import ./core/titles
 import ./core/tree
+import ./core/wording
 
 part core/year
 
@@ -222,4 +223,9 @@ pub fn Population.line_of_succession(self, title: Title) -> List<PersonId> {
 // Says what `b` is to `a`, whether they're living or dead.
 pub fn Population.relation(self, a: PersonId, b: PersonId) -> Relation {
   relation.relation(@register, a, b)
+}
+
+// Says the same in English, as in "half-sister", "wife's uncle" or "second cousin once removed".
+pub fn Population.describe(self, a: PersonId, b: PersonId) -> Text {
+  wording.describe(@register, a, b)
 }

@@ -1,0 +1,252 @@
+// Grows whole histories under generated customs, and checks each rule on what a user can read.
+import families {
+  AdoptionCustoms, Ages, ChildSurname, Customs, Event, HouseholdCustoms, NamingCustoms,
+  PartnerCustoms, PartnerSurname, PersonId, Population, Rates, Residence, Sex, Succession, Ties,
+  Title,
+}
+import random
+import ./helpers { add_couple, run }
+import ./model
+
+type Small = Int where 0 <= it <= 6
+
+data Choices {
+  forbidden_degree: Small,
+  ties: Ties,
+  years_between: Small,
+  is_open: Bool,
+  // Whether people take partners and have children before they come of age.
+  comes_of_age_late: Bool,
+  residence: Residence,
+  crowded_at: Small?,
+  custody: Sex,
+  child_surname: ChildSurname,
+  partner_surname: PartnerSurname,
+}
+
+// Lives are short and eventful, so that a small history has many generations and orphans.
+const hard_times = Rates { births: [(0, 0.45)], deaths: [(0, 0.02), (6, 0.11), (18, 0.4)] }
+
+fn customs_from(choices: Choices) -> Customs {
+  Customs {
+    adult_age: if choices.comes_of_age_late { 9 } else { 5 },
+    mothers: Ages { youngest: 6, oldest: 14 },
+    fathers: Ages { youngest: 7, oldest: 17 },
+    partners: PartnerCustoms {
+      seeking_chance: 0.6,
+      separation_chance: 0.08,
+      outsiders: if choices.is_open { :welcome(0.1) } else { :barred },
+      women: Ages { youngest: 5, oldest: 16 },
+      men: Ages { youngest: 6, oldest: 20 },
+      largest_age_gap: 9,
+      forbidden_degree: choices.forbidden_degree,
+      ties: choices.ties,
+      most_in_a_life: 3,
+      years_between: choices.years_between / 3,
+    },
+    naming: NamingCustoms {
+      child_surname: choices.child_surname,
+      partner_surname: choices.partner_surname,
+    },
+    households: HouseholdCustoms {
+      residence: choices.residence,
+      crowded_at: choices.crowded_at,
+      custody: choices.custody,
+    },
+    adoption: AdoptionCustoms { chance: 0.6, least_age_gap: 3 },
+  }
+}
+
+fn found(customs: Customs, laws: [Succession]) -> Population {
+  var world = Population(0, hard_times, customs)
+  couples = List.filled_by(8, _ => add_couple(edit world, -7))
+  for at, law in laws.first_items(8) {
+    _ = world.add_title(
+      "Title",
+      if at % 2 == 0 { couples[at].father } else { couples[at].mother },
+      law,
+    )
+  }
+
+  world
+}
+
+fn check_people(world: Population, customs: Customs) {
+  for person in world.people() {
+    expect model.lines_up(world, person.id, true).count(line => line.0 == person.id) == 1
+    children =
+      world.people().filter(other => model.parents_of(other).any(link => link.0 == person.id))
+    expect person.children.sorted() == children.map(child => child.id)
+    parents = person.parents else continue
+    for (id, sex, ages) in [
+      (parents.mother, Sex.female, customs.mothers),
+      (parents.father, Sex.male, customs.fathers),
+    ] {
+      parent = world.person(id)
+      expect parent.sex == sex and ages.youngest <= person.born - parent.born <= ages.oldest
+      expect person.born <= (parent.died else world.year())
+    }
+
+    adoption = person.adoption else continue
+    expect adoption.year - person.born < customs.adult_age
+    for id in [parents.mother, parents.father] {
+      expect world.person(id).died is some(year) and year <= adoption.year
+    }
+
+    for id in [adoption.parents.mother, adoption.parents.father] {
+      expect person.born - world.person(id).born >= 3 and world.person(id).died != adoption.year
+    }
+  }
+}
+
+fn check_partnerships(world: Population, customs: PartnerCustoms) {
+  for couple in world.partnerships() {
+    degree = model.degree(world, couple.woman, couple.man, customs.ties is :birth_and_adoption)
+    expect degree is not some(found) or found > customs.forbidden_degree
+    expect (world.person(couple.woman).born - world.person(couple.man).born).abs()
+      <= customs.largest_age_gap
+    for (id, other, ages) in [
+      (couple.woman, couple.man, customs.women),
+      (couple.man, couple.woman, customs.men),
+    ] {
+      expect model.lines_up(world, id, true).all(line => line.0 != other)
+      expect ages.youngest <= couple.began - world.person(id).born <= ages.oldest
+      if world.person(id).died is some(year) {
+        expect couple.ended is some(end) and end.year <= year
+      }
+    }
+  }
+
+  for person in world.people() {
+    own = world.partnerships()
+      .filter(couple => couple.woman == person.id or couple.man == person.id)
+    expect own == person.partnerships.map(id => world.partnership(id)) and own.size <= 3
+    for at in 1..own.size {
+      expect own[at - 1].ended is some(end) and own[at].began >= end.year + customs.years_between
+    }
+  }
+}
+
+fn check_households(world: Population) {
+  living = world.people().filter_map(person => if person.died is none { person.id } else { none })
+  expect world.living() == living
+  expect world.households().flat_map(household => household.members).sorted() == living
+  for household in world.households() {
+    expect household.members.is_empty() == (household.ended_in is not none)
+    if household.head() is some(head) { expect household.members.has(head) }
+    for id in household.members {
+      expect world.household_of(id)?.id == household.id
+      if world.partner(id) is some(partner) { expect household.members.has(partner) }
+    }
+  }
+}
+
+fn check_title(world: Population, before: Title, now: Title) {
+  claimants = model.living_claimants(world, now.succession, now.tenures[0].holder)
+  is_vacant = before.holder() is some(id) and world.person(id).died is not none
+  expect now.holder() == if is_vacant { claimants.first() } else { before.holder() }
+  expect now.extinct_in
+    == if is_vacant and claimants.is_empty() { some(world.year()) } else { before.extinct_in }
+  expect world.line_of_succession(now) == claimants.filter(id => id != now.holder())
+}
+
+fn check_relation(world: Population, a: PersonId, b: PersonId, distance: Int?) {
+  relation = world.relation(a, b)
+  expect (relation is :same_person) == (a == b) and (relation is :unrelated) == (distance is none)
+  expect not world.describe(a, b).is_empty()
+  :related(connection) = relation else return
+  var from = a, length = 0
+  for link in connection.links {
+    match link.tie {
+      :kin(kinship) => {
+        expect model.lines_up(world, from, kinship.is_adoptive)
+          .has((kinship.common_ancestor, kinship.up))
+        expect model.lines_up(world, link.to, kinship.is_adoptive)
+          .has((kinship.common_ancestor, kinship.down))
+        expect kinship.is_adoptive
+          == (model.degree(world, from, link.to, false) != kinship.up + kinship.down)
+        length += kinship.up + kinship.down
+      }
+      :partner(id) => {
+        expect Set.of([world.partnership(id).woman, world.partnership(id).man])
+          == Set.of([from, link.to])
+        length += 1
+      }
+    }
+
+    from = link.to
+  }
+
+  expect from == b and length == distance
+  by_birth = model.degree(world, a, b, false)
+  expect connection.also_by_birth?.degree() == if by_birth == distance { none } else { by_birth }
+}
+
+fn grow_and_check(choices: Choices, laws: [Succession], draw: fn() -> u64) -> List<Event> {
+  customs = customs_from(choices)
+  var world = found(customs, laws), events = List<Event>()
+  while world.year() < 45 and world.people().size < 150 {
+    titles = copy world.titles()
+    events.append(world.advance(draw))
+    check_households(world)
+    for at, title in world.titles() { check_title(world, titles[at], title) }
+  }
+
+  check_people(world, customs)
+  check_partnerships(world, customs.partners)
+  someone = world.people()[world.people().size * 3 / 4].id
+  distances = model.distances(world, someone)
+  for other in world.people() {
+    check_relation(world, someone, other.id, distances.get(other.id))
+  }
+
+  events
+}
+
+test "every rule holds under any customs" (choices: Choices, laws: [Succession; 4], seed: u32) {
+  set_time_limit(120s)
+  var rng = random.new(seed)
+  _ = grow_and_check(choices, laws, () => rng.next())
+}
+
+test "every rule holds for numbers that are far from random" (
+  choices: Choices,
+  law: Succession,
+  numbers: [u64; 5],
+) {
+  set_time_limit(120s)
+  var drawn = 0
+  _ = grow_and_check(choices, [law], () => {
+    drawn += 1
+    numbers[drawn % 5]
+  })
+}
+
+const usual = Choices {
+  forbidden_degree: 4,
+  ties: :birth_and_adoption,
+  years_between: 3,
+  is_open: true,
+  comes_of_age_late: false,
+  residence: :eldest_stays,
+  crowded_at: 6,
+  custody: :female,
+  child_surname: :both,
+  partner_surname: :wife_takes_his,
+}
+
+test "the histories that are checked have every kind of event" {
+  var rng = random.new(1)
+  events = grow_and_check(usual, List.filled(8, Succession {}), () => rng.next())
+  kinds = Set.of(events.map(event => "{event}".cut('(').0.lower_ascii()))
+  expect kinds.keys().sorted()
+    == ["adopted", "arrived", "born", "died", "extinct", "inherited", "partnered", "separated"]
+}
+
+test "the same numbers give the same history, and others give another" {
+  var first = found(customs_from(usual), [Succession {}])
+  var second = copy first, third = copy first
+  events = run(edit first, 40, seed: 1)
+  expect run(edit second, 40, seed: 1) == events and run(edit third, 40, seed: 2) != events
+  expect second.people() == first.people() and second.households() == first.households()
+}

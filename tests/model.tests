@@ -1,0 +1,110 @@
+// Slow, plain versions of the rules. They read only people's parents, dates and partnerships, and
+// call none of the package's logic.
+import families { Person, PersonId, Population, Succession }
+
+// Each parent, and whether the link is by adoption.
+pub fn parents_of(person: Person) -> List<(PersonId, Bool)> {
+  var found = List<(PersonId, Bool)>()
+  if person.parents is some(couple) {
+    found.extend([(couple.mother, false), (couple.father, false)])
+  }
+
+  if person.adoption?.parents is some(couple) {
+    found.extend([(couple.mother, true), (couple.father, true)])
+  }
+
+  found
+}
+
+// The person and every ancestor, once for each line, with the length of that line.
+pub fn lines_up(world: Population, id: PersonId, with_adoption: Bool) -> List<(PersonId, Int)> {
+  var found: List<(PersonId, Int)> = [(id, 0)]
+  for (parent, is_adoptive) in parents_of(world.person(id)) {
+    if is_adoptive and not with_adoption { continue }
+    for (elder, length) in lines_up(world, parent, with_adoption) {
+      found.push((elder, length + 1))
+    }
+  }
+
+  found
+}
+
+pub fn degree(world: Population, a: PersonId, b: PersonId, with_adoption: Bool) -> Int? {
+  above_b = lines_up(world, b, with_adoption)
+  var degrees = List<Int>()
+  for (elder, up) in lines_up(world, a, with_adoption) {
+    for (other, down) in above_b {
+      if elder == other { degrees.push(up + down) }
+    }
+  }
+
+  degrees.min()
+}
+
+// The fewest links of any kind from this person to each other, found by trying every link until
+// none gives a shorter way.
+pub fn distances(world: Population, start: PersonId) -> Map<PersonId, Int> {
+  var links = world.partnerships().map(couple => (couple.woman, couple.man))
+  for person in world.people() {
+    for (parent, _) in parents_of(person) { links.push((person.id, parent)) }
+  }
+
+  var found = Map.of_pairs([(start, 0)]), is_done = false
+  while not is_done {
+    is_done = true
+    for (a, b) in links + links.map(link => (link.1, link.0)) {
+      length = (found.get(a) else continue) + 1
+      if found.get(b) is some(known) and known <= length { continue }
+      found[b] = length
+      is_done = false
+    }
+  }
+
+  found
+}
+
+// Numbers each line of descent as a genealogist does, with a mark for each generation. It also says
+// whether the line has an adoption in it.
+fn lines_down(
+  world: Population,
+  law: Succession,
+  first: PersonId,
+  person: Person,
+) -> List<(List<Int>, Bool)> {
+  if person.id == first { return [([], false)] }
+  if law.sex is :only(sex) and person.sex != sex { return [] }
+  var lines = List<(List<Int>, Bool)>()
+  for (parent, is_adoptive) in parents_of(person) {
+    if is_adoptive and law.adopted is :excluded { continue }
+    for (above, has_adoption) in lines_down(world, law, first, world.person(parent)) {
+      lines.push((above + mark(law, person, is_adoptive), has_adoption or is_adoptive))
+    }
+  }
+
+  lines
+}
+
+fn mark(law: Succession, person: Person, is_adoptive: Bool) -> List<Int> {
+  adoption = if is_adoptive and law.adopted is :after_birth_heirs { 1 } else { 0 }
+  sex = if law.sex == :first(if person.sex is :male { :female } else { :male }) { 1 } else { 0 }
+  if law.order is :youngest_line { return [adoption, sex, -person.born, -Int(person.id)] }
+  [adoption, sex, person.born, Int(person.id)]
+}
+
+// The living who have a claim, in the order of their best lines' numbers.
+pub fn living_claimants(world: Population, law: Succession, first: PersonId) -> List<PersonId> {
+  var numbered = List<(List<Int>, PersonId)>()
+  for person in world.people() {
+    if person.died is not none { continue }
+    lines = lines_down(world, law, first, person)
+    numbers = lines.map(((number, has_adoption)) => if law.order is :eldest_living {
+      mark(law, person, has_adoption)
+    } else {
+      number
+    })
+
+    if numbers.sorted().first() is some(best) { numbered.push((best, person.id)) }
+  }
+
+  numbered.sorted().map(entry => entry.1)
+}

@@ -45,6 +45,76 @@ pub fn declared_order(register: Register, law: Succession, first: PersonId) -> L
   order
 }
 
+// Whether everyone with a claim is dead.
+pub spec fn has_died_out(tree: Tree, law: Succession, first: PersonId) -> Bool {
+  every id: PersonId {
+    every generations: Size {
+      if has_claim(tree, law, first, id, generations) { not tree.is_living(id) }
+    }
+  }
+}
+
+// Returns the first living person in the declared order.
+pub fn first_living(register: Register, law: Succession, first: PersonId) -> PersonId? {
+  claim if declared_order(register, law, first) returns order {
+    result == order.first_where(id => register.tree.is_living(id))
+  }
+
+  claim if result is some(heir) {
+    register.tree.is_living(heir)
+  } else {
+    has_died_out(register.tree, law, first)
+  }
+
+  if law.order is not :eldest_living { return find_in_lines(register, law, first) }
+  declared_order(register, law, first).first_where(id => register.person(id).is_alive())
+}
+
+// Walks as `by_lines` does, but stops at the heir. After many generations, nearly everyone has a
+// claim, and only a few extinct lines come before the heir's.
+fn find_in_lines(register: Register, law: Succession, first: PersonId) -> PersonId? {
+  claim if by_lines(register, law, first) returns order {
+    result == order.first_where(id => register.tree.is_living(id))
+  }
+
+  claim if result is some(heir) {
+    register.tree.is_living(heir)
+  } else {
+    has_died_out(register.tree, law, first)
+  }
+
+  var listed = Set<PersonId>(), waiting: List<PersonId> = [first]
+  spec var passes = 0
+  while waiting.pop() is some(next) {
+    invariant leaves_nobody_out(register.tree, law, first, listed, waiting)
+    invariant every id in listed { not register.tree.is_living(id) }
+    invariant if by_lines(register, law, first) returns _ {
+      identical(listed, by_lines.given(register, law, first).after(passes).listed)
+        and waiting == by_lines.given(register, law, first).after(passes).waiting
+    }
+
+    spec passes += 1
+    if listed.has(next) { continue }
+    if register.person(next).is_alive() {
+      prove if by_lines(register, law, first) returns _ {
+        every later in passes..by_lines.given(register, law, first).passes() + 1 {
+          (listed.keys() + [next]).is_prefix_of(
+            by_lines.given(register, law, first).after(later).listed.keys()
+          )
+        }
+      }
+
+      return next
+    }
+
+    listed.add(next)
+    waiting.extend(heirs(register, law, next).reversed())
+  }
+
+  proof has_every_claimant(register.tree, law, first, listed)
+  none
+}
+
 // Lists each person before their descendants, and those before the person's next sibling. Someone
 // who descends by several lines takes the best of their places.
 fn by_lines(register: Register, law: Succession, first: PersonId) -> List<PersonId> {

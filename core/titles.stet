@@ -1,7 +1,7 @@
 // Titles, and how they change hands.
 import ./customs { Succession }
 import ./register { Register }
-import ./succession { declared_order, has_claim }
+import ./succession { declared_order, first_living, has_died_out }
 import ./tree { PersonId, Tenure }
 
 pub data Title {
@@ -38,36 +38,29 @@ pub spec fn is_handed_on(before: Title, after: Title, register: Register) -> Boo
     return after == before
   }
 
-  order = declared_order(register, before.succession, before.tenures[0].holder)
-  after.name == before.name
-    and after.succession == before.succession
-    and match order.find_where(id => register.tree.is_living(id)) {
-      some(at) => after.extinct_in is none
-        and after.tenures == before.tenures + [Tenure { holder: order[at], since: register.year }]
-      none => after.extinct_in == register.year and after.tenures == before.tenures
-    }
+  if declared_order(register, before.succession, before.tenures[0].holder) returns order {
+    after.name == before.name
+      and after.succession == before.succession
+      and match order.first_where(id => register.tree.is_living(id)) {
+        some(holder) => after.extinct_in is none
+          and after.tenures == before.tenures + [Tenure { holder, since: register.year }]
+        none => after.extinct_in == register.year and after.tenures == before.tenures
+      }
+  }
 }
 
 pub fn fill_vacancy(edit title: Title, register: Register) {
-  spec tree = register.tree
-  spec first = (old title).tenures[0].holder
-
   require is_vacant(title, register)
   claim is_handed_on(old title, title, register)
 
   // Whatever the order, no title is held by the dead, or dies out while someone with a claim lives.
-  claim if title.holder() is some(holder) { tree.is_living(holder) }
-
-  claim if title.extinct_in is not none {
-    every id: PersonId {
-      every generations: Size {
-        if has_claim(tree, title.succession, first, id, generations) { not tree.is_living(id) }
-      }
-    }
+  claim if title.holder() is some(holder) {
+    register.tree.is_living(holder)
+  } else {
+    has_died_out(register.tree, title.succession, title.first_holder())
   }
 
-  claimants = declared_order(register, title.succession, title.first_holder())
-  if claimants.first_where(id => register.person(id).is_alive()) is some(heir) {
+  if first_living(register, title.succession, title.first_holder()) is some(heir) {
     title.tenures.push(Tenure { holder: heir, since: register.year })
   } else {
     title.extinct_in = register.year

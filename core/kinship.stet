@@ -121,3 +121,37 @@ pub fn is_descendant(tree: Tree, younger: PersonId, elder: PersonId) -> Bool {
   search = Search { start: younger, ties: :birth_and_adoption, born_since: tree.people[elder].born }
   ancestors(tree, search).has(elder)
 }
+
+// Marks everyone who is kin of this degree or closer. It only speeds up a search for a partner, and
+// never decides that two people may be partners.
+pub fn kin_within(
+  tree: Tree,
+  start: PersonId,
+  degree: Size,
+  ties: Ties,
+) -> SideTable<PersonId, Bool> {
+  proved require tree.is_ordered()
+
+  above = ancestors(tree, Search { start, ties, most_generations: degree })
+  var is_kin = SideTable<PersonId, Bool>.filled(tree.people, false), nearer = List<PersonId>()
+  for distance in 0..=degree {
+    // Those at this distance are ancestors, or children of those who are one link nearer.
+    var found = above.filter_map((id, up) => if up == distance { id } else { none })
+    for id in found { is_kin[id] = true }
+    for parent in nearer {
+      for child in tree.people[parent].children {
+        if is_kin[child] or (ties is :birth and not tree.people[child].was_born_to(parent)) {
+          continue
+        }
+
+        is_kin[child] = true
+        found.push(child)
+      }
+    }
+
+    if found.is_empty() { break }
+    nearer = found
+  }
+
+  is_kin
+}

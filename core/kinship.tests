@@ -1,7 +1,7 @@
 import ./customs { Customs }
 import ./helpers { child, founder, orphan, strangers }
 import ./register { Register }
-import ./tree { Parents }
+import ./tree { Adoption, Name, Parents, Person }
 
 // Adds a line of sons below this man, each by a stranger, and returns the last.
 fn descendant(edit register: Register, man: PersonId, generations: Int) -> PersonId {
@@ -18,8 +18,8 @@ fn descendant(edit register: Register, man: PersonId, generations: Int) -> Perso
 test "the degree is the number of links up to a common ancestor and down again" {
   var register = Register(Customs {}, 1000)
   root = founder(edit register, :male, 0)
-  up = each(0..4)
-  down = each(1..4)
+  up = each(0..8)
+  down = each(1..8)
   a = descendant(edit register, root, up)
   b = descendant(edit register, root, down)
   expect is_kin_within(register.tree, a, b, up + down, :birth)
@@ -50,4 +50,39 @@ test "an ancestor is visited once, though 2^99 lines lead there" {
 
   found = ancestors(register.tree, Search { start: parents.mother, ties: :birth })
   expect found.size == 201 and found.get(first.father) == 100
+}
+
+// Each step adds a child to two earlier people, and may have another couple adopt that child.
+test "marking someone's kin agrees with asking about each person" (
+  steps: List<([u8; 4], Bool)>,
+  start: u8,
+  degree: u8,
+  ties: Ties,
+) {
+  var register = Register(Customs {}, 0)
+  _ = strangers(edit register, 0)
+  var tree = copy register.tree
+  for (picks, is_adopted) in steps {
+    id = PersonId(tree.people.size)
+    elders = picks.map(pick => PersonId(Int(pick) % Int(id)))
+    adoption = Adoption { parents: Parents { mother: elders[2], father: elders[3] }, year: 0 }
+    tree.people.push(Person {
+      id,
+      name: Name("", ""),
+      sex: :male,
+      born: Int(id),
+      parents: Parents { mother: elders[0], father: elders[1] },
+      adoption: if is_adopted { adoption } else { none },
+    })
+
+    for parent in tree.people[id].all_parents(:birth_and_adoption) {
+      tree.people[parent].children.push(id)
+    }
+  }
+
+  seeker = PersonId(Int(start) % tree.people.size)
+  is_kin = kin_within(tree, seeker, degree % 7, ties)
+  for person in tree.people {
+    expect is_kin[person.id] == is_kin_within(tree, seeker, person.id, degree % 7, ties)
+  }
 }

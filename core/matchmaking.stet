@@ -1,7 +1,12 @@
 // Finds partners for those who seek one.
 import ./dice { below }
+import ./kinship { kin_within }
 import ./register { Register }
 import ./tree { PersonId, Sex }
+
+// Under a strict custom nearly everyone is kin. After this many refusals, it's quicker to mark all
+// of a seeker's kin than to go on comparing ancestors. The choice of partner is the same.
+const refusals_before_marking = 8
 
 type Cohort { sex: Sex, born: Int, members: List<PersonId> }
 
@@ -28,12 +33,19 @@ pub fn Singles.take_match(
   seeker: PersonId,
   draw: fn() -> u64,
 ) -> PersonId? {
-  var kin = List<(Int, PersonId)>(), found: PersonId? = none
+  customs = register.customs.partners
+  var kin = List<(Int, PersonId)>()
+  var marks: SideTable<PersonId, Bool>? = none
+  var found: PersonId? = none
   while found is none and @take_any(register, seeker, draw) is some((cohort, candidate)) {
     // Someone who found a partner by seeking is still listed, and is dropped here.
     if not register.is_free(candidate) { continue }
-    if register.are_too_close(seeker, candidate) {
+    is_marked = marks is some(is_kin) and is_kin[candidate]
+    if is_marked or register.are_too_close(seeker, candidate) {
       kin.push((cohort, candidate))
+      if kin.size == refusals_before_marking {
+        marks = kin_within(register.tree, seeker, customs.forbidden_degree, customs.ties)
+      }
     } else {
       found = candidate
     }

@@ -7,7 +7,7 @@ test "the one man who isn't her brother is always found" (seed: u32) {
   var world = Population(40, still, Customs { partners: eager })
   parents = add_couple(edit world, 0)
   sister = add(edit world, "Ida", :female, 20, parents)
-  for _ in 0..5 { _ = add(edit world, "Hal", :male, 20, parents) }
+  for _ in 0..20 { _ = add(edit world, "Hal", :male, 20, parents) }
   stranger = add(edit world, "Ivo", :male, 8)
   _ = add(edit world, "Old", :male, 7)
   _ = run(edit world, 3, seed)

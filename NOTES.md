@@ -16,3 +16,31 @@
 5. A vacant title goes to the first living person in the declared order, or is recorded as extinct.
 6. Every living person is in exactly one household, and the dead are in none.
 7. The same founders, rates, customs and random numbers give the same history.
+
+## Other rules that a user would notice
+- A year goes in this order: births, separations, new partnerships, deaths, adoptions, new homes
+  for children left alone, and then titles.
+- An age is the year minus the year of birth. Of two born in one year, the first recorded is elder.
+- A woman has at most one child in a year, and no child is born after its father's death.
+- A founder's parents have to be alive when the founder is added, but needn't be partners.
+- A seeker's partner is picked evenly from all the single people whom the customs allow.
+- An outsider arrives with no kin, at any age that's allowed and within the age gap.
+- Parents pass on their own surnames, and never one taken from a partner. A taken surname is given
+  up at a separation, and kept by a widow or widower.
+- A child isn't given a living sibling's name while the list has another.
+- Only a minor whose birth parents have both died, and who has had no partner or child, is adopted,
+  and only once. Adopters are an adult couple. The child takes their surname and home, and keeps
+  all kinship and claims by birth.
+- Children left with no adult at home move in with a parent, sibling, grandparent, aunt or uncle, in
+  that order. With none of those, they stay, and the eldest heads the household.
+- A household passes to its head's widow or widower, then to their eldest adult child at home, and
+  then to its eldest member. It keeps its founder's surname, and ends when it's empty.
+- A founder with no parents starts a household, which ends if they move in with a partner.
+- Minor children move with a parent who takes a new partner. At a separation, the partner who came
+  to the household later is the one who leaves.
+- Someone who descends from a title's first holder by several lines takes the best of their places.
+  Being adopted counts against an heir before their sex does.
+- A holder is never displaced by a later birth, a minor may hold a title, and one person may hold
+  several. An extinct title stays extinct.
+- `describe` uses no in-law or step word across a separation, and no step word for a child who
+  wasn't alive during the partnership.

@@ -1,4 +1,112 @@
 # families
 
 Grows a fictional population through partnerships, births and deaths under your customs, passing
-down names, households and titles.
+down names, households and titles. It's for strategy games and genealogy software that need large
+families who never existed.
+
+Add it to a Stet project with `stet add PATH/TO/families local/families`, and then:
+
+```stet
+import local/families { Customs, Founder, Population, Rates, Succession }
+import random
+
+fn main() {
+  // Each pair is an age, and the chance in each year from that age on.
+  rates = Rates {
+    births: [(18, 0.27), (35, 0.1)],
+    deaths: [(0, 0.15), (1, 0.01), (60, 0.06), (80, 0.3)],
+  }
+
+  var world = Population(1200, rates, Customs { succession: Succession { sex: :first(:male) } })
+  king = world.add_founder(Founder { given_name: "Hugh", surname: "Vale", sex: :male, born: 1178 })
+  queen = world.add_founder(Founder { given_name: "Ada", surname: "Moor", sex: :female, born: 1180 })
+  _ = world.add_partnership(king, queen)
+  crown = world.add_title("The Crown", king)
+
+  var rng = random.new(1)
+  for _ in 0..150 { _ = world.advance(() => rng.next()) }
+
+  for tenure in world.title(crown).tenures {
+    holder = world.person(tenure.holder)
+    Console.print("{tenure.since}: {holder.name}, {world.describe(king, holder.id)}")
+  }
+}
+```
+```text
+1200: Hugh Vale, self
+1258: Hugh Vale, son
+1287: Nell Vale, granddaughter
+1298: Alban Brook, great-grandson
+1330: Osric Brook, great-great-grandson
+```
+
+demo/main.stet is a longer program, with founding families, two titles and their heirs. Build it
+with `stet build demo/main.stet -o tmp/demo`, and run `tmp/demo 2` for the history with seed 2.
+
+## A population's calls
+
+| Call | What it does |
+|-|-|
+| `Population(year, rates, customs)` | Starts with nobody. It fails with a `SetupError` if, say, a list of names is empty. |
+| `add_founder`, `add_partnership`, `add_title` | Add to it, in any year. They fail with a `Refusal`, and change nothing, if the customs forbid it. |
+| `advance(draw)` | Lives through one year, and returns its `Event`s. Each call of `draw` must give **64** random bits. |
+| `set_rates(rates)` | Changes the rates, as for a plague. The customs never change. |
+| `people()`, `living()`, `person(id)` | People, with their names, dates, parents, adoption, children and partnerships. |
+| `partnerships()`, `partnership(id)`, `partner(id)` | Who was with whom, and when and how it ended. |
+| `households()`, `household_of(id)` | Households, with their members and everyone who has headed them. |
+| `titles()`, `title(id)`, `line_of_succession(title)` | Titles with their holders, and the living heirs in order. |
+| `describe(a, b)` | What b is to a: "half-sister", "stepson", "wife's uncle", "husband, and third cousin once removed". |
+| `relation(a, b)` | The same as data, to word or draw in your own way. |
+
+Use an id only with the population that gave it out.
+
+## Customs
+
+Every custom has a default, and core/customs.stet explains each one.
+
+| Field of `Customs` | What it sets |
+|-|-|
+| `mothers`, `fathers`, `adult_age` | The ages allowed at a child's birth, and when a child comes of age. |
+| `partners` | Ages, the age gap, the forbidden degree of kinship, second partnerships, separations, and partners from outside. |
+| `naming` | Lists of names, naming after elders, and whether a surname is the father's, the mother's, both or a patronymic. |
+| `households` | Where a couple lives, when a household splits, and who keeps the children. |
+| `adoption` | How likely an orphan is to be adopted, and how much older the new parents are. |
+| `succession` | Primogeniture, ultimogeniture or seniority, a preference for one sex, and the place of adopted heirs. A title may have its own. |
+
+## Size
+
+Nothing caps the population, so rates with more births than deaths grow it without end. A year's
+time goes by the number who are alive. On one core, 500 years with 290,000 people in all took 5 s,
+with or without 500 titles. With 3 million people they took 70 s and 1.1 GB, and `describe` then took
+about a second for two people picked at random. Two customs cost more:
+- A forbidden degree so high that nearly everyone is kin makes each seeker look through them all.
+  250 years with 60,000 people took 0.5 s at degree 4, 1 s at degree 8 and 13 s at degree 14.
+- Seniority looks at every descendant of the first holder at each vacancy, as
+  `line_of_succession` does for any title.
+
+## What's proved
+
+For any founders, rates, customs and random numbers:
+- Nobody is their own ancestor, by birth or by adoption.
+- Every child's mother and father were alive, and of the allowed ages, in the year of the birth.
+- No partners are kin of a forbidden degree, and neither is the other's ancestor. That stays true
+  through later births and adoptions.
+- Nobody is in two partnerships at once, and no partnership goes on after a partner's death.
+- After each year, a title whose holder has died has gone to the first living person in the declared
+  order, or is recorded as extinct if there's none. Other titles are unchanged.
+- The declared order leaves out nobody who has a claim, so no title dies out while one of them lives.
+
+The first four hold because each birth, adoption and partnership is checked as it's recorded. What's
+proved is that those checks are enough, and that no other change undoes them.
+
+## What's only tested
+
+Whole histories are grown under generated customs, and these are compared with plain models or rules:
+- The declared order ranks people as the customs say, and has nobody without a claim.
+- Every living person is in exactly one household, with their partner, and the dead are in none.
+- The ages, age gaps and waiting times for partnerships and adoptions are kept.
+- `relation` finds a shortest way between two people, and their nearest kinship by birth.
+
+Examples test that allowed births, partnerships and adoptions do happen, that births and deaths come
+at the given rates, and that the same numbers give the same history. They also cover names, where
+people live, who heads a household, and the English of `describe`.

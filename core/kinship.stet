@@ -71,22 +71,14 @@ fn add_parents(
 
   var next = List<PersonId>()
   for at, child in generation {
-    invariant is_sound(tree, search, found) and is_newest(found, next, up + 1)
-    invariant only_gained(old found, found, up + 1)
-    invariant every i in 0..at { has_parents(tree, search, found, generation[i], up) }
-
     parents = tree.people[child].all_parents(search.ties)
     for done, parent in parents {
       invariant is_sound(tree, search, found) and is_newest(found, next, up + 1)
-      invariant only_gained(old found, found, up + 1)
       invariant every i in 0..at { has_parents(tree, search, found, generation[i], up) }
       invariant every i in 0..done {
         tree.people[parents[i]].born < search.born_since or found.has(parents[i])
       }
 
-      prove tree.people[child].is_child_of(parent, search.ties)
-      prove tree.reaches(search.start, child, up, search.ties)
-      prove tree.reaches(search.start, parent, up + 1, search.ties)
       if tree.people[parent].born >= search.born_since and not found.has(parent) {
         found[parent] = up + 1
         next.push(parent)

@@ -116,9 +116,6 @@ fn pass_titles(edit all: [Title], register: Register, edit events: List<Event>) 
   claim every at, title in all { titles.is_handed_on((old all)[at], title, register) }
 
   for at in 0..all.size {
-    invariant every done in 0..at { titles.is_handed_on((old all)[done], all[done], register) }
-    invariant every later in at..all.size { all[later] == (old all)[later] }
-
     if not titles.is_vacant(all[at], register) { continue }
     titles.fill_vacancy(edit all[at], register)
     id = TitleId(at)

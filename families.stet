@@ -155,6 +155,19 @@ pub fn Population.add_title(
   holder: PersonId,
   succession: Succession? = none,
 ) -> TitleId fails Refusal {
+  claim fails == not @register.tree.is_living(holder)
+  claim if succeeds {
+    Int(result) == old @titles.size
+      and @titles
+        == old @titles + [
+          Title {
+            name,
+            succession: succession else @register.customs.succession,
+            tenures: [Tenure { holder, since: @register.year }],
+          },
+        ]
+  }
+
   if not @person(holder).is_alive() { fail :dead }
   tenures: List<Tenure> = [Tenure { holder, since: @year() }]
   @titles.push(Title { name, succession: succession else @register.customs.succession, tenures })

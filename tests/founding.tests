@@ -17,6 +17,20 @@ test "a founding family shares a household, and its children are in line for a t
   expect world.line_of_succession(world.title(earldom)) == [son]
 }
 
+test "a title follows the customs' succession, unless it's given its own" {
+  sons_first = Succession { sex: :first(:male) }
+  var world = Population(1200, still, Customs { succession: sons_first })
+  parents = add_couple(edit world, 1170)
+  daughter = add(edit world, "Ida", :female, 1192, parents)
+  son = add(edit world, "Hal", :male, 1195, parents)
+  crown = world.add_title("Crown", parents.father)
+  earldom = world.add_title("Earldom", parents.father, Succession {})
+
+  expect world.title(crown).succession == sons_first
+  expect world.line_of_succession(world.title(crown)) == [son, daughter]
+  expect world.line_of_succession(world.title(earldom)) == [daughter, son]
+}
+
 test "founders are held to the customs, and a refusal adds nothing" {
   var world = Population(1200, still)
   parents = add_couple(edit world, 1160)

@@ -7,6 +7,9 @@
   forbidden whatever the customs say.
 - It doesn't say who is in a title's "declared order". Here it's the descendants of the first
   holder, ranked by a rule that the user declares.
+- An outsider's age is picked evenly from those that the customs allow. So customs that limit neither
+  a partner's age nor the age gap bring outsiders who are millions of years old. Should the death
+  rates limit that age too?
 
 ## Rules that must always hold
 1. Nobody is their own ancestor, by birth or by adoption.
@@ -24,7 +27,8 @@
 - A woman has at most one child in a year, and no child is born after its father's death.
 - A founder's parents have to be alive when the founder is added, but needn't be partners.
 - A seeker's partner is picked evenly from all the single people whom the customs allow.
-- An outsider arrives with no kin, at any age that's allowed and within the age gap.
+- An outsider arrives with no kin, at any age that's allowed and within the age gap, but is never
+  born before the year -2^31, which is the earliest that a founder can have.
 - Parents pass on their own surnames, and never one taken from a partner. A taken surname is given
   up at a separation, and kept by a widow or widower.
 - A child isn't given a living sibling's name while the list has another.

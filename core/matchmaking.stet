@@ -8,6 +8,10 @@ import ./tree { PersonId, Sex }
 // of a seeker's kin than to go on comparing ancestors. The choice of partner is the same.
 const refusals_before_marking = 8
 
+// No outsider is born earlier than a founder can be. Under customs that set no limit, each could
+// otherwise be older than the last, until an age overflowed.
+const earliest_birth = Int(i32.min_value())
+
 type Cohort { sex: Sex, born: Int, members: List<PersonId> }
 
 // Those who were free at the start of the year's matchmaking. They're grouped by sex and year of
@@ -88,6 +92,7 @@ pub fn outsider_age(register: Register, seeker: PersonId, draw: fn() -> u64) -> 
   customs = register.customs.partners
   allowed = customs.ages(register.person(seeker).sex.opposite())
   youngest = max(allowed.youngest, register.age(seeker) - customs.largest_age_gap)
-  oldest = min(allowed.oldest, register.age(seeker) + customs.largest_age_gap)
+  oldest_allowed = min(allowed.oldest, register.age(seeker) + customs.largest_age_gap)
+  oldest = min(oldest_allowed, register.year - earliest_birth)
   if youngest > oldest { none } else { youngest + below(oldest - youngest + 1, draw) }
 }

@@ -41,6 +41,25 @@ test "no outsider comes if no age is both allowed and near enough" {
   expect world.person(world.partner(woman) else panic("single")).born == -12
 }
 
+test "an outsider comes under customs that set no limit on ages" {
+  any_adult = Ages { youngest: 18, oldest: each(1 << 62, Int.max_value()) }
+  partners = PartnerCustoms {
+    ..eager,
+    outsiders: :welcome(1.0),
+    separation_chance: 1.0,
+    women: any_adult,
+    men: any_adult,
+    largest_age_gap: 1 << 56,
+  }
+
+  // Each outsider is as old as can be, and after a separation seeks another.
+  var world = Population(20, still, Customs { partners })
+  woman = add(edit world, "Ida", :female, 0)
+  for _ in 0..6 { _ = world.advance(() => u64.max_value()) }
+  expect world.person(woman).partnerships.size == 3
+  expect world.people()[1..].all(outsider => outsider.born == i32.min_value())
+}
+
 test "a widow takes a second partner after the years of waiting" {
   partners = PartnerCustoms { ..eager, outsiders: :welcome(1.0), years_between: 3 }
   var world = Population(20, Rates { ..still, male_deaths: [(0, 1.0)] }, Customs { partners })

@@ -12,6 +12,9 @@ pub const settled = Customs {
   partners: PartnerCustoms { seeking_chance: 0.0, separation_chance: 0.0 },
 }
 
+// Everyone who is single seeks a partner, and only within the population.
+pub const eager = PartnerCustoms { seeking_chance: 1.0, separation_chance: 0.0, outsiders: :barred }
+
 pub fn add(
   edit world: Population,
   given_name: Str,

@@ -1,7 +1,5 @@
 import families { Ages, Customs, NamingCustoms, PartnerCustoms, Population, Rates }
-import ./helpers { add, add_couple, run, still }
-
-const eager = PartnerCustoms { seeking_chance: 1.0, separation_chance: 0.0, outsiders: :barred }
+import ./helpers { add, add_couple, eager, run, still }
 
 test "the one man who isn't her brother is always found" (seed: u32) {
   var world = Population(40, still, Customs { partners: eager })

@@ -24,7 +24,8 @@
 - A year goes in this order: births, separations, new partnerships, deaths, adoptions, new homes
   for children left alone, and then titles.
 - An age is the year minus the year of birth. Of two born in one year, the first recorded is elder.
-- A woman has at most one child in a year, and no child is born after its father's death.
+- `advance` gives a woman at most one child in a year, but founders may be twins. No child is born
+  after its father's death.
 - A founder's parents have to be alive when the founder is added, but needn't be partners.
 - A seeker's partner is picked evenly from all the single people whom the customs allow.
 - An outsider arrives with no kin, at any age that's allowed and within the age gap, but is never

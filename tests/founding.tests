@@ -43,6 +43,14 @@ test "founders are held to the customs, and a refusal adds nothing" {
   expect world.people().size == 4 and world.living().size == 4 and world.partnerships().size == 1
 }
 
+test "founders may be twins, and the first recorded is the elder" {
+  var world = Population(1200, still)
+  parents = add_couple(edit world, 1170)
+  twins = ["Hal", "Ivo"].map(name => add(edit world, name, :male, 1200, parents))
+  crown = world.add_title("Crown", parents.father)
+  expect world.line_of_succession(world.title(crown)) == twins
+}
+
 test "rates and customs with no clear meaning are refused" {
   unordered = Rates { births: [], deaths: [(5, 0.1), (each(4, 5), 0.2)] }
   backward = Customs { mothers: Ages { youngest: 40, oldest: 20 } }

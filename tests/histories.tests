@@ -1,10 +1,10 @@
 // Grows whole histories under generated customs, and checks each rule on what a user can read.
 import families {
   AdoptionCustoms, Ages, ChildSurname, Customs, Event, HouseholdCustoms, NamingCustoms,
-  PartnerCustoms, PartnerSurname, PersonId, Population, Rates, Residence, Sex, Succession, Ties,
-  Title,
+  PartnerCustoms, PartnerSurname, PersonId, Population, Residence, Sex, Succession, Ties, Title,
 }
 import random
+import ./changes { Change, hard_times }
 import ./helpers { add_couple, run }
 import ./model
 
@@ -15,6 +15,8 @@ data Choices {
   ties: Ties,
   years_between: Small,
   is_open: Bool,
+  // Whether few people seek a partner, which leaves singles for the user to match.
+  is_shy: Bool,
   // Whether people take partners and have children before they come of age.
   comes_of_age_late: Bool,
   residence: Residence,
@@ -22,10 +24,8 @@ data Choices {
   custody: Sex,
   child_surname: ChildSurname,
   partner_surname: PartnerSurname,
+  succession: Succession,
 }
-
-// Lives are short and eventful, so that a small history has many generations and orphans.
-const hard_times = Rates { births: [(0, 0.45)], deaths: [(0, 0.02), (6, 0.11), (18, 0.4)] }
 
 fn customs_from(choices: Choices) -> Customs {
   Customs {
@@ -33,7 +33,7 @@ fn customs_from(choices: Choices) -> Customs {
     mothers: Ages { youngest: 6, oldest: 14 },
     fathers: Ages { youngest: 7, oldest: 17 },
     partners: PartnerCustoms {
-      seeking_chance: 0.6,
+      seeking_chance: if choices.is_shy { 0.15 } else { 0.6 },
       separation_chance: 0.08,
       outsiders: if choices.is_open { :welcome(0.1) } else { :barred },
       women: Ages { youngest: 5, oldest: 16 },
@@ -54,6 +54,7 @@ fn customs_from(choices: Choices) -> Customs {
       custody: choices.custody,
     },
     adoption: AdoptionCustoms { chance: 0.6, least_age_gap: 3 },
+    succession: choices.succession,
   }
 }
 
@@ -182,10 +183,21 @@ fn check_relation(world: Population, a: PersonId, b: PersonId, distance: Int?) {
   expect connection.also_by_birth?.degree() == if by_birth == distance { none } else { by_birth }
 }
 
-fn grow_and_check(choices: Choices, laws: [Succession], draw: fn() -> u64) -> List<Event> {
+// One of the changes is made before each year, over and over.
+fn grow_and_check(
+  choices: Choices,
+  laws: [Succession],
+  to_make: [Change],
+  draw: fn() -> u64,
+) -> List<Event> {
   customs = customs_from(choices)
   var world = found(customs, laws), events = List<Event>()
   while world.year() < 45 and world.people().size < 150 {
+    if not to_make.is_empty() {
+      _ = changes.make(edit world, customs, to_make[world.year() % to_make.size])
+      check_households(world)
+    }
+
     titles = copy world.titles()
     events.append(world.advance(draw))
     check_households(world)
@@ -206,7 +218,17 @@ fn grow_and_check(choices: Choices, laws: [Succession], draw: fn() -> u64) -> Li
 test "every rule holds under any customs" (choices: Choices, laws: [Succession; 4], seed: u32) {
   set_time_limit(120s)
   var rng = random.new(seed)
-  _ = grow_and_check(choices, laws, () => rng.next())
+  _ = grow_and_check(choices, laws, [], () => rng.next())
+}
+
+test "every rule holds when the user adds to a history, or changes its rates" (
+  choices: Choices,
+  to_make: [Change; 7],
+  seed: u32,
+) {
+  set_time_limit(120s)
+  var rng = random.new(seed)
+  _ = grow_and_check(choices, [], to_make, () => rng.next())
 }
 
 test "every rule holds for numbers that are far from random" (
@@ -216,7 +238,7 @@ test "every rule holds for numbers that are far from random" (
 ) {
   set_time_limit(120s)
   var drawn = 0
-  _ = grow_and_check(choices, [law], () => {
+  _ = grow_and_check(choices, [law], [], () => {
     drawn += 1
     numbers[drawn % 5]
   })
@@ -227,20 +249,40 @@ const usual = Choices {
   ties: :birth_and_adoption,
   years_between: 3,
   is_open: true,
+  is_shy: false,
   comes_of_age_late: false,
   residence: :eldest_stays,
   crowded_at: 6,
   custody: :female,
   child_surname: :both,
   partner_surname: :wife_takes_his,
+  succession: Succession {},
 }
 
 test "the histories that are checked have every kind of event" {
   var rng = random.new(1)
-  events = grow_and_check(usual, List.filled(8, Succession {}), () => rng.next())
+  events = grow_and_check(usual, List.filled(8, Succession {}), [], () => rng.next())
   kinds = Set.of(events.map(event => "{event}".cut('(').0.lower_ascii()))
   expect kinds.keys().sorted()
     == ["adopted", "arrived", "born", "died", "extinct", "inherited", "partnered", "separated"]
+}
+
+test "the changes that are checked are both accepted and refused, long after the first year" {
+  customs = customs_from(Choices { ..usual, is_shy: true })
+  var world = found(customs, []), accepted = 0
+  _ = run(edit world, 10)
+  kind = each(0..3)
+  for number in u8(0)..32 {
+    _ = run(edit world, 1, number)
+    kinds: [Change; 3] = [
+      :child(:male, 0, number, number),
+      :partnership(number, number),
+      :title(number, none),
+    ]
+    if changes.make(edit world, customs, kinds[kind]) { accepted += 1 }
+  }
+
+  expect 4 <= accepted < 32
 }
 
 test "the same numbers give the same history, and others give another" {

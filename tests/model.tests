@@ -1,6 +1,6 @@
 // Slow, plain versions of the rules. They read only people's parents, dates and partnerships, and
 // call none of the package's logic.
-import families { Person, PersonId, Population, Succession }
+import families { Customs, Parents, PartnerCustoms, Person, PersonId, Population, Succession }
 
 // Each parent, and whether the link is by adoption.
 pub fn parents_of(person: Person) -> List<(PersonId, Bool)> {
@@ -39,6 +39,41 @@ pub fn degree(world: Population, a: PersonId, b: PersonId, with_adoption: Bool) 
   }
 
   degrees.min()
+}
+
+pub fn may_have_child(world: Population, customs: Customs, parents: Parents, born: Int) -> Bool {
+  mother = world.person(parents.mother)
+  father = world.person(parents.father)
+  (mother.sex is :female and mother.died is none and father.sex is :male and father.died is none)
+    and max(customs.mothers.youngest, 1) <= born - mother.born <= customs.mothers.oldest
+    and max(customs.fathers.youngest, 1) <= born - father.born <= customs.fathers.oldest
+}
+
+pub fn is_free(world: Population, customs: PartnerCustoms, person: Person) -> Bool {
+  ages = if person.sex is :female { customs.women } else { customs.men }
+  own = world.partnerships().filter(couple => couple.woman == person.id or couple.man == person.id)
+  person.died is none
+    and ages.youngest <= world.year() - person.born <= ages.oldest
+    and (customs.most_in_a_life is not some(most) or own.size < most)
+    and own.all(
+      couple => couple.ended is some(end) and end.year + customs.years_between <= world.year()
+    )
+}
+
+pub fn may_be_partners(
+  world: Population,
+  customs: PartnerCustoms,
+  a: PersonId,
+  b: PersonId,
+) -> Bool {
+  world.person(a).sex != world.person(b).sex
+    and is_free(world, customs, world.person(a))
+    and is_free(world, customs, world.person(b))
+    and (world.person(a).born - world.person(b).born).abs() <= customs.largest_age_gap
+    and lines_up(world, a, true).all(line => line.0 != b)
+    and lines_up(world, b, true).all(line => line.0 != a)
+    and (degree(world, a, b, customs.ties is :birth_and_adoption) is not some(found)
+      or found > customs.forbidden_degree)
 }
 
 // The fewest links of any kind from this person to each other, found by trying every link until

@@ -1,0 +1,125 @@
+// What a user may do between two years of a history. Each change is accepted or refused as a plain
+// model says.
+import families { Customs, Founder, Parents, Person, PersonId, Population, Rates, Sex, Succession }
+import ./model
+
+// Lives are short and eventful, so that a small history has many generations and orphans.
+pub const hard_times = Rates { births: [(0, 0.45)], deaths: [(0, 0.02), (6, 0.11), (18, 0.4)] }
+
+pub type Times = hard | fertile | plague | war
+
+fn rates_in(times: Times) -> Rates {
+  match times {
+    :hard => hard_times
+    :fertile => Rates { births: [(0, 1.0)], deaths: [] }
+    :plague => Rates { ..hard_times, deaths: [(0, 0.1), (7, 0.6)] }
+    :war => Rates { ..hard_times, male_deaths: [(0, 0.0), (8, 1.0)] }
+  }
+}
+
+// An age of -1 is a birth that's still to come.
+pub type Age = Int where -1 <= it <= 12
+
+// Each u8 picks a person.
+pub type Change =
+  | stranger(Sex, Age)
+  | child(Sex, Age, u8, u8)
+  | partnership(u8, u8)
+  | title(u8, Succession?)
+  | rates(Times)
+
+// Most numbers pick one of the likely people, so that many changes are accepted.
+fn pick(world: Population, number: u8, is_likely: fn(Person) -> Bool) -> PersonId {
+  likely = world.people().filter(person => person.died is none and is_likely(person))
+  people = if number % 8 == 7 or likely.is_empty() { world.people() } else { likely[..] }
+  people[Int(number) % people.size].id
+}
+
+// Returns whether the change was accepted.
+pub fn make(edit world: Population, customs: Customs, change: Change) -> Bool {
+  before = copy world
+  is_accepted = match change {
+    :stranger(sex, age) => add_founder(edit world, customs, sex, age, none)
+    :child(sex, age, her, him) => {
+      mother =
+        pick(world, her, person => person.sex is :female and not person.partnerships.is_empty())
+      father =
+        pick(world, him, person => person.sex is :male and not person.partnerships.is_empty())
+      add_founder(edit world, customs, sex, age, Parents { mother, father })
+    }
+    :partnership(one, other) => {
+      free = world.living().filter(id => model.is_free(world, customs.partners, world.person(id)))
+      a = pick(world, one, person => free.has(person.id))
+      b = pick(world, other, person => free.has(person.id) and person.sex != world.person(a).sex)
+      add_partnership(edit world, customs, a, b)
+    }
+    :title(number, law) => add_title(edit world, customs, pick(before, number, _ => true), law)
+    :rates(times) => {
+      world.set_rates(rates_in(times))
+      true
+    }
+  }
+
+  if not is_accepted {
+    expect world.people() == before.people() and world.living() == before.living()
+    expect world.partnerships() == before.partnerships() and world.titles() == before.titles()
+    expect world.households() == before.households()
+  }
+
+  is_accepted
+}
+
+fn add_founder(
+  edit world: Population,
+  customs: Customs,
+  sex: Sex,
+  age: Int,
+  parents: Parents?,
+) -> Bool {
+  born = i32.of(world.year() - age) else return false
+  is_allowed =
+    age >= 0 and (parents is not some(couple) or model.may_have_child(world, customs, couple, born))
+  id = world.add_founder(Founder {
+    given_name: "Kit",
+    surname: "Pike",
+    sex,
+    born,
+    parents,
+  }) catch _ {
+    expect not is_allowed
+    return false
+  }
+
+  person = world.person(id)
+  expect is_allowed and (person.sex, person.born, person.parents) == (sex, Int(born), parents)
+  if parents is some(couple) {
+    expect world.household_of(id) == world.household_of(couple.mother)
+  } else {
+    expect world.household_of(id)?.members == [id]
+  }
+
+  true
+}
+
+fn add_partnership(edit world: Population, customs: Customs, a: PersonId, b: PersonId) -> Bool {
+  is_allowed = model.may_be_partners(world, customs.partners, a, b)
+  id = world.add_partnership(a, b) catch _ {
+    expect not is_allowed
+    return false
+  }
+
+  expect is_allowed and world.partner(a) == b and world.partnership(id).began == world.year()
+  true
+}
+
+fn add_title(edit world: Population, customs: Customs, holder: PersonId, law: Succession?) -> Bool {
+  is_allowed = world.person(holder).died is none
+  id = world.add_title("Title", holder, law) catch _ {
+    expect not is_allowed
+    return false
+  }
+
+  expect is_allowed and world.title(id).holder() == holder
+  expect world.title(id).succession == (law else customs.succession)
+  true
+}

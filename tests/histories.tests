@@ -5,7 +5,8 @@ import families {
 }
 import random
 import ./changes { Change, hard_times }
-import ./helpers { add_couple, run }
+import ./extremes { Extreme }
+import ./helpers { add, add_couple, run }
 import ./model
 
 type Small = Int where 0 <= it <= 6
@@ -95,7 +96,9 @@ fn check_people(world: Population, customs: Customs) {
     }
 
     for id in [adoption.parents.mother, adoption.parents.father] {
-      expect person.born - world.person(id).born >= 3 and world.person(id).died != adoption.year
+      expect person.born - world.person(id).born >= customs.adoption.least_age_gap
+      expect adoption.year - world.person(id).born >= customs.adult_age
+      expect world.person(id).died != adoption.year
     }
   }
 }
@@ -121,7 +124,8 @@ fn check_partnerships(world: Population, customs: PartnerCustoms) {
   for person in world.people() {
     own = world.partnerships()
       .filter(couple => couple.woman == person.id or couple.man == person.id)
-    expect own == person.partnerships.map(id => world.partnership(id)) and own.size <= 3
+    expect own == person.partnerships.map(id => world.partnership(id))
+    expect customs.most_in_a_life is not some(most) or own.size <= most
     for at in 1..own.size {
       expect own[at - 1].ended is some(end) and own[at].began >= end.year + customs.years_between
     }
@@ -184,17 +188,18 @@ fn check_relation(world: Population, a: PersonId, b: PersonId, distance: Int?) {
 }
 
 // One of the changes is made before each year, over and over.
-fn grow_and_check(
-  choices: Choices,
-  laws: [Succession],
+fn live_and_check(
+  take world: Population,
+  customs: Customs,
+  years: Int,
   to_make: [Change],
   draw: fn() -> u64,
 ) -> List<Event> {
-  customs = customs_from(choices)
-  var world = found(customs, laws), events = List<Event>()
-  while world.year() < 45 and world.people().size < 150 {
+  var events = List<Event>()
+  for year in 0..years {
+    if world.people().size >= 150 { break }
     if not to_make.is_empty() {
-      _ = changes.make(edit world, customs, to_make[world.year() % to_make.size])
+      _ = changes.make(edit world, customs, to_make[year % to_make.size])
       check_households(world)
     }
 
@@ -213,6 +218,16 @@ fn grow_and_check(
   }
 
   events
+}
+
+fn grow_and_check(
+  choices: Choices,
+  laws: [Succession],
+  to_make: [Change],
+  draw: fn() -> u64,
+) -> List<Event> {
+  customs = customs_from(choices)
+  live_and_check(found(customs, laws), customs, 45, to_make, draw)
 }
 
 test "every rule holds under any customs" (choices: Choices, laws: [Succession; 4], seed: u32) {
@@ -242,6 +257,25 @@ test "every rule holds for numbers that are far from random" (
     drawn += 1
     numbers[drawn % 5]
   })
+}
+
+test "every rule holds under customs with extreme numbers, in the earliest and latest years" (
+  choices: Choices,
+  limits: [Extreme; 4],
+  to_make: [Change; 3],
+  is_early: Bool,
+  seed: u32,
+) {
+  set_time_limit(120s)
+  var customs = customs_from(choices), rng = random.new(seed)
+  for limit in limits { extremes.apply(edit customs, limit) }
+  year = if is_early { i32.min_value() + 7 } else { i32.max_value() - 7 }
+
+  // The founders start single, since these customs may allow them no partner.
+  var world = Population(year, hard_times, customs)
+  for at in 0..16 { _ = add(edit world, "Kit", Sex.all[at % 2], year - 7) }
+  _ = world.add_title("Title", world.living()[0])
+  _ = live_and_check(world, customs, 25, to_make, () => rng.next())
 }
 
 const usual = Choices {

@@ -104,6 +104,8 @@ pub fn Population.new(
 
 // Changes the rates for the years to come, as for a plague.
 pub fn Population.set_rates(edit self, take rates: Rates) fails SetupError {
+  claim identical(self, if fails { old self } else { Population { ..old self, rates: old rates } })
+
   setup.check_rates(rates)
   @rates = rates
 }
@@ -111,6 +113,9 @@ pub fn Population.set_rates(edit self, take rates: Rates) fails SetupError {
 // Adds someone, in any year. They live with their mother if they have parents, and otherwise alone.
 // Those parents have to be alive, and to have been of the allowed ages at the birth.
 pub fn Population.add_founder(edit self, founder: Founder) -> PersonId fails Refusal {
+  claim if fails { identical(self, old self) }
+  claim succeeds == (old @register).allows_birth(founder.born, founder.parents)
+
   @add_resident(
     Name(founder.given_name, founder.surname),
     founder.sex,
@@ -140,6 +145,9 @@ fn Population.add_resident(
 // Makes two people partners from this year, if the customs allow it. They can be in either order.
 pub fn Population.add_partnership(edit self, a: PersonId, b: PersonId) -> PartnershipId
     fails Refusal {
+  claim if fails { identical(self, old self) }
+  claim succeeds == ((old @register).allows_couple(a, b) or (old @register).allows_couple(b, a))
+
   (woman, man) = if @person(a).sex is :female { (a, b) } else { (b, a) }
   id = @register.unite(woman, man)
   naming.share_surname(edit @register, woman, man)
@@ -155,6 +163,7 @@ pub fn Population.add_title(
   holder: PersonId,
   succession: Succession? = none,
 ) -> TitleId fails Refusal {
+  claim if fails { identical(self, old self) }
   claim fails == not @register.tree.is_living(holder)
   claim if succeeds {
     Int(result) == old @titles.size

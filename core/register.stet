@@ -107,6 +107,38 @@ pub spec fn is_listed(tree: Tree, at: Int, couple: Partnership, id: PersonId, se
   person.sex == sex and (couple.ended is not none or (person.died is none and Int(latest) == at))
 }
 
+// Whether someone may be added now, with this year of birth and these parents.
+pub spec fn Register.allows_birth(self, born: Int, parents: Parents?) -> Bool {
+  born <= @year
+    and if parents is some(couple) {
+      @tree.is_living(couple.mother)
+        and @tree.is_living(couple.father)
+        and could_be_parent(@tree, couple.mother, :female, @customs.mothers, born)
+        and could_be_parent(@tree, couple.father, :male, @customs.fathers, born)
+    }
+}
+
+// Whether these two may become partners now.
+pub spec fn Register.allows_couple(self, woman: PersonId, man: PersonId) -> Bool {
+  @may_take_partner(woman, :female, @customs.partners.women)
+    and @may_take_partner(man, :male, @customs.partners.men)
+    and (@tree.people[woman].born - @tree.people[man].born).abs()
+      <= @customs.partners.largest_age_gap
+    and not are_forbidden_kin(@tree, @customs.partners, woman, man)
+}
+
+pub spec fn Register.may_take_partner(self, id: PersonId, sex: Sex, ages: Ages) -> Bool {
+  if not @tree.is_living(id) { return false }
+  person = @tree.people[id]
+  person.sex == sex
+    and ages.youngest <= @year - person.born <= ages.oldest
+    and (@customs.partners.most_in_a_life is not some(most) or person.partnerships.size < most)
+    and if person.partnerships.last() is some(latest) {
+      @tree.partnerships.get(Int(latest))?.ended is some(end)
+        and end.year + @customs.partners.years_between <= @year
+    }
+}
+
 pub fn Register.new(take customs: Customs, year: Int) -> Register { Register { customs, year } }
 
 pub fn Register.person(self, id: PersonId) -> read Person { @tree.people[id] }
@@ -146,6 +178,7 @@ pub fn Register.add_person(
   parents: Parents?,
 ) -> PersonId fails Refusal {
   claim if fails { identical(self, old self) }
+  claim succeeds == (old self).allows_birth(born, parents)
 
   if born > @year { fail :not_born_yet }
   if parents is some(couple) and @birth_refusal(couple, born) is some(refusal) { fail refusal }
@@ -235,6 +268,7 @@ pub fn Register.partnership_refusal(self, woman: PersonId, man: PersonId) -> Ref
 
 pub fn Register.unite(edit self, woman: PersonId, man: PersonId) -> PartnershipId fails Refusal {
   claim if fails { identical(self, old self) }
+  claim succeeds == (old self).allows_couple(woman, man)
 
   if @partnership_refusal(woman, man) is some(refusal) { fail refusal }
   id = PartnershipId(@tree.partnerships.size)

@@ -11,6 +11,7 @@ import ./core/households { Households }
 import ./core/matchmaking { Singles }
 import ./core/naming
 import ./core/orphans
+import ./core/past
 import ./core/rates
 import ./core/register { Register }
 import ./core/relation
@@ -89,6 +90,12 @@ pub type Population {
   living: List<PersonId> = [],
 }
   claim every method { identical(@register.customs, old @register.customs) }
+  // The past stays as it was recorded.
+  claim every method {
+    @register.year >= old @register.year
+      and past.keeps_tree(old @register.tree, @register.tree, old @register.year)
+  }
+  claim every method { past.keeps_titles(old @titles, @titles) }
 
 pub fn Population.new(
   year: i32,

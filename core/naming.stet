@@ -65,18 +65,16 @@ pub fn share_surname(edit register: Register, woman: PersonId, man: PersonId) {
     :husband_takes_hers => (man, woman)
   }
 
-  register.rename(taker, Name {
-    ..register.person(taker).name,
-    surname: register.person(giver).name.own_surname,
-  })
+  surname = register.person(giver).name.own_surname
+  register.set_surnames(taker, surname, own_surname: register.person(taker).name.own_surname)
 }
 
 pub fn resume_own_surname(edit register: Register, id: PersonId) {
-  name = register.person(id).name
-  register.rename(id, Name { ..name, surname: name.own_surname })
+  own_surname = register.person(id).name.own_surname
+  register.set_surnames(id, own_surname, own_surname)
 }
 
 pub fn take_adoptive_surname(edit register: Register, id: PersonId, parents: Parents) {
   surname = surname_from(register, parents, register.person(id).sex)
-  register.rename(id, Name { ..register.person(id).name, surname, own_surname: surname })
+  register.set_surnames(id, surname, surname)
 }

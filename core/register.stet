@@ -3,6 +3,7 @@
 // choices can't break one.
 import ./customs { Ages, Customs, PartnerCustoms }
 import ./kinship { are_within, descends, is_descendant, is_kin_within }
+import ./past
 import ./tree {
   Adoption, Ending, Name, Parents, Partnership, PartnershipId, Person, PersonId, Sex, Ties, Tree,
 }
@@ -20,6 +21,7 @@ pub type Register {
   claim lists_every_child(@tree)
   claim lists_every_partnership(@tree)
   claim has_no_forbidden_kin(@tree, @customs.partners)
+  claim every method { past.keeps_tree(old @tree, @tree, old @year) }
 
 // Why a change to the population wasn't made.
 pub type Refusal =
@@ -194,8 +196,10 @@ pub fn Register.add_person(
   id
 }
 
-pub fn Register.rename(edit self, id: PersonId, take name: Name) {
-  @tree.people[id].name = name
+// A given name and a surname at birth never change.
+pub fn Register.set_surnames(edit self, id: PersonId, take surname: Text, take own_surname: Text) {
+  @tree.people[id].name.surname = surname
+  @tree.people[id].name.own_surname = own_surname
   proof kinship_is_kept(old @tree, @tree, none, @customs.partners)
 }
 

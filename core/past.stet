@@ -1,0 +1,44 @@
+// What no later call may change. `year` is the year that it was before the call.
+import ./titles { Title }
+import ./tree { Partnership, Person, Tree }
+
+pub spec fn keeps_tree(before: Tree, after: Tree, year: Int) -> Bool {
+  before.people.size <= after.people.size
+    and before.partnerships.size <= after.partnerships.size
+    and (every at, person in before.people { keeps_person(person, after.people[at], year) })
+    and every at, couple in before.partnerships {
+      keeps_partnership(couple, after.partnerships[at], year)
+    }
+}
+
+// A death or an adoption is recorded once, and is never backdated.
+pub spec fn keeps_person(before: Person, after: Person, year: Int) -> Bool {
+  after.id == before.id
+    and after.sex == before.sex
+    and after.born == before.born
+    and after.parents == before.parents
+    and after.name.given == before.name.given
+    and after.name.birth_surname == before.name.birth_surname
+    and (after.died == before.died or (before.died is none and (after.died else year) >= year))
+    and (after.adoption == before.adoption
+      or (before.adoption is none and (after.adoption?.year else year) >= year))
+}
+
+// So is the end of a partnership.
+pub spec fn keeps_partnership(before: Partnership, after: Partnership, year: Int) -> Bool {
+  after.woman == before.woman
+    and after.man == before.man
+    and after.began == before.began
+    and (after.ended == before.ended
+      or (before.ended is none and (after.ended?.year else year) >= year))
+}
+
+// A title keeps its name, its rule and its past holders, and an extinct one stays as it is.
+pub spec fn keeps_titles(before: [Title], after: [Title]) -> Bool {
+  before.size <= after.size and every at, title in before {
+    after[at].name == title.name
+      and after[at].succession == title.succession
+      and title.tenures.is_prefix_of(after[at].tenures)
+      and (title.extinct_in is none or after[at] == title)
+  }
+}

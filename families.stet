@@ -89,6 +89,11 @@ pub type Population {
   // This saves going through the dead in each year.
   living: List<PersonId> = [],
 }
+  claim every id: PersonId {
+    @living.count_of(id) == if @register.tree.is_living(id) { 1 } else { 0 }
+  }
+  // The living have a household, and the dead have none.
+  claim every id: PersonId { @households.houses(id) == @register.tree.is_living(id) }
   claim every method { identical(@register.customs, old @register.customs) }
   // The past stays as it was recorded.
   claim every method {
@@ -155,10 +160,20 @@ pub fn Population.add_partnership(edit self, a: PersonId, b: PersonId) -> Partne
   claim if fails { identical(self, old self) }
   claim succeeds == ((old @register).allows_couple(a, b) or (old @register).allows_couple(b, a))
 
-  (woman, man) = if @person(a).sex is :female { (a, b) } else { (b, a) }
-  id = @register.unite(woman, man)
-  naming.share_surname(edit @register, woman, man)
-  @households.house_couple(@register, woman, man)
+  start_couple(edit @register, edit @households, a, b)
+}
+
+// This takes no Population, since one of the two may be an outsider who has no home until now.
+fn start_couple(
+  edit register: Register,
+  edit homes: Households,
+  a: PersonId,
+  b: PersonId,
+) -> PartnershipId fails Refusal {
+  (woman, man) = if register.person(a).sex is :female { (a, b) } else { (b, a) }
+  id = register.unite(woman, man)
+  naming.share_surname(edit register, woman, man)
+  homes.house_couple(register, woman, man)
   id
 }
 
@@ -217,7 +232,13 @@ pub fn Population.year(self) -> Int { @register.year }
 // Everyone who has lived, in the order they were added.
 pub fn Population.people(self) -> [Person] { @register.tree.people }
 
-pub fn Population.living(self) -> [PersonId] { @living }
+pub fn Population.living(self) -> [PersonId] {
+  claim every id: PersonId {
+    result.count_of(id) == if @register.tree.is_living(id) { 1 } else { 0 }
+  }
+
+  @living
+}
 
 pub fn Population.person(self, id: PersonId) -> read Person { @register.person(id) }
 
@@ -236,6 +257,15 @@ pub fn Population.households(self) -> [Household] { @households.all }
 
 // Returns none for the dead.
 pub fn Population.household_of(self, id: PersonId) -> read Household? {
+  claim (result is not none) == @register.tree.is_living(id)
+  claim if result is some(home) { @households().get(Int(home.id)) == home }
+
+  // The person is listed once in that household, and in no other.
+  claim every at, household in @households() {
+    household.members.count_of(id)
+      == if result is some(home) and Int(home.id) == at { 1 } else { 0 }
+  }
+
   @households.all[try @households.home(id)]
 }
 

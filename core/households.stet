@@ -22,6 +22,20 @@ pub fn Household.head(self) -> PersonId? {
 }
 
 pub type Households { pub readonly all: List<Household>, homes: Map<PersonId, HouseholdId> }
+  // Whoever has a home is listed there once, and nowhere else.
+  claim every id, home in @homes {
+    Int(home) < @all.size and @all[home].members.count_of(id) == 1
+  }
+  claim every at, household in @all {
+    Int(household.id) == at and every id in household.members { @homes.get(id) == household.id }
+  }
+
+pub spec fn Households.houses(self, id: PersonId) -> Bool { @homes.has(id) }
+
+// Those who had a home still have one, and so do the newcomers, and nobody else does.
+pub spec fn takes_in(before: Households, after: Households, newcomers: [PersonId]) -> Bool {
+  every id: PersonId { after.houses(id) == (before.houses(id) or newcomers.has(id)) }
+}
 
 pub fn Households.new() -> Households { Households { all: [], homes: Map() } }
 
@@ -36,6 +50,7 @@ pub fn Households.has_guardian(self, register: Register, id: PersonId) -> Bool {
 // Starts a household that's headed by the first of these people.
 pub fn Households.found(edit self, register: Register, people: [PersonId]) {
   require people.size > 0
+  claim takes_in(old self, self, people)
 
   id = HouseholdId(@all.size)
   heads: List<Tenure> = [Tenure { holder: people[0], since: register.year }]
@@ -44,16 +59,22 @@ pub fn Households.found(edit self, register: Register, people: [PersonId]) {
 }
 
 pub fn Households.move_in_with(edit self, register: Register, id: PersonId, host: PersonId) {
+  claim takes_in(old self, self, [id])
+
   @move(register, [id], @home(host) else panic("a host has a home"))
 }
 
 // Takes the dead out together, so that none of them succeeds another as head.
 pub fn Households.remove(edit self, register: Register, dead: [PersonId]) {
+  claim every id: PersonId { @houses(id) == ((old self).houses(id) and not dead.has(id)) }
+
   left = dead.filter_map(id => @leave(id))
   for home in left { @settle(register, home) }
 }
 
 pub fn Households.house_couple(edit self, register: Register, woman: PersonId, man: PersonId) {
+  claim takes_in(old self, self, [woman, man])
+
   (first, second) = match register.customs.households.residence {
     :husbands_household => (man, woman)
     :wifes_household => (woman, man)
@@ -111,6 +132,8 @@ fn Households.home_as_eldest(self, register: Register, id: PersonId) -> Househol
 
 // The partner who came later starts a household, and takes the children that they're to keep.
 pub fn Households.split_couple(edit self, register: Register, couple: Partnership) {
+  claim takes_in(old self, self, [couple.woman, couple.man])
+
   home = @home(couple.woman) else panic("a couple has a home")
   first = @all[home].members.first_where(id => id == couple.woman or id == couple.man)
   stayer = first else panic("a couple lives at their home")
@@ -123,6 +146,8 @@ pub fn Households.split_couple(edit self, register: Register, couple: Partnershi
 
 // Returns the children who move when this parent does.
 fn Households.dependents(self, register: Register, parent: PersonId) -> List<PersonId> {
+  claim every id in result { @houses(id) }
+
   home = @home(parent) else return []
   @children_at(register, parent, home).filter(id => register.is_dependent(id))
 }
@@ -137,8 +162,12 @@ fn Households.children_at(
 }
 
 fn Households.move(edit self, register: Register, people: [PersonId], home: HouseholdId) {
+  claim takes_in(old self, self, people)
+
   var left = List<HouseholdId>()
-  for id in people {
+  for at, id in people {
+    invariant takes_in(old self, self, people[..at])
+
     if @home(id) == home { continue }
     if @leave(id) is some(old_home) { left.push(old_home) }
     @all[home].members.push(id)
@@ -150,6 +179,8 @@ fn Households.move(edit self, register: Register, people: [PersonId], home: Hous
 
 // Returns the household that they left, which then has to be settled.
 fn Households.leave(edit self, id: PersonId) -> HouseholdId? {
+  claim every other: PersonId { @houses(other) == ((old self).houses(other) and other != id) }
+
   home = try @homes.swap_remove(id)
   @all[home].members.retain(member => member != id)
   home

@@ -39,44 +39,48 @@ fn Population.form_couples(edit self, edit events: List<Event>, draw: fn() -> u6
   dice.shuffle(edit seekers, draw)
   for seeker in seekers {
     if not @register.is_free(seeker) { continue }
-    partner = match @register.customs.partners.outsiders {
-      :barred => singles.take_match(@register, seeker, draw) else continue
-      :welcome(chance) => {
-        insider = if dice.happens(chance, draw) {
-          none
-        } else {
-          singles.take_match(@register, seeker, draw)
-        }
-
-        insider else @admit_outsider(seeker, edit events, draw) else continue
-      }
+    outsiders = @register.customs.partners.outsiders
+    looks_outside = outsiders is :welcome(chance) and dice.happens(chance, draw)
+    if not looks_outside and singles.take_match(@register, seeker, draw) is some(partner) {
+      id = @add_partnership(seeker, partner) catch _ { panic("the match was allowed") }
+      events.push(:partnered(id))
+    } else if outsiders is :welcome(_) {
+      @admit_outsider(seeker, edit events, draw)
     }
-
-    id = @add_partnership(seeker, partner) catch _ { panic("the match was allowed") }
-    events.push(:partnered(id))
   }
 }
 
-// Adds a stranger to be the seeker's partner. They get a home when the couple does.
+// Adds a stranger as the seeker's partner, if there's an age that the customs allow.
 fn Population.admit_outsider(
   edit self,
   seeker: PersonId,
   edit events: List<Event>,
   draw: fn() -> u64,
-) -> PersonId? {
+) {
   sex = @person(seeker).sex.opposite()
-  age = try matchmaking.outsider_age(@register, seeker, draw)
+  age = matchmaking.outsider_age(@register, seeker, draw) else return
   name = naming.name_outsider(@register.customs.naming, sex, draw)
-  id = @register.add_person(name, sex, @year() - age, none) catch _ { panic("no age is negative") }
-  @living.push(id)
-  events.push(:arrived(id))
-  id
+  outsider = @register.add_person(name, sex, @register.year - age, none) catch _ {
+    panic("no age is negative")
+  }
+
+  @living.push(outsider)
+  id = start_couple(edit @register, edit @households, seeker, outsider) catch _ {
+    panic("the match was allowed")
+  }
+
+  events.extend([:arrived(outsider), :partnered(id)])
 }
 
 fn Population.bury(edit self, edit events: List<Event>, draw: fn() -> u64) {
   var dead = List<PersonId>()
   for id in @living {
-    if dice.happens(@rates.death_chance(@person(id).sex, @register.age(id)), draw) {
+    invariant every other: PersonId {
+      @register.tree.is_living(other)
+        == ((old @register).tree.is_living(other) and not dead.has(other))
+    }
+
+    if dice.happens(@rates.death_chance(@register.person(id).sex, @register.age(id)), draw) {
       @register.record_death(id)
       dead.push(id)
       events.push(:died(id))
@@ -114,6 +118,7 @@ fn Population.shelter_children(edit self) {
 
 fn pass_titles(edit all: [Title], register: Register, edit events: List<Event>) {
   claim every at, title in all { titles.is_handed_on((old all)[at], title, register) }
+  claim past.keeps_titles(old all, all)
 
   for at in 0..all.size {
     if not titles.is_vacant(all[at], register) { continue }

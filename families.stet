@@ -94,6 +94,7 @@ pub type Population {
   }
   // The living have a household, and the dead have none.
   claim every id: PersonId { @households.houses(id) == @register.tree.is_living(id) }
+  claim @households.has_heads_except([])
   claim every method { identical(@register.customs, old @register.customs) }
   // The past stays as it was recorded.
   claim every method {
@@ -101,6 +102,7 @@ pub type Population {
       and past.keeps_tree(old @register.tree, @register.tree, old @register.year)
   }
   claim every method { past.keeps_titles(old @titles, @titles) }
+  claim every method { past.keeps_households(old @households.all, @households.all) }
 
 pub fn Population.new(
   year: i32,
@@ -253,7 +255,17 @@ pub fn Population.partnership(self, id: PartnershipId) -> Partnership {
 }
 
 // Every household, including those that have ended.
-pub fn Population.households(self) -> [Household] { @households.all }
+pub fn Population.households(self) -> [Household] {
+  claim every household in result {
+    if household.head() is some(head) {
+      household.members.has(head)
+    } else {
+      household.members.is_empty()
+    }
+  }
+
+  @households.all
+}
 
 // Returns none for the dead.
 pub fn Population.household_of(self, id: PersonId) -> read Household? {

@@ -1,4 +1,5 @@
 // Who lives with whom, and who heads each household.
+import ./past
 import ./register { Register }
 import ./tree { Partnership, PersonId, Tenure }
 
@@ -29,6 +30,24 @@ pub type Households { pub readonly all: List<Household>, homes: Map<PersonId, Ho
   claim every at, household in @all {
     Int(household.id) == at and every id in household.members { @homes.get(id) == household.id }
   }
+  claim every household in @all { household.ended_in is none or household.members.is_empty() }
+  claim every pub method {
+    if (old self).has_heads_except([]) { @has_heads_except([]) }
+  }
+  claim every method { past.keeps_households(old @all, @all) }
+
+// Every household that hasn't ended is headed by someone who lives there, but for these.
+pub spec fn Households.has_heads_except(self, unsettled: [HouseholdId]) -> Bool {
+  every household in @all { unsettled.has(household.id) or @has_head(household) }
+}
+
+spec fn Households.has_head(self, household: Household) -> Bool {
+  household.ended_in is not none or @homes.get(last_head(household)) == household.id
+}
+
+spec fn last_head(household: Household) -> PersonId {
+  household.heads[household.heads.size - 1].holder
+}
 
 pub spec fn Households.houses(self, id: PersonId) -> Bool { @homes.has(id) }
 
@@ -68,8 +87,14 @@ pub fn Households.move_in_with(edit self, register: Register, id: PersonId, host
 pub fn Households.remove(edit self, register: Register, dead: [PersonId]) {
   claim every id: PersonId { @houses(id) == ((old self).houses(id) and not dead.has(id)) }
 
-  left = dead.filter_map(id => @leave(id))
-  for home in left { @settle(register, home) }
+  var left = List<HouseholdId>()
+  for id in dead {
+    invariant if (old self).has_heads_except([]) { @has_heads_except(left) }
+
+    if @leave(id) is some(home) { left.push(home) }
+  }
+
+  @settle_all(register, left)
 }
 
 pub fn Households.house_couple(edit self, register: Register, woman: PersonId, man: PersonId) {
@@ -162,11 +187,20 @@ fn Households.children_at(
 }
 
 fn Households.move(edit self, register: Register, people: [PersonId], home: HouseholdId) {
+  proved require Int(home) < @all.size and @all[home].ended_in is none
+  spec head = last_head((old self).all[home])
+  spec was_headed =
+    (old self).has_heads_except([home]) and ((old @homes).get(head) == home or people.has(head))
+
   claim takes_in(old self, self, people)
+  claim if was_headed { @has_heads_except([]) }
 
   var left = List<HouseholdId>()
   for at, id in people {
     invariant takes_in(old self, self, people[..at])
+    invariant if was_headed {
+      @has_heads_except(left + [home]) and (@homes.get(head) == home or people[at..].has(head))
+    }
 
     if @home(id) == home { continue }
     if @leave(id) is some(old_home) { left.push(old_home) }
@@ -174,7 +208,17 @@ fn Households.move(edit self, register: Register, people: [PersonId], home: Hous
     @homes[id] = home
   }
 
-  for old_home in left { @settle(register, old_home) }
+  @settle_all(register, left)
+}
+
+fn Households.settle_all(edit self, register: Register, left: [HouseholdId]) {
+  claim if (old self).has_heads_except(left) { @has_heads_except([]) }
+
+  for at, home in left {
+    invariant if (old self).has_heads_except(left) { @has_heads_except(left[at..]) }
+
+    @settle(register, home)
+  }
 }
 
 // Returns the household that they left, which then has to be settled.
@@ -189,6 +233,9 @@ fn Households.leave(edit self, id: PersonId) -> HouseholdId? {
 // If a household has lost its head, it passes to their widow or widower, their eldest adult child
 // at home, or its eldest member. If it's empty, it ends.
 fn Households.settle(edit self, register: Register, home: HouseholdId) {
+  claim @has_head(@all[home])
+  claim every at, household in old @all { at == Int(home) or @all[at] == household }
+
   head = @all[home].head() else return
   if @home(head) == home { return }
   adult_children = @children_at(register, head, home).filter(id => register.is_adult(id))

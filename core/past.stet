@@ -1,4 +1,5 @@
 // What no later call may change. `year` is the year that it was before the call.
+import ./households { Household }
 import ./titles { Title }
 import ./tree { Partnership, Person, Tree }
 
@@ -40,5 +41,14 @@ pub spec fn keeps_titles(before: [Title], after: [Title]) -> Bool {
       and after[at].succession == title.succession
       and title.tenures.is_prefix_of(after[at].tenures)
       and (title.extinct_in is none or after[at] == title)
+  }
+}
+
+// A household keeps its name and its past heads, and one that has ended stays ended.
+pub spec fn keeps_households(before: [Household], after: [Household]) -> Bool {
+  before.size <= after.size and every at, household in before {
+    after[at].name == household.name
+      and household.heads.is_prefix_of(after[at].heads)
+      and (household.ended_in is none or after[at].ended_in == household.ended_in)
   }
 }

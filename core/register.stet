@@ -18,7 +18,9 @@ pub type Register {
   claim @tree.is_ordered()
   claim every person in @tree.people { person.born <= @year }
   claim every person in @tree.people { is_lawful_birth(@tree, @customs, person) }
+  claim every at, person in @tree.people { Int(person.id) == at }
   claim lists_every_child(@tree)
+  claim lists_only_children(@tree)
   claim lists_every_partnership(@tree)
   claim has_no_forbidden_kin(@tree, @customs.partners)
   claim every method { past.keeps_tree(old @tree, @tree, old @year) }
@@ -90,6 +92,17 @@ pub spec fn lists_every_child(tree: Tree) -> Bool {
           and tree.people[id].is_child_of(parent, :birth_and_adoption) {
         tree.people[parent].children.has(id)
       }
+    }
+  }
+}
+
+// Whoever is listed as someone's child is their child, and is listed once.
+pub spec fn lists_only_children(tree: Tree) -> Bool {
+  every parent in tree.people {
+    every id in parent.children {
+      tree.has(id)
+        and tree.people[id].is_child_of(parent.id, :birth_and_adoption)
+        and parent.children.count_of(id) == 1
     }
   }
 }

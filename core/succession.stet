@@ -28,12 +28,20 @@ pub spec fn has_claim(
     })
 }
 
+pub spec fn is_claimant(tree: Tree, law: Succession, first: PersonId, id: PersonId) -> Bool {
+  any generations: Size { has_claim(tree, law, first, id, generations) }
+}
+
 // Returns everyone who has a claim, living or dead, with the best claim first.
 pub fn declared_order(register: Register, law: Succession, first: PersonId) -> List<PersonId> {
   claim every id: PersonId {
     every generations: Size {
       if has_claim(register.tree, law, first, id, generations) { result.has(id) }
     }
+  }
+
+  claim every id in result {
+    is_claimant(register.tree, law, first, id) and result.count_of(id) == 1
   }
 
   var order = by_lines(register, law, first)
@@ -124,11 +132,21 @@ fn by_lines(register: Register, law: Succession, first: PersonId) -> List<Person
     }
   }
 
+  claim every id in result {
+    is_claimant(register.tree, law, first, id) and result.count_of(id) == 1
+  }
+
   var listed = Set<PersonId>(), waiting: List<PersonId> = [first]
   while waiting.pop() is some(next) {
     invariant leaves_nobody_out(register.tree, law, first, listed, waiting)
+    invariant every id in listed { is_claimant(register.tree, law, first, id) }
+    invariant every id in waiting { has_claim(register.tree, law, first, id, listed.size) }
 
     if listed.has(next) { continue }
+    prove every id in waiting { has_claim(register.tree, law, first, id, listed.size + 1) } by {
+      has_claim_within_more(register.tree, law, first, id, listed.size)
+    }
+
     listed.add(next)
     waiting.extend(heirs(register, law, next).reversed())
   }
@@ -141,6 +159,10 @@ fn by_lines(register: Register, law: Succession, first: PersonId) -> List<Person
 fn heirs(register: Register, law: Succession, parent: PersonId) -> List<PersonId> {
   claim every id: PersonId {
     if register.tree.has(id) and passes_to(law, parent, register.tree.people[id]) { result.has(id) }
+  }
+
+  claim every id in result {
+    register.tree.has(id) and passes_to(law, parent, register.tree.people[id])
   }
 
   var children =

@@ -1,4 +1,4 @@
-// Why the declared order has everyone with a claim.
+// Why the declared order has everyone with a claim, and nobody else.
 part of succession
 
 spec fn leaves_nobody_out(
@@ -47,5 +47,27 @@ proof fn has_every_claimant(tree: Tree, law: Succession, first: PersonId, listed
     }
   } by {
     has_claimant(tree, law, first, listed, id, generations)
+  }
+}
+
+proof fn has_claim_within_more(
+  tree: Tree,
+  law: Succession,
+  first: PersonId,
+  id: PersonId,
+  generations: Int,
+) {
+  require has_claim(tree, law, first, id, generations)
+  claim has_claim(tree, law, first, id, generations + 1)
+  decreases max(generations, 0)
+
+  if generations > 0 {
+    prove every parent: PersonId {
+      if has_claim(tree, law, first, parent, generations - 1) {
+        has_claim(tree, law, first, parent, generations)
+      }
+    } by {
+      has_claim_within_more(tree, law, first, parent, generations - 1)
+    }
   }
 }

@@ -1,5 +1,6 @@
 // The order in which people inherit a title.
 import ./customs { Succession }
+import ./ranking { is_better_child, is_senior }
 import ./register { Register, lists_every_child }
 import ./tree { Person, PersonId, Tree }
 
@@ -44,10 +45,30 @@ pub fn declared_order(register: Register, law: Succession, first: PersonId) -> L
     is_claimant(register.tree, law, first, id) and result.count_of(id) == 1
   }
 
+  claim if law.order is :eldest_living {
+    every j in 0..result.size {
+      every i in 0..j { is_senior(register.tree, law, first, result[i], result[j]) }
+    }
+  }
+
   var order = by_lines(register, law, first)
   if law.order is :eldest_living {
     by_birth = Set.of(by_lines(register, Succession { ..law, adopted: :excluded }, first))
     order.sort_by(id => rank(law, register.person(id), by_birth.has(id)))
+    prove every id in order {
+      by_birth.has(id)
+        == is_claimant(register.tree, Succession { ..law, adopted: :excluded }, first, id)
+    }
+
+    proof has_no_repeats(order)
+    prove every j in 0..order.size {
+      every i in 0..j {
+        register.tree.has(order[i])
+          and register.tree.has(order[j])
+          and not rank(law, register.tree.people[order[j]], by_birth.has(order[j]))
+            < rank(law, register.tree.people[order[i]], by_birth.has(order[i]))
+      }
+    }
   }
 
   order
@@ -165,9 +186,16 @@ fn heirs(register: Register, law: Succession, parent: PersonId) -> List<PersonId
     register.tree.has(id) and passes_to(law, parent, register.tree.people[id])
   }
 
+  claim every j in 0..result.size {
+    every i in 0..j {
+      is_better_child(register.tree, law, parent, result[i], result[j])
+    }
+  }
+
   var children =
     register.person(parent).children.filter(id => may_inherit(law, parent, register.person(id)))
   children.sort_by(id => rank(law, register.person(id), register.person(id).was_born_to(parent)))
+  proof has_no_repeats(children)
   children
 }
 

@@ -71,3 +71,10 @@ proof fn has_claim_within_more(
     }
   }
 }
+
+proof fn has_no_repeats(ids: [PersonId]) {
+  require every id in ids { ids.count_of(id) == 1 }
+  claim every j in 0..ids.size {
+    every i in 0..j { ids[i] != ids[j] }
+  }
+}

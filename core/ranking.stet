@@ -1,8 +1,10 @@
 // Which of two claims to a title is the better, as the customs say. Only proofs use these rules,
 // and they share no code with the search in succession.stet that they judge.
 import ./customs { Succession }
-import ./succession { is_claimant }
+import ./succession { is_claimant, passes_to }
 import ./tree { Person, PersonId, Tree }
+
+part proofs/lines, proofs/walk
 
 spec fn is_elder(a: Person, b: Person) -> Bool {
   a.born < b.born or (a.born == b.born and a.id < b.id)
@@ -58,4 +60,52 @@ pub spec fn is_senior(
       is_claimant(tree, by_birth, first, a),
       is_claimant(tree, by_birth, first, b),
     )
+}
+
+// A line of descent, from a title's first holder down.
+pub spec data Line { people: List<PersonId> }
+
+pub spec fn Line.to(self, child: PersonId) -> Line { Line { people: @people + [child] } }
+
+// Whether the first holder's claim passes down this line to this person.
+pub spec fn is_line(
+  tree: Tree,
+  law: Succession,
+  first: PersonId,
+  line: Line,
+  id: PersonId,
+) -> Bool {
+  line.people.first() == first and line.people.last() == id and every at in 1..line.people.size {
+    tree.has(line.people[at]) and passes_to(law, line.people[at - 1], tree.people[line.people[at]])
+  }
+}
+
+// The lines are the same up to here. Then `a` ends, or goes on through a better child than `b`
+// does.
+spec fn precedes_at(tree: Tree, law: Succession, a: Line, b: Line, at: Int) -> Bool {
+  0 < at <= a.people.size
+    and at < b.people.size
+    and (every above in 0..at { a.people[above] == b.people[above] })
+    and (at == a.people.size
+      or is_better_child(tree, law, a.people[at - 1], a.people[at], b.people[at]))
+}
+
+// A parent comes before their descendants, who all come before the parent's next sibling.
+spec fn precedes(tree: Tree, law: Succession, a: Line, b: Line) -> Bool {
+  any at in 1..=a.people.size { precedes_at(tree, law, a, b, at) }
+}
+
+// Someone who descends by several lines is judged by the best of them.
+pub spec fn has_better_line(
+  tree: Tree,
+  law: Succession,
+  first: PersonId,
+  a: PersonId,
+  b: PersonId,
+) -> Bool {
+  any line: Line {
+    is_line(tree, law, first, line, a) and every other: Line {
+      if is_line(tree, law, first, other, b) { precedes(tree, law, line, other) }
+    }
+  }
 }

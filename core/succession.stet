@@ -1,6 +1,6 @@
 // The order in which people inherit a title.
 import ./customs { Succession }
-import ./ranking { is_better_child, is_senior }
+import ./ranking { Walk, has_better_line, is_better_child, is_senior }
 import ./register { Register, lists_every_child }
 import ./tree { Person, PersonId, Tree }
 
@@ -157,22 +157,49 @@ fn by_lines(register: Register, law: Succession, first: PersonId) -> List<Person
     is_claimant(register.tree, law, first, id) and result.count_of(id) == 1
   }
 
+  claim every j in 0..result.size {
+    every i in 0..j {
+      has_better_line(register.tree, law, first, result[i], result[j])
+    }
+  }
+
   var listed = Set<PersonId>(), waiting: List<PersonId> = [first]
+  spec var walk = Walk.start(first)
+  proof ranking.walk_starts(register.tree, law, first)
   while waiting.pop() is some(next) {
     invariant leaves_nobody_out(register.tree, law, first, listed, waiting)
     invariant every id in listed { is_claimant(register.tree, law, first, id) }
     invariant every id in waiting { has_claim(register.tree, law, first, id, listed.size) }
+    invariant ranking.is_walk(register.tree, law, first, walk, listed.keys(), waiting)
 
-    if listed.has(next) { continue }
+    if listed.has(next) {
+      proof ranking.walk_skips(register.tree, law, first, walk, listed.keys(), waiting, next)
+      spec walk = walk.skip()
+      continue
+    }
+
     prove every id in waiting { has_claim(register.tree, law, first, id, listed.size + 1) } by {
       has_claim_within_more(register.tree, law, first, id, listed.size)
     }
 
+    worst_first = heirs(register, law, next).reversed()
+    proof ranking.walk_visits(
+      register.tree,
+      law,
+      first,
+      walk,
+      listed.keys(),
+      waiting,
+      next,
+      worst_first,
+    )
+    spec walk = walk.visit(next, worst_first)
     listed.add(next)
-    waiting.extend(heirs(register, law, next).reversed())
+    waiting.extend(worst_first)
   }
 
   proof has_every_claimant(register.tree, law, first, listed)
+  proof ranking.walk_ends(register.tree, law, first, walk, listed.keys())
   listed.keys()
 }
 

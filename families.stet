@@ -213,6 +213,9 @@ pub fn Population.advance(edit self, draw: fn() -> u64) -> List<Event> {
   claim @register.year == old @register.year + 1
   claim @titles.size == old @titles.size
   claim every at, title in @titles { titles.is_handed_on((old @titles)[at], title, @register) }
+  claim every title in @titles {
+    title.holder() is not some(id) or @register.tree.is_living(id)
+  }
 
   @register.begin_year()
   var events = List<Event>()
@@ -288,6 +291,8 @@ pub fn Population.title(self, id: TitleId) -> read Title { @titles[id] }
 
 // Returns the living people who would inherit a title, next heir first.
 pub fn Population.line_of_succession(self, title: Title) -> List<PersonId> {
+  claim titles.is_line_of_succession(result, title, @register.tree)
+
   titles.line_of_succession(title, @register)
 }
 

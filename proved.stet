@@ -1,7 +1,9 @@
 // Laws that follow from the package's claims. Users can't import this file.
 import ./families { Event, Population }
+import ./core/customs { Succession }
+import ./core/ranking { comes_before }
 import ./core/register { Register }
-import ./core/tree { PartnershipId, PersonId, ancestors_are_older }
+import ./core/tree { PartnershipId, PersonId, Tree, ancestors_are_older }
 
 // Going up from someone's parent never leads back to them, however far it goes.
 pub proof fn nobody_is_their_own_ancestor(
@@ -29,6 +31,19 @@ pub proof fn nobody_has_two_partners(register: Register, a: PartnershipId, b: Pa
   claim if all[a].woman == all[b].woman or all[a].man == all[b].man or all[a].woman == all[b].man {
     a == b
   }
+}
+
+// No two people each come before the other. So only one order, and one heir, can meet the claims.
+pub proof fn the_order_has_no_ties(
+  tree: Tree,
+  law: Succession,
+  first: PersonId,
+  a: PersonId,
+  b: PersonId,
+) {
+  claim not (comes_before(tree, law, first, a, b) and comes_before(tree, law, first, b, a))
+
+  ranking.better_line_is_one_way(tree, law, first, a, b)
 }
 
 // The claims of a function that takes a closure are proved where something calls it. Nothing is

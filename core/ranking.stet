@@ -6,6 +6,36 @@ import ./tree { Person, PersonId, Tree }
 
 part proofs/lines, proofs/walk
 
+// Whether `a` comes before `b` in the declared order.
+pub spec fn comes_before(
+  tree: Tree,
+  law: Succession,
+  first: PersonId,
+  a: PersonId,
+  b: PersonId,
+) -> Bool {
+  if law.order is :eldest_living {
+    is_senior(tree, law, first, a, b)
+  } else {
+    has_better_line(tree, law, first, a, b)
+  }
+}
+
+pub spec fn is_in_order(tree: Tree, law: Succession, first: PersonId, people: [PersonId]) -> Bool {
+  every j in 0..people.size {
+    every i in 0..j { comes_before(tree, law, first, people[i], people[j]) }
+  }
+}
+
+// Whether this is a living claimant who comes before every other.
+pub spec fn is_heir(tree: Tree, law: Succession, first: PersonId, heir: PersonId) -> Bool {
+  tree.is_living(heir) and is_claimant(tree, law, first, heir) and every other: PersonId {
+    if other != heir and tree.is_living(other) and is_claimant(tree, law, first, other) {
+      comes_before(tree, law, first, heir, other)
+    }
+  }
+}
+
 spec fn is_elder(a: Person, b: Person) -> Bool {
   a.born < b.born or (a.born == b.born and a.id < b.id)
 }

@@ -1,6 +1,6 @@
 // The order in which people inherit a title.
 import ./customs { Succession }
-import ./ranking { Walk, has_better_line, is_better_child, is_senior }
+import ./ranking { Walk, has_better_line, is_better_child, is_heir, is_in_order }
 import ./register { Register, lists_every_child }
 import ./tree { Person, PersonId, Tree }
 
@@ -45,11 +45,7 @@ pub fn declared_order(register: Register, law: Succession, first: PersonId) -> L
     is_claimant(register.tree, law, first, id) and result.count_of(id) == 1
   }
 
-  claim if law.order is :eldest_living {
-    every j in 0..result.size {
-      every i in 0..j { is_senior(register.tree, law, first, result[i], result[j]) }
-    }
-  }
+  claim is_in_order(register.tree, law, first, result)
 
   var order = by_lines(register, law, first)
   if law.order is :eldest_living {
@@ -93,6 +89,10 @@ pub fn first_living(register: Register, law: Succession, first: PersonId) -> Per
     register.tree.is_living(heir)
   } else {
     has_died_out(register.tree, law, first)
+  }
+
+  claim if result is some(heir) and declared_order(register, law, first) returns _ {
+    is_heir(register.tree, law, first, heir)
   }
 
   if law.order is not :eldest_living { return find_in_lines(register, law, first) }

@@ -1,8 +1,9 @@
 // Titles, and how they change hands.
 import ./customs { Succession }
+import ./ranking { is_heir, is_in_order }
 import ./register { Register }
-import ./succession { declared_order, first_living, has_died_out }
-import ./tree { PersonId, Tenure }
+import ./succession { declared_order, first_living, has_died_out, is_claimant }
+import ./tree { PersonId, Tenure, Tree }
 
 pub data Title {
   name: Text,
@@ -23,8 +24,22 @@ pub fn is_vacant(title: Title, register: Register) -> Bool {
   title.holder() is some(holder) and not register.person(holder).is_alive()
 }
 
+// The line is every living claimant but the holder, each once and in the declared order. An extinct
+// title has none.
+pub spec fn is_line_of_succession(line: [PersonId], title: Title, tree: Tree) -> Bool {
+  if title.extinct_in is not none { return line.is_empty() }
+  first = title.tenures[0].holder
+  holder = title.tenures[title.tenures.size - 1].holder
+  is_in_order(tree, title.succession, first, line) and every id: PersonId {
+    line.has(id)
+      == (id != holder and tree.is_living(id) and is_claimant(tree, title.succession, first, id))
+  }
+}
+
 // Returns the living people who would inherit, next heir first.
 pub fn line_of_succession(title: Title, register: Register) -> List<PersonId> {
+  claim is_line_of_succession(result, title, register.tree)
+
   holder = title.holder() else return []
   order = declared_order(register, title.succession, title.first_holder())
   order.filter(id => id != holder and register.person(id).is_alive())
@@ -43,8 +58,11 @@ pub spec fn is_handed_on(before: Title, after: Title, register: Register) -> Boo
       and after.succession == before.succession
       and match order.first_where(id => register.tree.is_living(id)) {
         some(holder) => after.extinct_in is none
+          and is_heir(register.tree, before.succession, before.tenures[0].holder, holder)
           and after.tenures == before.tenures + [Tenure { holder, since: register.year }]
-        none => after.extinct_in == register.year and after.tenures == before.tenures
+        none => has_died_out(register.tree, before.succession, before.tenures[0].holder)
+          and after.extinct_in == register.year
+          and after.tenures == before.tenures
       }
   }
 }

@@ -118,6 +118,10 @@ fn Population.shelter_children(edit self) {
 
 fn pass_titles(edit all: [Title], register: Register, edit events: List<Event>) {
   claim every at, title in all { titles.is_handed_on((old all)[at], title, register) }
+  claim every title in all {
+    title.holder() is not some(id) or register.tree.is_living(id)
+  }
+
   claim past.keeps_titles(old all, all)
 
   for at in 0..all.size {

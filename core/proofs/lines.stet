@@ -99,3 +99,21 @@ proof fn better_line_stays_better(
   fork_is_kept(tree, law, a, b, child)
   precedes_descendants(tree, law, a.to(child), b, child)
 }
+
+pub proof fn better_line_is_one_way(
+  tree: Tree,
+  law: Succession,
+  first: PersonId,
+  a: PersonId,
+  b: PersonId,
+) {
+  claim not (has_better_line(tree, law, first, a, b) and has_better_line(tree, law, first, b, a))
+
+  prove every one: Line {
+    every other: Line {
+      not (precedes(tree, law, one, other) and precedes(tree, law, other, one))
+    }
+  } by {
+    precedes_is_transitive(tree, law, one, other, one)
+  }
+}

@@ -2,6 +2,9 @@
 // down names, households and titles.
 //
 // An id belongs to the population that gave it out, and stays valid there for good.
+//
+// Each call that makes or changes a population `uses nothing`, so that a history can't come to
+// depend on a clock, or on any random numbers but those that it's given.
 
 pub module
 
@@ -108,7 +111,7 @@ pub fn Population.new(
   year: i32,
   take rates: Rates,
   take customs: Customs = Customs {},
-) -> Population fails SetupError {
+) -> Population fails SetupError uses nothing {
   claim if succeeds { identical(result.register.customs, old customs) }
 
   setup.check_rates(rates)
@@ -117,7 +120,7 @@ pub fn Population.new(
 }
 
 // Changes the rates for the years to come, as for a plague.
-pub fn Population.set_rates(edit self, take rates: Rates) fails SetupError {
+pub fn Population.set_rates(edit self, take rates: Rates) fails SetupError uses nothing {
   claim identical(self, if fails { old self } else { Population { ..old self, rates: old rates } })
 
   setup.check_rates(rates)
@@ -126,7 +129,7 @@ pub fn Population.set_rates(edit self, take rates: Rates) fails SetupError {
 
 // Adds someone, in any year. They live with their mother if they have parents, and otherwise alone.
 // Those parents have to be alive, and to have been of the allowed ages at the birth.
-pub fn Population.add_founder(edit self, founder: Founder) -> PersonId fails Refusal {
+pub fn Population.add_founder(edit self, founder: Founder) -> PersonId fails Refusal uses nothing {
   claim if fails { identical(self, old self) }
   claim succeeds == (old @register).allows_birth(founder.born, founder.parents)
 
@@ -158,7 +161,7 @@ fn Population.add_resident(
 
 // Makes two people partners from this year, if the customs allow it. They can be in either order.
 pub fn Population.add_partnership(edit self, a: PersonId, b: PersonId) -> PartnershipId
-    fails Refusal {
+    fails Refusal uses nothing {
   claim if fails { identical(self, old self) }
   claim succeeds == ((old @register).allows_couple(a, b) or (old @register).allows_couple(b, a))
 
@@ -186,7 +189,7 @@ pub fn Population.add_title(
   name: Str,
   holder: PersonId,
   succession: Succession? = none,
-) -> TitleId fails Refusal {
+) -> TitleId fails Refusal uses nothing {
   claim if fails { identical(self, old self) }
   claim fails == not @register.tree.is_living(holder)
   claim if succeeds {
@@ -209,7 +212,7 @@ pub fn Population.add_title(
 
 // Lives through the next year, and returns what happened in it, in order. Each call of `draw` has
 // to give 64 random bits, as `() => rng.next()` does. The same numbers give the same year.
-pub fn Population.advance(edit self, draw: fn() -> u64) -> List<Event> {
+pub fn Population.advance(edit self, draw: fn() -> u64) -> List<Event> uses nothing {
   claim @register.year == old @register.year + 1
   claim @titles.size == old @titles.size
   claim every at, title in @titles { titles.is_handed_on((old @titles)[at], title, @register) }

@@ -45,3 +45,9 @@ test "births and deaths come at about the given rates" {
   expect 200 < events.count(event => event is :born(id) and world.person(id).sex is :female) < 300
   expect 340 < events.count(event => event is :died(_)) < 460
 }
+
+test "the caller's own numbers may come from a port" {
+  var world = Population(20, Rates { births: [(0, 1.0)], deaths: [] }, settled)
+  _ = add_couple(edit world, 0)
+  expect world.advance(() => Random.bytes(8).le64(0) else panic("eight bytes")) is [:born(_)]
+}

@@ -42,8 +42,6 @@ pub proof fn the_order_has_no_ties(
   b: PersonId,
 ) {
   claim not (comes_before(tree, law, first, a, b) and comes_before(tree, law, first, b, a))
-
-  ranking.better_line_is_one_way(tree, law, first, a, b)
 }
 
 // The claims of a function that takes a closure are proved where something calls it. Nothing is

@@ -108,14 +108,6 @@ pub proof fn walk_skips(
 ) {
   require is_walk(tree, law, first, walk, listed, waiting + [next]) and listed.has(next)
   claim is_walk(tree, law, first, walk.skip(), listed, waiting)
-
-  unfold is_walk(tree, law, first, walk, listed, waiting + [next])
-  prove is_stacked(tree, law, first, walk.skip(), waiting)
-  prove is_listed(tree, law, first, walk.skip(), listed)
-  prove lists_the_best_first(tree, law, walk.skip())
-  prove walk.next().people.last() == next
-  prove is_tried(tree, law, walk.skip(), walk.next(), next)
-  prove tries_every_line(tree, law, first, walk.skip())
 }
 
 // These are all the children to whom the parent's claim passes, with the best last.
@@ -149,19 +141,12 @@ proof fn visit_stacks(
 
   line = walk.next()
   prove is_line(tree, law, first, line, next)
-  prove every child in heirs { is_line(tree, law, first, line.to(child), child) }
-  prove every child in heirs {
-    every i in 0..waiting.size { forks_before(tree, law, line.to(child), walk.pending[i]) }
-  } by {
-    fork_is_kept(tree, law, line, walk.pending[i], child)
-  }
 
+  // The heirs' lines fork from each other just below their parent.
   prove every j in 0..heirs.size {
     every i in 0..j {
-      forks_before(tree, law, line.to(heirs[j]), line.to(heirs[i]))
+      precedes_at(tree, law, line.to(heirs[j]), line.to(heirs[i]), line.people.size)
     }
-  } by {
-    prove precedes_at(tree, law, line.to(heirs[j]), line.to(heirs[i]), line.people.size)
   }
 }
 
@@ -209,15 +194,11 @@ proof fn best_is_no_worse(
   claim walk.best.get(id) is some(best) and is_no_worse(tree, law, best, line)
   decreases line.people.size
 
-  if line.people.size == 1 {
-    prove line == Line { people: [first] }
-    return
-  }
+  if line.people.size == 1 { return }
 
   above = Line { people: line.people[..line.people.size - 1] }
   parent = line.people[line.people.size - 2]
   best_is_no_worse(tree, law, first, walk, above, parent)
-  prove line == above.to(id)
   prove is_tried(tree, law, walk, walk.best[parent].to(id), id)
   if walk.best[parent] != above {
     better_line_stays_better(tree, law, first, walk.best[parent], above, parent, id)
@@ -238,7 +219,6 @@ pub proof fn walk_ends(
   claim every j in 0..listed.size {
     every i in 0..j { has_better_line(tree, law, first, listed[i], listed[j]) }
   } by {
-    unfold is_walk(tree, law, first, walk, listed, [])
     prove every other: Line {
       if is_line(tree, law, first, other, listed[j]) {
         precedes(tree, law, walk.best[listed[i]], other)

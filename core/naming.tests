@@ -61,3 +61,5 @@ test "an adopted child takes the new family's surname, and the old one stays on 
   take_adoptive_surname(edit register, id, parents)
   expect register.person(id).name == Name { ..Name("Child", "Vale-Ash"), birth_surname: "" }
 }
+
+expect "{Name("Ada", "")}" == "Ada"

@@ -58,6 +58,14 @@ test "an orphan is adopted once, by a couple who are old enough" {
   expect register.adopt(id, old_enough) fails :not_adoptable
 }
 
+test "an orphan isn't adopted by a couple of whom one has died" {
+  var register = Register(Customs {}, 100)
+  id = orphan(edit register, :female)
+  couple = strangers(edit register, 70)
+  register.record_death(each(couple.mother, couple.father))
+  expect register.adopt(id, couple) fails :dead
+}
+
 test "a child with a living parent isn't adopted" {
   var register = Register(Customs {}, 20)
   parents = strangers(edit register, 0)

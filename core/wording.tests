@@ -20,6 +20,8 @@ expect word(1, 2, :female) == "niece" and word(1, 4, :male) == "great-great-neph
 expect word(2, 2, :male) == "first cousin" and word(4, 3, :male) == "second cousin once removed"
 expect word(13, 16, :male) == "12th cousin 3 times removed"
 
+expect [22, 23, 24, 111].map(number => ordinal(number)) == ["22nd", "23rd", "24th", "111th"]
+
 expect word(1, 1, :female, true) == "half-sister"
   and word(2, 4, :male, true) == "half first cousin twice removed"
 

@@ -1,4 +1,6 @@
-import families { Ages, Customs, NamingCustoms, Population, Rates, Succession }
+import families {
+  Ages, Band, Customs, NamingCustoms, PartnerCustoms, Population, Rates, Succession,
+}
 import ./helpers { add, add_couple, still }
 
 test "a founding family shares a household, and its children are in line for a title" {
@@ -60,4 +62,29 @@ test "rates and customs with no clear meaning are refused" {
   expect Population(0, still, nameless) fails :no_names("naming.male_names")
   var world = Population(0, still)
   expect world.set_rates(unordered) fails :unordered_bands("deaths")
+}
+
+test "every field with no clear meaning is named in the error" {
+  backward = each(Ages { youngest: 21, oldest: 20 }, Ages { youngest: -1, oldest: 20 })
+  unordered: List<Band> = [(5, 0.1), (5, 0.2)]
+  expect Population(0, Rates { ..still, births: unordered }) fails :unordered_bands("births")
+  expect Population(0, Rates { ..still, male_deaths: unordered }) fails :unordered_bands(
+    "male_deaths"
+  )
+  expect Population(0, still, Customs { fathers: backward }) fails :impossible_ages("fathers")
+  expect Population(0, still, Customs {
+    partners: PartnerCustoms { women: backward },
+  }) fails :impossible_ages("partners.women")
+
+  expect Population(0, still, Customs {
+    partners: PartnerCustoms { men: backward },
+  }) fails :impossible_ages("partners.men")
+
+  expect Population(0, still, Customs {
+    naming: NamingCustoms { female_names: [] },
+  }) fails :no_names("naming.female_names")
+
+  expect Population(0, still, Customs {
+    naming: NamingCustoms { outsider_surnames: [] },
+  }) fails :no_names("naming.outsider_surnames")
 }

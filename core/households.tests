@@ -1,6 +1,6 @@
 import ./customs { Customs, HouseholdCustoms, Residence }
 import ./helpers { child, founder, strangers }
-import ./tree { Parents, Sex }
+import ./tree { Name, Parents, Sex }
 
 type Village { register: Register, households: Households }
 
@@ -96,4 +96,51 @@ test "after a separation, the children live with the parent who has custody" {
   expect Int(village.household(parents.father).id) == 0
   expect village.household(young).head()
     == if custody is :female { parents.mother } else { parents.father }
+}
+
+test "a parent without custody still leaves with the children who are theirs alone" {
+  var village = Village(HouseholdCustoms { custody: :male })
+  couple = village.couple()
+  shared = village.child(couple, :male, 45)
+  hers =
+    village.child(Parents { ..couple, father: founder(edit village.register, :male, 5) }, :male, 40)
+  village.households.split_couple(village.register, village.register.tree.partnerships[0])
+  expect village.household(couple.father).members == [couple.father, shared]
+  expect village.household(couple.mother).members == [couple.mother, hers]
+}
+
+test "with no widow or adult child, a household passes to its eldest member" {
+  var village = Village(HouseholdCustoms {})
+  couple = village.couple()
+  minor = village.child(couple, :male, 45)
+  lodger = founder(edit village.register, :male, 30)
+  village.households.move_in_with(village.register, lodger, minor)
+  village.bury([couple.mother, couple.father])
+  expect village.household(minor).head() == lodger
+}
+
+test "a former wife who still lives there doesn't take a household as a widow would" {
+  var village = Village(HouseholdCustoms {})
+  couple = village.couple()
+  son = village.child(couple, :male, 25)
+  village.register.separate(village.register.person(couple.mother).partnerships[0])
+  village.bury([couple.father])
+  expect village.household(son).head() == son
+}
+
+test "a new household has the elder partner's surname, and the young children of both" {
+  var village = Village(HouseholdCustoms {})
+  hosts = village.couple()
+  man = village.register.add_person(Name("Tom", "Vale"), :male, 20, none)
+  woman = village.register.add_person(Name("Eve", "Moor"), :female, 22, none)
+  others = strangers(edit village.register, 20)
+  his = child(edit village.register, Parents { ..others, father: man }, :male, 45)
+  hers = child(edit village.register, Parents { ..others, mother: woman }, :male, 45)
+  for id in [man, woman, his, hers] {
+    village.households.move_in_with(village.register, id, hosts.father)
+  }
+
+  village.marry(woman, man)
+  expect village.household(man).members == [man, woman, his, hers]
+  expect village.household(man).name == "Vale"
 }

@@ -39,6 +39,31 @@ test "sons are named after elders and then from the list, and repeat a name only
   expect next_son(edit register, parents) == "Hal"
 }
 
+test "a son is named after his mother's father once his father's father has a living namesake" {
+  var (register, first) = couple(NamingCustoms { namesake_chance: 1.0 })
+  elders = Parents {
+    mother: register.add_person(Name("Joan", "Holt"), :female, 0, none),
+    father: register.add_person(Name("Ivo", "Holt"), :male, 0, none),
+  }
+
+  second = Parents {
+    ..first,
+    mother: register.add_person(Name("Una", "Holt"), :female, 20, elders),
+  }
+
+  // The first son has another mother, and his name is still taken.
+  expect next_son(edit register, first) == "Hal"
+  expect next_son(edit register, second) == "Ivo"
+}
+
+test "a surname that was taken from one partner goes neither to a child nor to the next partner" {
+  var (register, parents) = couple(NamingCustoms { partner_surname: :wife_takes_his })
+  register.set_surnames(parents.father, "Taken", own_surname: "Vale")
+  share_surname(edit register, parents.mother, parents.father)
+  expect register.person(parents.mother).name.surname == "Vale"
+  expect name_child(register, parents, :male, () => 0).surname == "Vale"
+}
+
 test "a wife who takes her husband's surname still passes on her own, and can go back to it" {
   var (register, parents) =
     couple(NamingCustoms { partner_surname: :wife_takes_his, child_surname: :mothers })

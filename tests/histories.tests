@@ -2,6 +2,7 @@
 import families {
   AdoptionCustoms, Ages, ChildSurname, Customs, Event, HouseholdCustoms, NamingCustoms,
   PartnerCustoms, PartnerSurname, PersonId, Population, Residence, Sex, Succession, Ties, Title,
+  TitleId,
 }
 import random
 import ./changes { Change, hard_times }
@@ -155,6 +156,53 @@ fn check_title(world: Population, before: Title, now: Title) {
   expect world.line_of_succession(now) == claimants.filter(id => id != now.holder())
 }
 
+table stage(event: Event) -> Int {
+  :born(_)                        => 0
+  :separated(_)                   => 1
+  :arrived(_) or :partnered(_)    => 2
+  :died(_)                        => 3
+  :adopted(_)                     => 4
+  :inherited(_, _) or :extinct(_) => 5
+}
+
+// A year's events are just what changed in it, in the order of the year's stages.
+fn check_events(before: Population, world: Population, events: [Event]) {
+  var changed = List<Event>()
+  for person in world.people() {
+    earlier = before.people().get(Int(person.id))
+    if earlier is none {
+      changed.push(if person.parents is none { :arrived(person.id) } else { :born(person.id) })
+    }
+
+    if person.died != earlier?.died { changed.push(:died(person.id)) }
+    if person.adoption != earlier?.adoption { changed.push(:adopted(person.id)) }
+    if person.sex is :male { continue }
+    for id in person.partnerships {
+      was = before.partnerships().get(Int(id))
+      if was is none { changed.push(:partnered(id)) }
+      if was?.ended is none and world.partnership(id).ended?.cause == :separation {
+        changed.push(:separated(id))
+      }
+    }
+  }
+
+  for at, title in world.titles() {
+    if title == before.titles()[at] { continue }
+    id = TitleId(at)
+    changed.push(if title.holder() is some(heir) { :inherited(id, heir) } else { :extinct(id) })
+  }
+
+  expect events.size == changed.size and Set.of(events) == Set.of(changed)
+  expect events.map(event => stage(event)).is_sorted()
+  mothers = events.filter_map(event => if event is :born(id) {
+    world.person(id).parents?.mother
+  } else {
+    none
+  })
+
+  expect Set.of(mothers).size == mothers.size
+}
+
 fn check_relation(world: Population, a: PersonId, b: PersonId, distance: Int?) {
   relation = world.relation(a, b)
   expect (relation is :same_person) == (a == b) and (relation is :unrelated) == (distance is none)
@@ -203,10 +251,12 @@ fn live_and_check(
       check_households(world)
     }
 
-    titles = copy world.titles()
-    events.append(world.advance(draw))
+    before = copy world
+    happened = world.advance(draw)
+    check_events(before, world, happened)
+    events.append(happened)
     check_households(world)
-    for at, title in world.titles() { check_title(world, titles[at], title) }
+    for at, title in world.titles() { check_title(world, before.titles()[at], title) }
   }
 
   check_people(world, customs)

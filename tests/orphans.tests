@@ -1,7 +1,7 @@
 import families {
   AdoptionCustoms, Chance, Customs, Founder, Parents, PersonId, Population, Rates, Succession,
 }
-import ./helpers { add, add_couple, run, settled }
+import ./helpers { add, add_couple, run, settled, still }
 
 // In the year 41, everyone who was born in 10 dies.
 fn before_the_fever(chance: Chance) -> Population {
@@ -53,4 +53,36 @@ test "an orphan with nobody at all keeps the family's household" {
   orphan = add_orphan_of(edit world, none)
   _ = run(edit world, 1)
   expect world.household_of(orphan)?.head() == orphan and world.person(orphan).adoption is none
+}
+
+test "a child who has an adult at home stays there, though a relative lives elsewhere" {
+  var world = Population(
+    40,
+    Rates { ..still, deaths: [(31, 1.0), (32, 0.0)] },
+    Customs { ..settled, adoption: AdoptionCustoms { chance: 0.0 } },
+  )
+
+  // The mother lives with her parents until she dies, and the father lives alone.
+  grandparents = add_couple(edit world, -10)
+  mother = add(edit world, "Ida", :female, 10, grandparents)
+  father = add(edit world, "Ivo", :male, -10)
+  child = add(edit world, "Kit", :male, 35, Parents { mother, father })
+  expect run(edit world, 1) == [:died(mother)]
+  expect world.household_of(child)?.head() == grandparents.mother
+}
+
+test "a child who is adopted in the year of a vacancy may fill it" {
+  var world = before_the_fever(1.0)
+  orphan = add_orphan_of(edit world, none)
+  elders = Parents {
+    mother: add(edit world, "Una", :female, -10),
+    father: add(edit world, "Hal", :male, -10),
+  }
+
+  daughter = add(edit world, "Ida", :female, 12, elders)
+  _ = world.add_partnership(daughter, add(edit world, "Tom", :male, 12))
+  law = Succession { order: :eldest_living, sex: :first(:male), adopted: :equal }
+  crown = world.add_title("Crown", elders.father, law)
+  world.set_rates(Rates { ..still, deaths: [(31, 1.0)] })
+  expect run(edit world, 1).last_items(2) == [:adopted(orphan), :inherited(crown, orphan)]
 }

@@ -68,10 +68,11 @@ test "a widow takes a second partner after the years of waiting" {
 
 test "a couple who separate live apart, under their own surnames" {
   partners = PartnerCustoms { ..eager, separation_chance: 1.0 }
-  naming = NamingCustoms { partner_surname: :wife_takes_his }
+  naming = NamingCustoms { partner_surname: each(:wife_takes_his, :husband_takes_hers) }
   var world = Population(20, still, Customs { partners, naming })
   couple = add_couple(edit world, 0)
   expect run(edit world, 1) == [:separated(world.person(couple.mother).partnerships[0])]
   expect world.person(couple.mother).name.surname == "Moor"
+  expect world.person(couple.father).name.surname == "Vale"
   expect world.household_of(couple.father)?.members == [couple.father]
 }

@@ -13,10 +13,17 @@ pub data Title {
   extinct_in: Int? = none,
 } where tenures.size > 0
 
-pub fn Title.first_holder(self) -> PersonId { @tenures[0].holder }
+pub fn Title.first_holder(self) -> PersonId {
+  claim result == @tenures.first()?.holder
+
+  @tenures[0].holder
+}
 
 // Returns none if the title is extinct.
 pub fn Title.holder(self) -> PersonId? {
+  claim (result is none) == (@extinct_in is not none)
+  claim result is none or result == @tenures.last()?.holder
+
   if @extinct_in is none { @tenures[@tenures.size - 1].holder } else { none }
 }
 

@@ -7,9 +7,9 @@
   forbidden whatever the customs say.
 - It doesn't say who is in a title's "declared order". Here it's the descendants of the first
   holder, ranked by a rule that the user declares.
-- An outsider's age is picked evenly from those that the customs allow. So customs that limit neither
-  a partner's age nor the age gap bring outsiders who are millions of years old. Should the death
-  rates limit that age too?
+- An outsider's age is picked evenly from those that the customs allow. So customs that limit
+  neither a partner's age nor the age gap bring outsiders who are millions of years old. Should the
+  death rates limit that age too?
 
 ## Rules that must always hold
 1. Nobody is their own ancestor, by birth or by adoption.
@@ -19,6 +19,9 @@
 5. A vacant title goes to the first living person in the declared order, or is recorded as extinct.
 6. Every living person is in exactly one household, and the dead are in none.
 7. The same founders, rates, customs and random numbers give the same history.
+8. A refused call changes nothing.
+9. The past stays as it was recorded: each birth, parent, adoption, death and ended partnership, and
+   the past holders of each title and heads of each household.
 
 ## Other rules that a user would notice
 - A year goes in this order: births, separations, new partnerships, deaths, adoptions, new homes

@@ -86,27 +86,73 @@ about a second for two people picked at random. Two customs cost more:
 
 ## What's proved
 
-For any founders, rates, customs and random numbers:
+For any founders, rates, customs and random numbers, after any calls in any order:
+
+**Families**
 - Nobody is their own ancestor, by birth or by adoption.
 - Every child's mother and father were alive, and of the allowed ages, in the year of the birth.
 - No partners are kin of a forbidden degree, and neither is the other's ancestor. That stays true
   through later births and adoptions.
 - Nobody is in two partnerships at once, and no partnership goes on after a partner's death.
-- After each year, a title whose holder has died has gone to the first living person in the declared
-  order, or is recorded as extinct if there's none. Other titles are unchanged.
-- The declared order leaves out nobody who has a claim, so no title dies out while one of them lives.
+- A person's `children` are just those who were born to them or adopted by them, each once.
 
-The first four hold because each birth, adoption and partnership is checked as it's recorded. What's
-proved is that those checks are enough, and that no other change undoes them.
+**Households**
+- Every living person is in exactly one household, which `household_of` returns, and the dead are in
+  none. `living()` lists just the living, each once.
+- A household is headed by one of its members until it ends, and then it has no members.
+
+**Titles**
+- The declared order has everyone with a claim, each once, and nobody else. It ranks them as the
+  title's succession says, which core/ranking.stet spells out.
+- After each year, a title whose holder has died has gone to the living claimant who comes before
+  all the others, or is recorded as extinct if there's none. Other titles are unchanged.
+- `line_of_succession` is every living claimant but the holder, in that order. An extinct title has
+  no line.
+- A new title follows the customs' succession, unless it's given its own.
+
+**Your own changes**
+- `add_founder` and `add_partnership` are refused just when the customs forbid them, or when they
+  name someone who's dead or a birth that's still to come. `add_title` is refused just when the
+  holder is dead.
+- If one of those or `set_rates` is refused, the population is exactly as it was.
+
+**The past**
+- No call changes a person's sex, year of birth, parents, given name or surname at birth, or who was
+  in a partnership and when it began.
+- A death, an adoption or the end of a partnership is never changed once it's recorded.
+- A title keeps its past holders, and a household its past heads. Neither comes back once it's over.
+
+The compiler also checks that the calls which make or change a population use no clock, no files and
+no random numbers but yours.
+
+### Where the proofs stop
+- They're about calls that return. Indexes and arithmetic are checked at run time, so an id from
+  another population panics or finds the wrong person. That no other call panics is only tested.
+- The rules on births and partners hold because each birth, adoption and partnership is checked as
+  it's recorded. What's proved is that those checks are enough, and that no other change undoes
+  them. If `advance` ever proposed one that failed its check, it would panic.
+- The heir is found by a search that stops early, and is proved the best by comparing it with the
+  full order. So that proof supposes that working out the full order wouldn't panic. Even without
+  that, no title is left with the dead, or dies out while a claimant lives.
+- They're about the population's records. That `people()`, `person`, `partner`, `titles()` and the
+  like hand those back is only tested.
+- They don't say that anything has to happen in a year, or which household someone lives in.
 
 ## What's only tested
 
-Whole histories are grown under generated customs, and these are compared with plain models or rules:
-- The declared order ranks people as the customs say, and has nobody without a claim.
-- Every living person is in exactly one household, with their partner, and the dead are in none.
-- The ages, age gaps and waiting times for partnerships and adoptions are kept.
+Whole histories are grown under generated customs, including extreme numbers and years, while
+founders, partnerships and titles are added and the rates change. Those check the main rules above
+against plain models, and also that:
+- Partners live together.
+- The ages, age gaps and waiting times for adoptions, and for the partnerships that `advance` makes,
+  are kept.
+- A year's events are just what changed in it, in the order of its stages, and `advance` gives no
+  woman two children in a year.
 - `relation` finds a shortest way between two people, and their nearest kinship by birth.
 
-Examples test that allowed births, partnerships and adoptions do happen, that births and deaths come
-at the given rates, and that the same numbers give the same history. They also cover names, where
-people live, who heads a household, and the English of `describe`.
+Large samples test that births, deaths, seeking, separations, outsiders, adoptions and namesakes
+come at the given chances, and that partners, adopters, names and outsiders' ages are picked evenly.
+
+Examples test that the same numbers give the same history. They also cover names, where people live,
+who heads a household, who takes a child in, which rates and customs are refused, and the English of
+`describe`. test/readme.sh runs the example at the top of this page, and compares what it prints.

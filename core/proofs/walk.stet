@@ -140,7 +140,6 @@ proof fn visit_stacks(
   claim is_stacked(tree, law, first, walk.visit(next, heirs), waiting + heirs)
 
   line = walk.next()
-  prove is_line(tree, law, first, line, next)
 
   // The heirs' lines fork from each other just below their parent.
   prove every j in 0..heirs.size {

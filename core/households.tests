@@ -144,3 +144,23 @@ test "a new household has the elder partner's surname, and the young children of
   expect village.household(man).members == [man, woman, his, hers]
   expect village.household(man).name == "Vale"
 }
+
+test "a head who takes a partner from their own crowded household keeps it" {
+  (residence, sex) =
+    each((Residence.husbands_household, Sex.male), (Residence.wifes_household, Sex.female))
+  var village = Village(HouseholdCustoms { residence, crowded_at: 3 })
+  couple = village.couple()
+  _ = village.child(couple, :male, 30)
+  lodger = founder(edit village.register, sex, 5)
+  village.households.move_in_with(village.register, lodger, couple.mother)
+  village.bury([if sex is :male { couple.father } else { couple.mother }])
+  village.register.begin_year()
+  before = village.household(lodger)
+  if sex is :male {
+    village.marry(couple.mother, lodger)
+  } else {
+    village.marry(lodger, couple.father)
+  }
+
+  expect village.households.all == [before]
+}

@@ -70,6 +70,7 @@ pub fn Households.has_guardian(self, register: Register, id: PersonId) -> Bool {
 pub fn Households.found(edit self, register: Register, people: [PersonId]) {
   require people.size > 0
   claim takes_in(old self, self, people)
+  claim every id in people { @homes.get(id) == @homes.get(people[0]) }
 
   id = HouseholdId(@all.size)
   heads: List<Tenure> = [Tenure { holder: people[0], since: register.year }]
@@ -99,6 +100,12 @@ pub fn Households.remove(edit self, register: Register, dead: [PersonId]) {
 
 pub fn Households.house_couple(edit self, register: Register, woman: PersonId, man: PersonId) {
   claim takes_in(old self, self, [woman, man])
+  claim @homes.get(woman) == @homes.get(man)
+
+  // Whatever the customs, no head has to leave home for a partner who already lives there.
+  claim if (old @homes).get(woman) is some(shared) and (old @homes).get(man) == shared {
+    if [woman, man].has(last_head((old self).all[shared])) { @homes.get(woman) == shared }
+  }
 
   (first, second) = match register.customs.households.residence {
     :husbands_household => (man, woman)
@@ -193,11 +200,13 @@ fn Households.move(edit self, register: Register, people: [PersonId], home: Hous
     (old self).has_heads_except([home]) and ((old @homes).get(head) == home or people.has(head))
 
   claim takes_in(old self, self, people)
+  claim every id in people { @homes.get(id) == home }
   claim if was_headed { @has_heads_except([]) }
 
   var left = List<HouseholdId>()
   for at, id in people {
     invariant takes_in(old self, self, people[..at])
+    invariant every moved in people[..at] { @homes.get(moved) == home }
     invariant if was_headed {
       @has_heads_except(left + [home]) and (@homes.get(head) == home or people[at..].has(head))
     }

@@ -137,8 +137,11 @@ fn Households.home_for_couple(
     :own_household => headed
     :eldest_stays =>
       headed else @home_as_eldest(register, first) else @home_as_eldest(register, second)
-    :husbands_household | :wifes_household =>
-      @headed_by(first) else @home_with_room(register, first)
+    :husbands_household | :wifes_household => if headed == @home(first) {
+      headed
+    } else {
+      @home_with_room(register, first)
+    }
   }
 }
 

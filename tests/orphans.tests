@@ -86,3 +86,26 @@ test "a child who is adopted in the year of a vacancy may fill it" {
   world.set_rates(Rates { ..still, deaths: [(31, 1.0)] })
   expect run(edit world, 1).last_items(2) == [:adopted(orphan), :inherited(crown, orphan)]
 }
+
+test "orphans who are taken in at once never head their parents' household" {
+  var world = before_the_fever(each(0.0, 1.0))
+  orphan = add_orphan_of(edit world, add_couple(edit world, -10))
+  parents = world.person(orphan).parents else panic("no parents")
+  _ = add(edit world, "Baby", :female, 40, parents)
+  _ = run(edit world, 1)
+  household = world.households().last() else panic("no household")
+  expect household.heads.map(tenure => tenure.holder) == [parents.father]
+  expect household.ended_in == 41
+}
+
+test "orphans who have lived alone, and leave in one year, don't succeed each other as head" {
+  var world = before_the_fever(1.0)
+  orphan = add_orphan_of(edit world, none)
+  parents = world.person(orphan).parents else panic("no parents")
+  _ = add(edit world, "Baby", :female, 40, parents)
+  _ = run(edit world, 1)
+  _ = add_couple(edit world, 0)
+  _ = run(edit world, 1)
+  expect world.households()[0].heads.map(tenure => tenure.holder) == [parents.mother, orphan]
+  expect world.households()[0].ended_in == 42
+}

@@ -1,6 +1,6 @@
 // Grows whole histories under generated customs, and checks each rule on what a user can read.
 import families {
-  AdoptionCustoms, Ages, ChildSurname, Customs, Event, HouseholdCustoms, NamingCustoms,
+  AdoptionCustoms, Ages, ChildSurname, Customs, Ending, Event, HouseholdCustoms, NamingCustoms,
   PartnerCustoms, PartnerSurname, PersonId, Population, Residence, Sex, Succession, Ties, Title,
   TitleId,
 }
@@ -147,6 +147,31 @@ fn check_households(world: Population) {
   }
 }
 
+// Whether this person may have moved in the present year, to join a partner or to leave one.
+fn changed_partners(world: Population, id: PersonId) -> Bool {
+  world.person(id).partnerships
+    .map(own => world.partnership(own))
+    .any(
+      couple => couple.began == world.year()
+        or couple.ended == Ending { year: world.year(), cause: :separation }
+    )
+}
+
+// Whoever is recorded as a new head is still the head at the end of the year, unless they've died
+// or changed partners. The exception is a child whom the last head left behind for such a change.
+fn check_new_heads(before: Population, world: Population) {
+  for household in world.households() {
+    known = before.households().get(Int(household.id))?.heads.size else 1
+    for at in known..household.heads.size {
+      head = household.heads[at].holder
+      expect household.head() == head
+        or world.person(head).died is not none
+        or changed_partners(world, head)
+        or changed_partners(world, household.heads[at - 1].holder)
+    }
+  }
+}
+
 fn check_title(world: Population, before: Title, now: Title) {
   claimants = model.living_claimants(world, now.succession, now.tenures[0].holder)
   is_vacant = before.holder() is some(id) and world.person(id).died is not none
@@ -256,6 +281,7 @@ fn live_and_check(
     check_events(before, world, happened)
     events.append(happened)
     check_households(world)
+    check_new_heads(before, world)
     for at, title in world.titles() { check_title(world, before.titles()[at], title) }
   }
 

@@ -43,6 +43,8 @@
   that order. With none of those, they stay, and the eldest heads the household.
 - A household passes to its head's widow or widower, then to their eldest adult child at home, and
   then to its eldest member. It keeps its founder's surname, and ends when it's empty.
+- Children who get a new home in the year that their head dies never head the old one. But a child
+  who is left behind when the head moves away does, until that year's new homes are found.
 - A founder with no parents starts a household, which ends if they move in with a partner.
 - Minor children move with a parent who takes a new partner. At a separation, the partner who came
   to the household later is the one who leaves.

@@ -10,7 +10,7 @@ pub module
 
 import ./core/customs
 import ./core/dice
-import ./core/households { Households }
+import ./core/households { Households, Ward }
 import ./core/matchmaking { Singles }
 import ./core/naming
 import ./core/orphans
@@ -228,9 +228,7 @@ pub fn Population.advance(edit self, draw: fn() -> u64) -> List<Event> uses noth
   @form_couples(edit events, draw)
 
   // Deaths come after births, so that the rate for age 0 applies to this year's newborns.
-  @bury(edit events, draw)
-  @adopt_orphans(edit events, draw)
-  @shelter_children()
+  @bury_and_rehouse(edit events, draw)
   pass_titles(edit @titles, @register, edit events)
   events
 }

@@ -61,9 +61,9 @@ pub fn Households.new() -> Households { Households { all: [], homes: Map() } }
 // Returns none for the dead, and for a newcomer who hasn't been housed yet.
 pub fn Households.home(self, id: PersonId) -> HouseholdId? { @homes.get(id) }
 
-// Whether this person's household has someone who isn't a dependent child.
+// Whether this person's household has someone who can look after a child.
 pub fn Households.has_guardian(self, register: Register, id: PersonId) -> Bool {
-  @home(id) is some(home) and @all[home].members.any(member => not register.is_dependent(member))
+  @home(id) is some(home) and @all[home].members.any(member => register.can_be_guardian(member))
 }
 
 // Starts a household that's headed by the first of these people.
@@ -84,8 +84,13 @@ pub fn Households.move_in_with(edit self, register: Register, id: PersonId, host
   @move(register, [id], @home(host) else panic("a host has a home"))
 }
 
-// Takes the dead out together, so that none of them succeeds another as head.
-pub fn Households.remove(edit self, register: Register, dead: [PersonId]) {
+// A child who is to move into a guardian's household.
+pub data Ward { child: PersonId, guardian: PersonId }
+
+// Takes out the dead, and moves the wards to their new homes. They all go before any household gets
+// a new head, so that none of them succeeds another.
+pub fn Households.regroup(edit self, register: Register, dead: [PersonId], wards: [Ward]) {
+  proved require every ward in wards { @houses(ward.child) and not dead.has(ward.child) }
   claim every id: PersonId { @houses(id) == ((old self).houses(id) and not dead.has(id)) }
 
   var left = List<HouseholdId>()
@@ -93,6 +98,14 @@ pub fn Households.remove(edit self, register: Register, dead: [PersonId]) {
     invariant if (old self).has_heads_except([]) { @has_heads_except(left) }
 
     if @leave(id) is some(home) { left.push(home) }
+  }
+
+  for ward in wards {
+    invariant if (old self).has_heads_except([]) { @has_heads_except(left) }
+    invariant every id: PersonId { @houses(id) == ((old self).houses(id) and not dead.has(id)) }
+
+    home = @home(ward.guardian) else panic("a guardian has a home")
+    if @enter(ward.child, home) is some(old_home) { left.push(old_home) }
   }
 
   @settle_all(register, left)
@@ -214,10 +227,7 @@ fn Households.move(edit self, register: Register, people: [PersonId], home: Hous
       @has_heads_except(left + [home]) and (@homes.get(head) == home or people[at..].has(head))
     }
 
-    if @home(id) == home { continue }
-    if @leave(id) is some(old_home) { left.push(old_home) }
-    @all[home].members.push(id)
-    @homes[id] = home
+    if @enter(id, home) is some(old_home) { left.push(old_home) }
   }
 
   @settle_all(register, left)
@@ -231,6 +241,17 @@ fn Households.settle_all(edit self, register: Register, left: [HouseholdId]) {
 
     @settle(register, home)
   }
+}
+
+// Makes this the person's home. Returns any household that they left, as `leave` does.
+fn Households.enter(edit self, id: PersonId, home: HouseholdId) -> HouseholdId? {
+  proved require Int(home) < @all.size and @all[home].ended_in is none
+
+  if @home(id) == home { return none }
+  left = @leave(id)
+  @all[home].members.push(id)
+  @homes[id] = home
+  left
 }
 
 // Returns the household that they left, which then has to be settled.

@@ -10,7 +10,7 @@ pub fn guardians(register: Register, child: PersonId) -> List<PersonId> {
   grandparents = parents_of(register, parents)
   relatives =
     parents + children_of(register, parents) + grandparents + children_of(register, grandparents)
-  relatives.filter(id => register.person(id).is_alive() and not register.is_dependent(id))
+  relatives.filter(id => register.can_be_guardian(id))
 }
 
 fn parents_of(register: Register, people: [PersonId]) -> List<PersonId> {

@@ -167,6 +167,10 @@ pub fn Register.is_dependent(self, id: PersonId) -> Bool {
   not @is_adult(id) and @person(id).partnerships.is_empty() and @person(id).children.is_empty()
 }
 
+pub fn Register.can_be_guardian(self, id: PersonId) -> Bool {
+  @person(id).is_alive() and not @is_dependent(id)
+}
+
 pub fn Register.begin_year(edit self) { @year += 1 }
 
 fn Register.couple_refusal(self, woman: PersonId, man: PersonId) -> Refusal? {

@@ -72,48 +72,87 @@ fn Population.admit_outsider(
   events.extend([:arrived(outsider), :partnered(id)])
 }
 
-fn Population.bury(edit self, edit events: List<Event>, draw: fn() -> u64) {
+// Records the deaths, and finds new homes for the children who need them.
+fn Population.bury_and_rehouse(edit self, edit events: List<Event>, draw: fn() -> u64) {
+  dead = record_deaths(edit @register, @rates, @living, edit events, draw)
+  @living.retain(id => @register.person(id).is_alive())
+  adopted = adopt_orphans(edit @register, @living, edit events, draw)
+  sheltered = shelter_children(@register, @households, @living)
+  @households.regroup(@register, dead, adopted + sheltered)
+}
+
+// Returns those who died.
+fn record_deaths(
+  edit register: Register,
+  rates: Rates,
+  living: [PersonId],
+  edit events: List<Event>,
+  draw: fn() -> u64,
+) -> List<PersonId> {
+  claim past.keeps_tree(old register.tree, register.tree, register.year)
+  claim every id: PersonId {
+    register.tree.is_living(id) == ((old register).tree.is_living(id) and not result.has(id))
+  }
+
   var dead = List<PersonId>()
-  for id in @living {
+  for id in living {
     invariant every other: PersonId {
-      @register.tree.is_living(other)
-        == ((old @register).tree.is_living(other) and not dead.has(other))
+      register.tree.is_living(other)
+        == ((old register).tree.is_living(other) and not dead.has(other))
     }
 
-    if dice.happens(@rates.death_chance(@register.person(id).sex, @register.age(id)), draw) {
-      @register.record_death(id)
+    if dice.happens(rates.death_chance(register.person(id).sex, register.age(id)), draw) {
+      register.record_death(id)
       dead.push(id)
       events.push(:died(id))
     }
   }
 
-  @living.retain(id => @register.person(id).is_alive())
-  @households.remove(@register, dead)
+  dead
 }
 
-fn Population.adopt_orphans(edit self, edit events: List<Event>, draw: fn() -> u64) {
-  chance = @register.customs.adoption.chance
-  offered = @living.filter(id => @register.is_adoptable(id) and dice.happens(chance, draw))
-  if offered.is_empty() { return }
+// Records the adoptions, and returns the moves that they call for.
+fn adopt_orphans(
+  edit register: Register,
+  living: [PersonId],
+  edit events: List<Event>,
+  draw: fn() -> u64,
+) -> List<Ward> {
+  claim every ward in result { living.has(ward.child) }
+  claim past.keeps_tree(old register.tree, register.tree, register.year)
+  claim every id: PersonId {
+    register.tree.is_living(id) == (old register).tree.is_living(id)
+  }
 
-  couples = orphans.couples_by_age(@register, @living)
+  chance = register.customs.adoption.chance
+  offered = living.filter(id => register.is_adoptable(id) and dice.happens(chance, draw))
+  if offered.is_empty() { return [] }
+
+  couples = orphans.couples_by_age(register, living)
+  var wards = List<Ward>()
   for child in offered {
-    parents = orphans.choose_parents(@register, child, couples, draw) else continue
-    @register.adopt(child, parents) catch _ { panic("the adoption was allowed") }
-    naming.take_adoptive_surname(edit @register, child, parents)
-    @households.move_in_with(@register, child, parents.mother)
+    invariant every ward in wards { living.has(ward.child) }
+
+    parents = orphans.choose_parents(register, child, couples, draw) else continue
+    register.adopt(child, parents) catch _ { panic("the adoption was allowed") }
+    naming.take_adoptive_surname(edit register, child, parents)
+    wards.push(Ward { child, guardian: parents.mother })
     events.push(:adopted(child))
   }
+
+  wards
 }
 
-// Children who are left with no adult at home go to live with a relative, if they have one.
-fn Population.shelter_children(edit self) {
-  alone =
-    @living.filter(id => @register.is_dependent(id) and not @households.has_guardian(@register, id))
-  for child in alone {
-    guardian = orphans.guardians(@register, child).first() else continue
-    @households.move_in_with(@register, child, guardian)
-  }
+// Children who are left with no adult at home are to live with a relative, if they have one. For
+// one who has just been adopted, that's the new mother, so the two moves agree.
+fn shelter_children(register: Register, homes: Households, living: [PersonId]) -> List<Ward> {
+  claim every ward in result { living.has(ward.child) }
+
+  alone = living.filter(id => register.is_dependent(id) and not homes.has_guardian(register, id))
+  alone.filter_map(child => Ward {
+    child,
+    guardian: try orphans.guardians(register, child).first(),
+  })
 }
 
 fn pass_titles(edit all: [Title], register: Register, edit events: List<Event>) {

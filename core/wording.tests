@@ -76,3 +76,17 @@ test "a tie of birth is given after a nearer tie of another kind" {
   expect both_ways(register, ward, queen) == "adoptive sister / adoptive brother"
   expect describe(register, king, king) == "self"
 }
+
+test "a child who was born to an adopted son isn't called adopted" {
+  var register = Register(Customs {}, 40)
+  elders = strangers(edit register, 0)
+  father = orphan(edit register, :male)
+  register.adopt(father, elders)
+  for _ in 0..20 { register.begin_year() }
+  parents = Parents { mother: founder(edit register, :female, 40), father }
+  born = child(edit register, parents, :male, 60)
+  ward = orphan(edit register, :male)
+  register.adopt(ward, parents)
+  expect both_ways(register, elders.father, born) == "adoptive grandson / adoptive grandfather"
+  expect both_ways(register, elders.father, ward) == "adopted grandson / adoptive grandfather"
+}

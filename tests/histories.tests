@@ -1,8 +1,8 @@
 // Grows whole histories under generated customs, and checks each rule on what a user can read.
 import families {
-  AdoptionCustoms, Ages, ChildSurname, Customs, Ending, Event, HouseholdCustoms, NamingCustoms,
-  PartnerCustoms, PartnerSurname, PersonId, Population, Residence, Sex, Succession, Ties, Title,
-  TitleId,
+  AdoptionCustoms, Ages, ChildSurname, Customs, Ending, Event, HouseholdCustoms, Link,
+  NamingCustoms, PartnerCustoms, PartnerSurname, PersonId, Population, Residence, Sex, Succession,
+  Ties, Title, TitleId,
 }
 import random
 import ./changes { Change, hard_times }
@@ -228,11 +228,36 @@ fn check_events(before: Population, world: Population, events: [Event]) {
   expect Set.of(mothers).size == mothers.size
 }
 
+const female_words = ["mother", "daughter", "sister", "aunt", "niece", "wife", "widow"]
+const male_words = ["father", "son", "brother", "uncle", "nephew", "husband", "widower"]
+
+// Whatever a phrase such as "late wife" says about someone agrees with their record.
+fn check_phrase(world: Population, phrase: Str, id: PersonId) {
+  person = world.person(id)
+  words = if person.sex is :female { female_words } else { male_words }
+  expect phrase.contains("cousin")
+    or words.any(word => phrase.trim_suffix("-in-law").ends_with(word))
+  if phrase.contains("adopted") { expect person.adoption is not none }
+  if phrase.contains("late") { expect person.died is not none }
+  if phrase.contains("widow") { expect person.died is none }
+}
+
+fn check_description(world: Population, description: Str, links: [Link], b: PersonId) {
+  (nearest, by_birth) = description.cut_text(", and ")
+  if by_birth is some(phrase) { check_phrase(world, phrase, b) }
+
+  // There's a phrase for each link, or one for them all.
+  phrases = nearest.split_text("'s ").list()
+  expect phrases.size == links.size or phrases.size == 1
+  for at, link in links.last_items(phrases.size) { check_phrase(world, phrases[at], link.to) }
+}
+
 fn check_relation(world: Population, a: PersonId, b: PersonId, distance: Int?) {
   relation = world.relation(a, b)
   expect (relation is :same_person) == (a == b) and (relation is :unrelated) == (distance is none)
   expect not world.describe(a, b).is_empty()
   :related(connection) = relation else return
+  check_description(world, world.describe(a, b), connection.links, b)
   var from = a, length = 0
   for link in connection.links {
     match link.tie {

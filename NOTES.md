@@ -54,3 +54,5 @@
   several. An extinct title stays extinct.
 - `describe` uses no in-law or step word across a separation, and no step word for a child who
   wasn't alive during the partnership.
+- It calls a descendant "adopted" only if they were adopted themselves. All other kinship through
+  an adoption is "adoptive".

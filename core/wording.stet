@@ -12,7 +12,7 @@ pub fn describe(register: Register, a: PersonId, b: PersonId) -> Text {
       nearest =
         family_word(register, a, connection.links) else spell_out(register, a, connection.links)
       by_birth = connection.also_by_birth else return nearest
-      "{nearest}, and {kin_word(by_birth, register.person(b).sex)}"
+      "{nearest}, and {kin_word(by_birth, register.person(b))}"
     }
   }
 }
@@ -22,7 +22,7 @@ fn spell_out(register: Register, start: PersonId, links: [Link]) -> Text {
   for link in links {
     relative = register.person(link.to)
     words.push(match link.tie {
-      :kin(kinship) => kin_word(kinship, relative.sex)
+      :kin(kinship) => kin_word(kinship, relative)
       :partner(id) => partner_word(register.tree.partnerships[id], register.person(from), relative)
     })
 
@@ -86,7 +86,8 @@ fn lived_during(register: Register, id: PersonId, partnership: PartnershipId) ->
     and couple.began <= (person.died else register.year)
 }
 
-fn kin_word(kinship: Kinship, sex: Sex) -> Text {
+fn kin_word(kinship: Kinship, relative: Person) -> Text {
+  sex = relative.sex
   word = match (kinship.up, kinship.down) {
     (up, 0) => lineal(up, by_sex(sex, "mother", "father"))
     (0, down) => lineal(down, by_sex(sex, "daughter", "son"))
@@ -98,7 +99,7 @@ fn kin_word(kinship: Kinship, sex: Sex) -> Text {
 
   adoption = if not kinship.is_adoptive {
     ""
-  } else if kinship.up == 0 {
+  } else if kinship.up == 0 and relative.adoption is not none {
     "adopted "
   } else {
     "adoptive "

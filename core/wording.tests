@@ -1,9 +1,10 @@
 import ./customs { Customs, PartnerCustoms }
 import ./helpers { child, founder, orphan, strangers }
-import ./tree { Parents }
+import ./tree { Name, Parents }
 
 fn word(up: Size, down: Size, sex: Sex, is_half: Bool = false) -> Text {
-  kin_word(Kinship { up, down, common_ancestor: PersonId(0), is_half, is_adoptive: false }, sex)
+  kinship = Kinship { up, down, common_ancestor: PersonId(0), is_half, is_adoptive: false }
+  kin_word(kinship, Person { id: PersonId(0), name: Name("", ""), sex, born: 0 })
 }
 
 expect [1, 2, 3, 4, 5].map(up => word(up, 0, :female)) == [

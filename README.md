@@ -131,9 +131,6 @@ no random numbers but yours.
 - The rules on births and partners hold because each birth, adoption and partnership is checked as
   it's recorded. What's proved is that those checks are enough, and that no other change undoes
   them. If `advance` ever proposed one that failed its check, it would panic.
-- The heir is found by a search that stops early, and is proved the best by comparing it with the
-  full order. So that proof supposes that working out the full order wouldn't panic. Even without
-  that, no title is left with the dead, or dies out while a claimant lives.
 - They're about the population's records. That `people()`, `person`, `partner`, `titles()` and the
   like hand those back is only tested.
 - They don't say that anything has to happen in a year, or which household someone lives in.

@@ -3,6 +3,7 @@ import ./families { Event, Population }
 import ./core/customs { Succession }
 import ./core/ranking { comes_before }
 import ./core/register { Register }
+import ./core/succession { declared_order, first_living, is_claimant }
 import ./core/tree { PartnershipId, PersonId, Tree, ancestors_are_older }
 
 // Going up from someone's parent never leads back to them, however far it goes.
@@ -42,6 +43,30 @@ pub proof fn the_order_has_no_ties(
   b: PersonId,
 ) {
   claim not (comes_before(tree, law, first, a, b) and comes_before(tree, law, first, b, a))
+}
+
+// The search that stops at the heir agrees with the full order.
+pub proof fn the_heir_is_first_in_the_declared_order(
+  register: Register,
+  law: Succession,
+  first: PersonId,
+) {
+  claim if declared_order(register, law, first) returns order
+      and first_living(register, law, first) returns found {
+    found == order.first_where(id => register.tree.is_living(id))
+  }
+
+  if declared_order(register, law, first) returns order
+      and first_living(register, law, first) returns found {
+    prove found is not some(id) or order.has(id)
+    at = order.find_where(id => register.tree.is_living(id)) else return
+    prove is_claimant(register.tree, law, first, order[at])
+    prove found is not none
+    heir = found else return
+    prove order.find(heir) is some(place) and at <= place
+    the_order_has_no_ties(register.tree, law, first, heir, order[at])
+    prove heir == order[at]
+  }
 }
 
 // The claims of a function that takes a closure are proved where something calls it. Nothing is

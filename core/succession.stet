@@ -81,18 +81,10 @@ pub spec fn has_died_out(tree: Tree, law: Succession, first: PersonId) -> Bool {
 
 // Returns the first living person in the declared order.
 pub fn first_living(register: Register, law: Succession, first: PersonId) -> PersonId? {
-  claim if declared_order(register, law, first) returns order {
-    result == order.first_where(id => register.tree.is_living(id))
-  }
-
   claim if result is some(heir) {
-    register.tree.is_living(heir)
+    is_heir(register.tree, law, first, heir)
   } else {
     has_died_out(register.tree, law, first)
-  }
-
-  claim if result is some(heir) and declared_order(register, law, first) returns _ {
-    is_heir(register.tree, law, first, heir)
   }
 
   if law.order is not :eldest_living { return find_in_lines(register, law, first) }
@@ -102,42 +94,51 @@ pub fn first_living(register: Register, law: Succession, first: PersonId) -> Per
 // Walks as `by_lines` does, but stops at the heir. After many generations, nearly everyone has a
 // claim, and only a few extinct lines come before the heir's.
 fn find_in_lines(register: Register, law: Succession, first: PersonId) -> PersonId? {
-  claim if by_lines(register, law, first) returns order {
-    result == order.first_where(id => register.tree.is_living(id))
-  }
-
+  proved require law.order is not :eldest_living
   claim if result is some(heir) {
-    register.tree.is_living(heir)
+    is_heir(register.tree, law, first, heir)
   } else {
     has_died_out(register.tree, law, first)
   }
 
   var listed = Set<PersonId>(), waiting: List<PersonId> = [first]
-  spec var passes = 0
+  spec var walk = Walk.start(first)
+  proof ranking.walk_starts(register.tree, law, first)
   while waiting.pop() is some(next) {
     invariant leaves_nobody_out(register.tree, law, first, listed, waiting)
     invariant every id in listed { not register.tree.is_living(id) }
-    invariant if by_lines(register, law, first) returns _ {
-      identical(listed, by_lines.given(register, law, first).after(passes).listed)
-        and waiting == by_lines.given(register, law, first).after(passes).waiting
+    invariant every id in waiting { has_claim(register.tree, law, first, id, listed.size) }
+    invariant ranking.is_walk(register.tree, law, first, walk, listed.keys(), waiting)
+
+    if listed.has(next) {
+      proof ranking.walk_skips(register.tree, law, first, walk, listed.keys(), waiting, next)
+      spec walk = walk.skip()
+      continue
     }
 
-    spec passes += 1
-    if listed.has(next) { continue }
     if register.person(next).is_alive() {
-      prove if by_lines(register, law, first) returns _ {
-        every later in passes..by_lines.given(register, law, first).passes() + 1 {
-          (listed.keys() + [next]).is_prefix_of(
-            by_lines.given(register, law, first).after(later).listed.keys()
-          )
-        }
-      }
-
+      proof ranking.walk_stops(register.tree, law, first, walk, listed.keys(), waiting, next)
       return next
     }
 
+    prove every id in waiting { has_claim(register.tree, law, first, id, listed.size + 1) } by {
+      has_claim_within_more(register.tree, law, first, id, listed.size)
+    }
+
+    worst_first = heirs(register, law, next).reversed()
+    proof ranking.walk_visits(
+      register.tree,
+      law,
+      first,
+      walk,
+      listed.keys(),
+      waiting,
+      next,
+      worst_first,
+    )
+    spec walk = walk.visit(next, worst_first)
     listed.add(next)
-    waiting.extend(heirs(register, law, next).reversed())
+    waiting.extend(worst_first)
   }
 
   proof has_every_claimant(register.tree, law, first, listed)

@@ -60,18 +60,18 @@ pub spec fn is_handed_on(before: Title, after: Title, register: Register) -> Boo
     return after == before
   }
 
-  if declared_order(register, before.succession, before.tenures[0].holder) returns order {
-    after.name == before.name
-      and after.succession == before.succession
-      and match order.first_where(id => register.tree.is_living(id)) {
-        some(holder) => after.extinct_in is none
-          and is_heir(register.tree, before.succession, before.tenures[0].holder, holder)
-          and after.tenures == before.tenures + [Tenure { holder, since: register.year }]
-        none => has_died_out(register.tree, before.succession, before.tenures[0].holder)
-          and after.extinct_in == register.year
-          and after.tenures == before.tenures
-      }
-  }
+  first = before.tenures[0].holder
+  holder = after.tenures[after.tenures.size - 1].holder
+  after.name == before.name
+    and after.succession == before.succession
+    and if after.extinct_in is none {
+      is_heir(register.tree, before.succession, first, holder)
+        and after.tenures == before.tenures + [Tenure { holder, since: register.year }]
+    } else {
+      has_died_out(register.tree, before.succession, first)
+        and after.extinct_in == register.year
+        and after.tenures == before.tenures
+    }
 }
 
 pub fn fill_vacancy(edit title: Title, register: Register) {

@@ -179,7 +179,8 @@ pub proof fn walk_visits(
   prove tries_every_line(tree, law, first, after)
 }
 
-proof fn best_is_no_worse(
+// No line to someone is better than both the one that reached them and the one that's next.
+proof fn no_line_is_better(
   tree: Tree,
   law: Succession,
   first: PersonId,
@@ -187,23 +188,60 @@ proof fn best_is_no_worse(
   line: Line,
   id: PersonId,
 ) {
-  require tree.is_ordered() and walk.pending.is_empty() and tries_every_line(tree, law, first, walk)
+  require tree.is_ordered() and tries_every_line(tree, law, first, walk)
+  require every other in walk.pending { is_no_worse(tree, law, walk.next(), other) }
   require every person, best in walk.best { is_line(tree, law, first, best, person) }
   require is_line(tree, law, first, line, id)
-  claim walk.best.get(id) is some(best) and is_no_worse(tree, law, best, line)
+  claim (walk.best.get(id) is some(best) and is_no_worse(tree, law, best, line))
+    or (not walk.pending.is_empty() and is_no_worse(tree, law, walk.next(), line))
   decreases line.people.size
 
   if line.people.size == 1 { return }
 
   above = Line { people: line.people[..line.people.size - 1] }
   parent = line.people[line.people.size - 2]
-  best_is_no_worse(tree, law, first, walk, above, parent)
-  prove is_tried(tree, law, walk, walk.best[parent].to(id), id)
+  no_line_is_better(tree, law, first, walk, above, parent)
+  prove above.to(id) == line
+  if not walk.pending.is_empty() and is_no_worse(tree, law, walk.next(), above) {
+    precedes_descendants(tree, law, walk.next(), above, id)
+    return
+  }
+
+  tried = walk.best[parent].to(id)
+  prove is_tried(tree, law, walk, tried, id)
   if walk.best[parent] != above {
     better_line_stays_better(tree, law, first, walk.best[parent], above, parent, id)
-    if walk.best[id] != walk.best[parent].to(id) {
-      precedes_is_transitive(tree, law, walk.best[id], walk.best[parent].to(id), line)
+    better = if walk.pending.has(tried) { walk.next() } else { walk.best[id] }
+    if better != tried { precedes_is_transitive(tree, law, better, tried, line) }
+  }
+}
+
+// Whoever is next comes before everyone else who hasn't been listed.
+pub proof fn walk_stops(
+  tree: Tree,
+  law: Succession,
+  first: PersonId,
+  walk: Walk,
+  listed: [PersonId],
+  waiting: [PersonId],
+  next: PersonId,
+) {
+  require tree.is_ordered() and is_walk(tree, law, first, walk, listed, waiting + [next])
+  claim every id: PersonId {
+    if id != next and not listed.has(id) { has_better_line(tree, law, first, next, id) }
+  }
+
+  unfold is_walk(tree, law, first, walk, listed, waiting + [next])
+  prove is_line(tree, law, first, walk.next(), next)
+  prove every other in walk.pending { is_no_worse(tree, law, walk.next(), other) }
+  prove every id: PersonId {
+    every other: Line {
+      if id != next and not listed.has(id) and is_line(tree, law, first, other, id) {
+        precedes(tree, law, walk.next(), other)
+      }
     }
+  } by {
+    no_line_is_better(tree, law, first, walk, other, id)
   }
 }
 
@@ -223,7 +261,7 @@ pub proof fn walk_ends(
         precedes(tree, law, walk.best[listed[i]], other)
       }
     } by {
-      best_is_no_worse(tree, law, first, walk, other, listed[j])
+      no_line_is_better(tree, law, first, walk, other, listed[j])
       if walk.best[listed[j]] != other {
         precedes_is_transitive(tree, law, walk.best[listed[i]], walk.best[listed[j]], other)
       }

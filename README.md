@@ -93,8 +93,10 @@ For any founders, rates, customs and random numbers, after any calls in any orde
 - Every child's mother and father were alive, and of the allowed ages, in the year of the birth.
 - No partners are kin of a forbidden degree, and neither is the other's ancestor. That stays true
   through later births and adoptions.
-- Nobody is in two partnerships at once, and no partnership goes on after a partner's death.
-- A person's `children` are just those who were born to them or adopted by them, each once.
+- Nobody is in two partnerships at once, and no partnership goes on after a partner's death. That's
+  true of the recorded years too, though one may end in the year that the next begins.
+- A person's `children` are just those who were born to them or adopted by them, and their
+  `partnerships` just those that they've been in, each once.
 
 **Households**
 - Every living person is in exactly one household, which `household_of` returns, and the dead are in

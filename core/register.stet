@@ -22,6 +22,9 @@ pub type Register {
   claim lists_every_child(@tree)
   claim lists_only_children(@tree)
   claim lists_every_partnership(@tree)
+  claim lists_only_partnerships(@tree)
+  claim every couple in @tree.partnerships { has_possible_dates(@tree, couple, @year) }
+  claim has_no_overlaps(@tree.partnerships)
   claim has_no_forbidden_kin(@tree, @customs.partners)
   claim every method { past.keeps_tree(old @tree, @tree, old @year) }
 
@@ -119,7 +122,39 @@ pub spec fn is_listed(tree: Tree, at: Int, couple: Partnership, id: PersonId, se
   if not tree.has(id) { return false }
   person = tree.people[id]
   latest = person.partnerships.last() else return false
-  person.sex == sex and (couple.ended is not none or (person.died is none and Int(latest) == at))
+  person.sex == sex
+    and (any own in person.partnerships { Int(own) == at })
+    and (couple.ended is not none or (person.died is none and Int(latest) == at))
+}
+
+// Whatever is listed as someone's partnership is theirs, and is listed once, earliest first.
+pub spec fn lists_only_partnerships(tree: Tree) -> Bool {
+  every person in tree.people {
+    every at, id in person.partnerships {
+      tree.partnerships.get(Int(id)) is some(couple)
+        and (couple.woman == person.id or couple.man == person.id)
+        and (at == 0 or person.partnerships[at - 1] < id)
+    }
+  }
+}
+
+// A partnership has no date in the future, and ends no later than either partner's death.
+pub spec fn has_possible_dates(tree: Tree, couple: Partnership, year: Int) -> Bool {
+  until = couple.ended?.year else year
+  couple.began <= until <= year
+    and until <= (tree.people.get(Int(couple.woman))?.died else year)
+    and until <= (tree.people.get(Int(couple.man))?.died else year)
+}
+
+// Of two partnerships with someone in common, the first had ended when the second began.
+pub spec fn has_no_overlaps(all: [Partnership]) -> Bool {
+  every j in 0..all.size {
+    every i in 0..j {
+      if all[i].woman == all[j].woman or all[i].man == all[j].man {
+        all[i].ended is some(end) and end.year <= all[j].began
+      }
+    }
+  }
 }
 
 // Whether someone may be added now, with this year of birth and these parents.

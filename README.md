@@ -116,6 +116,8 @@ For any founders, rates, customs and random numbers, after any calls in any orde
 - `add_founder` and `add_partnership` are refused just when the customs forbid them, or when they
   name someone who's dead or a birth that's still to come. `add_title` is refused just when the
   holder is dead.
+- An accepted founder is recorded with the sex, year of birth and parents that you gave. An accepted
+  partnership makes the two each other's `partner` from that year.
 - If one of those or `set_rates` is refused, the population is exactly as it was.
 
 **The past**
@@ -133,9 +135,10 @@ no random numbers but yours.
 - The rules on births and partners hold because each birth, adoption and partnership is checked as
   it's recorded. What's proved is that those checks are enough, and that no other change undoes
   them. If `advance` ever proposed one that failed its check, it would panic.
-- They're about the population's records. That `people()`, `person`, `partner`, `titles()` and the
-  like hand those back is only tested.
-- They don't say that anything has to happen in a year, or which household someone lives in.
+- They're about the population's records. That `people()`, `person`, `titles()` and the like
+  hand those back is only tested.
+- They don't say that anything has to happen in a year, or which household someone lives in. Kinship
+  goes by the recorded parents, and that `advance` gives each newborn theirs is only tested.
 
 ## What's only tested
 

@@ -132,6 +132,18 @@ pub fn Population.set_rates(edit self, take rates: Rates) fails SetupError uses 
 pub fn Population.add_founder(edit self, founder: Founder) -> PersonId fails Refusal uses nothing {
   claim if fails { identical(self, old self) }
   claim succeeds == (old @register).allows_birth(founder.born, founder.parents)
+  claim if succeeds {
+    Int(result) == (old self).people().size
+      and @people()[Int(result)..] == [
+        Person {
+          id: result,
+          name: Name(founder.given_name, founder.surname),
+          sex: founder.sex,
+          born: founder.born,
+          parents: founder.parents,
+        },
+      ]
+  }
 
   @add_resident(
     Name(founder.given_name, founder.surname),
@@ -164,6 +176,13 @@ pub fn Population.add_partnership(edit self, a: PersonId, b: PersonId) -> Partne
     fails Refusal uses nothing {
   claim if fails { identical(self, old self) }
   claim succeeds == ((old @register).allows_couple(a, b) or (old @register).allows_couple(b, a))
+  claim if succeeds {
+    Int(result) == (old self).partnerships().size
+      and @partnerships().last() is some(couple)
+      and @partnerships() == (old self).partnerships() + [couple]
+      and couple.joins(a, b)
+      and couple.began == @year()
+  }
 
   start_couple(edit @register, edit @households, a, b)
 }
@@ -249,7 +268,13 @@ pub fn Population.living(self) -> [PersonId] {
 pub fn Population.person(self, id: PersonId) -> read Person { @register.person(id) }
 
 // Returns the person's present partner.
-pub fn Population.partner(self, id: PersonId) -> PersonId? { @register.tree.partner(id) }
+pub fn Population.partner(self, id: PersonId) -> PersonId? {
+  claim every other: PersonId {
+    (result == other) == any couple in @partnerships() { couple.joins(id, other) }
+  }
+
+  @register.tree.partner(id)
+}
 
 // Every partnership, including those that have ended.
 pub fn Population.partnerships(self) -> [Partnership] { @register.tree.partnerships }

@@ -233,6 +233,10 @@ pub fn Register.add_person(
 ) -> PersonId fails Refusal {
   claim if fails { identical(self, old self) }
   claim succeeds == (old self).allows_birth(born, parents)
+  claim if succeeds {
+    Int(result) == old @tree.people.size
+      and @tree.people[Int(result)..] == [Person { id: result, name: old name, sex, born, parents }]
+  }
 
   if born > @year { fail :not_born_yet }
   if parents is some(couple) and @birth_refusal(couple, born) is some(refusal) { fail refusal }
@@ -284,6 +288,9 @@ pub fn Register.adoption_refusal(self, id: PersonId, parents: Parents) -> Refusa
 
 pub fn Register.adopt(edit self, id: PersonId, parents: Parents) fails Refusal {
   claim if fails { identical(self, old self) }
+  claim if succeeds {
+    @tree.people[id].adoption == Adoption { parents, year: @year }
+  }
 
   if @adoption_refusal(id, parents) is some(refusal) { fail refusal }
   @tree.people[id].adoption = Adoption { parents, year: @year }

@@ -74,6 +74,11 @@ pub fn Partnership.partner_of(self, id: PersonId) -> PersonId {
   if id == @woman { @man } else { @woman }
 }
 
+// Whether this is going on now, between these two in either order.
+pub spec fn Partnership.joins(self, a: PersonId, b: PersonId) -> Bool {
+  @ended is none and ((@woman == a and @man == b) or (@woman == b and @man == a))
+}
+
 // Someone's time with a title or as head of a household. It lasts until the next tenure begins.
 pub data Tenure { holder: PersonId, since: Int }
 

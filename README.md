@@ -78,11 +78,13 @@ Every custom has a default, and core/customs.stet explains each one.
 Nothing caps the population, so rates with more births than deaths grow it without end. A year's
 time goes by the number who are alive. On one core, 500 years with 290,000 people in all took 5 s,
 with or without 500 titles. With 3 million people they took 70 s and 1.1 GB, and `describe` then took
-about a second for two people picked at random. Two customs cost more:
+about a second for two people picked at random. Three customs cost more:
 - A forbidden degree so high that nearly everyone is kin makes each seeker look through them all.
   250 years with 60,000 people took 0.5 s at degree 4, 1 s at degree 8 and 13 s at degree 14.
 - Seniority looks at every descendant of the first holder at each vacancy, as
-  `line_of_succession` does for any title.
+  `line_of_succession` does for any title, and its old holders make vacancies frequent. With 300,000
+  people, 20 such titles took 90 s in place of 5 s.
+- Each birth looks through the list of given names. With 5,000 for each sex, 300,000 people took 15 s.
 
 ## What's proved
 

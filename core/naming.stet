@@ -25,8 +25,14 @@ fn choose_given_name(register: Register, parents: Parents, sex: Sex, draw: fn() 
     }
   }
 
-  unused = customs.given_names(sex).filter(given => not in_use.has(given))
-  one_of(if unused.is_empty() { customs.given_names(sex) } else { unused[..] }, draw)
+  // The list may have thousands of names, so these are borrowed and not copied.
+  names = customs.given_names(sex)
+  var unused = List<Str>()
+  for given in names {
+    if not in_use.has(given) { unused.push(given) }
+  }
+
+  if unused.is_empty() { one_of(names, draw) } else { one_of(unused, draw) }
 }
 
 // The elders of the child's own sex, in the order that they're honored: the father's parent, the

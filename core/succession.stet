@@ -49,11 +49,18 @@ pub fn declared_order(register: Register, law: Succession, first: PersonId) -> L
 
   var order = by_lines(register, law, first)
   if law.order is :eldest_living {
-    by_birth = Set.of(by_lines(register, Succession { ..law, adopted: :excluded }, first))
+    // Only one law ranks by this, and it takes a second walk.
+    by_birth = if law.adopted is :after_birth_heirs {
+      Set.of(by_lines(register, Succession { ..law, adopted: :excluded }, first))
+    } else {
+      Set<PersonId>()
+    }
+
     order.sort_by(id => rank(law, register.person(id), by_birth.has(id)))
     prove every id in order {
-      by_birth.has(id)
-        == is_claimant(register.tree, Succession { ..law, adopted: :excluded }, first, id)
+      law.adopted is not :after_birth_heirs
+        or by_birth.has(id)
+          == is_claimant(register.tree, Succession { ..law, adopted: :excluded }, first, id)
     }
 
     proof has_no_repeats(order)

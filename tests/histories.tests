@@ -268,6 +268,9 @@ fn check_relation(world: Population, a: PersonId, b: PersonId, distance: Int?) {
           .has((kinship.common_ancestor, kinship.down))
         expect kinship.is_adoptive
           == (model.degree(world, from, link.to, false) != kinship.up + kinship.down)
+        share_a_couple = model.couples_above(world, from, kinship.up - 1, kinship.is_adoptive)
+          .has_any(model.couples_above(world, link.to, kinship.down - 1, kinship.is_adoptive))
+        expect kinship.is_half == (min(kinship.up, kinship.down) > 0 and not share_a_couple)
         length += kinship.up + kinship.down
       }
       :partner(id) => {

@@ -41,6 +41,23 @@ pub fn degree(world: Population, a: PersonId, b: PersonId, with_adoption: Bool) 
   degrees.min()
 }
 
+// The couples who are the parents of an ancestor at this distance.
+pub fn couples_above(
+  world: Population,
+  id: PersonId,
+  distance: Int,
+  with_adoption: Bool,
+) -> Set<Parents> {
+  var found = Set<Parents>()
+  for (elder, length) in lines_up(world, id, with_adoption) {
+    if length != distance { continue }
+    if world.person(elder).parents is some(couple) { found.add(couple) }
+    if with_adoption and world.person(elder).adoption?.parents is some(couple) { found.add(couple) }
+  }
+
+  found
+}
+
 pub fn may_have_child(world: Population, customs: Customs, parents: Parents, born: Int) -> Bool {
   mother = world.person(parents.mother)
   father = world.person(parents.father)

@@ -10,6 +10,16 @@
 - An outsider's age is picked evenly from those that the customs allow. So customs that limit
   neither a partner's age nor the age gap bring outsiders who are millions of years old. Should the
   death rates limit that age too?
+- Only birth and adoption make kin, so no custom can keep a widower from his stepdaughter or his
+  son's widow. Should one?
+- A founding couple's partnership begins when it's added, so by default a wife of 55 is refused. And
+  founders can only be siblings through living parents. Should the user be able to give a past,
+  with earlier partnerships and dead ancestors?
+- `describe` gives just one of several equally short ways. So a man who left one sister for another
+  may be a "sister's former husband", and not a "brother-in-law". Should a way that crosses no
+  separation come first?
+- `line_of_succession` takes a `Title`, so a copy from before a vacancy gives a line that has the
+  present holder in it. Should it take a `TitleId`, though every caller would have to change?
 
 ## Rules that must always hold
 1. Nobody is their own ancestor, by birth or by adoption.

@@ -58,7 +58,8 @@ with `stet build demo/main.stet -o tmp/demo`, and run `tmp/demo 2` for the histo
 | `describe(a, b)` | What b is to a: "half-sister", "stepson", "wife's uncle", "husband, and third cousin once removed". |
 | `relation(a, b)` | The same as data, to word or draw in your own way. |
 
-Use an id only with the population that gave it out.
+Use an id only with the population that gave it out. Keep ids from year to year, and not copies of
+records, which go out of date: `line_of_succession` trusts the title that it's given.
 
 ## Customs
 
@@ -84,7 +85,7 @@ about a second for two people picked at random. Three customs cost more:
 - Seniority looks at every descendant of the first holder at each vacancy, as
   `line_of_succession` does for any title, and its old holders make vacancies frequent. With 300,000
   people, 20 such titles took 90 s in place of 5 s.
-- Each birth looks through the list of given names. With 5,000 for each sex, 300,000 people took 15 s.
+- Each birth looks through the list of given names. With 5,000 for each sex, as many people took 15 s.
 
 ## What's proved
 
@@ -119,7 +120,7 @@ For any founders, rates, customs and random numbers, after any calls in any orde
   name someone who's dead or a birth that's still to come. `add_title` is refused just when the
   holder is dead.
 - An accepted founder is recorded with the sex, year of birth and parents that you gave. An accepted
-  partnership makes the two each other's `partner` from that year.
+  partnership makes the two each other's `partner` from that year, and puts them in one household.
 - If one of those or `set_rates` is refused, the population is exactly as it was.
 
 **The past**
@@ -139,20 +140,25 @@ no random numbers but yours.
   them. If `advance` ever proposed one that failed its check, it would panic.
 - They're about the population's records. That `people()`, `person`, `titles()` and the like
   hand those back is only tested.
-- They don't say that anything has to happen in a year, or which household someone lives in. Kinship
-  goes by the recorded parents, and that `advance` gives each newborn theirs is only tested.
+- They don't say that anything has to happen in a year, and say little of which household someone
+  lives in.
+- Kinship goes by the recorded parents. That `advance` gives each newborn theirs is only tested.
 
 ## What's only tested
 
 Whole histories are grown under generated customs, including extreme numbers and years, while
 founders, partnerships and titles are added and the rates change. Those check the main rules above
 against plain models, and also that:
-- Partners live together.
+- Partners go on living together.
+- Whoever becomes a head is still the head at the year's end, unless they died, or they or the last
+  head began or ended a partnership.
 - The ages, age gaps and waiting times for adoptions, and for the partnerships that `advance` makes,
   are kept.
 - A year's events are just what changed in it, in the order of its stages, and `advance` gives no
   woman two children in a year.
-- `relation` finds a shortest way between two people, and their nearest kinship by birth.
+- `relation` finds a shortest way between two people, and their nearest kinship by birth, and
+  tells half kin from full.
+- What `describe` says of each person's sex, adoption and death agrees with their record.
 
 Large samples test that births, deaths, seeking, separations, outsiders, adoptions and namesakes
 come at the given chances, and that partners, adopters, names and outsiders' ages are picked evenly.

@@ -182,6 +182,7 @@ pub fn Population.add_partnership(edit self, a: PersonId, b: PersonId) -> Partne
       and @partnerships() == (old self).partnerships() + [couple]
       and couple.joins(a, b)
       and couple.began == @year()
+      and @households.home(a) == @households.home(b)
   }
 
   start_couple(edit @register, edit @households, a, b)
@@ -315,7 +316,8 @@ pub fn Population.titles(self) -> [Title] { @titles }
 
 pub fn Population.title(self, id: TitleId) -> read Title { @titles[id] }
 
-// Returns the living people who would inherit a title, next heir first.
+// Returns the living people who would inherit a title, next heir first. Give it the title as it is
+// now, since an old copy has its old holder.
 pub fn Population.line_of_succession(self, title: Title) -> List<PersonId> {
   claim titles.is_line_of_succession(result, title, @register.tree)
 

@@ -60,12 +60,8 @@ pub proof fn the_heir_is_first_in_the_declared_order(
       and first_living(register, law, first) returns found {
     prove found is not some(id) or order.has(id)
     at = order.find_where(id => register.tree.is_living(id)) else return
-    prove is_claimant(register.tree, law, first, order[at])
-    prove found is not none
     heir = found else return
-    prove order.find(heir) is some(place) and at <= place
     the_order_has_no_ties(register.tree, law, first, heir, order[at])
-    prove heir == order[at]
   }
 }
 

@@ -201,7 +201,8 @@ proof fn no_line_is_better(
   above = Line { people: line.people[..line.people.size - 1] }
   parent = line.people[line.people.size - 2]
   no_line_is_better(tree, law, first, walk, above, parent)
-  prove above.to(id) == line
+
+  // A line that's no worse than the parent's comes before the child's.
   if not walk.pending.is_empty() and is_no_worse(tree, law, walk.next(), above) {
     precedes_descendants(tree, law, walk.next(), above, id)
     return
@@ -231,9 +232,6 @@ pub proof fn walk_stops(
     if id != next and not listed.has(id) { has_better_line(tree, law, first, next, id) }
   }
 
-  unfold is_walk(tree, law, first, walk, listed, waiting + [next])
-  prove is_line(tree, law, first, walk.next(), next)
-  prove every other in walk.pending { is_no_worse(tree, law, walk.next(), other) }
   prove every id: PersonId {
     every other: Line {
       if id != next and not listed.has(id) and is_line(tree, law, first, other, id) {

@@ -1,20 +1,9 @@
 # Notes
 
 ## Open questions
-- The spec doesn't say who may be partners. Here a partnership is one woman and one man, each with
-  one partner at a time, and children are born only to partners. Should customs offer more?
-- It doesn't say how kinship is measured. Here it's the civil degree, and a person's own ancestor is
-  forbidden whatever the customs say.
-- It doesn't say who is in a title's "declared order". Here it's the descendants of the first
-  holder, ranked by a rule that the user declares.
 - An outsider's age is picked evenly from those that the customs allow. So customs that limit
   neither a partner's age nor the age gap bring outsiders who are millions of years old. Should the
   death rates limit that age too?
-- Only birth and adoption make kin, so no custom can keep a widower from his stepdaughter or his
-  son's widow. Should one?
-- A founding couple's partnership begins when it's added, so by default a wife of 55 is refused. And
-  founders can only be siblings through living parents. Should the user be able to give a past,
-  with earlier partnerships and dead ancestors?
 - `describe` gives just one of several equally short ways. So a man who left one sister for another
   may be a "sister's former husband", and not a "brother-in-law". Should a way that crosses no
   separation come first?
@@ -37,9 +26,14 @@
 - A year goes in this order: births, separations, new partnerships, deaths, adoptions, new homes
   for children left alone, and then titles.
 - An age is the year minus the year of birth. Of two born in one year, the first recorded is elder.
+- A partnership is one woman and one man, and `advance` gives children only to partners.
+- Kinship is the civil degree, by birth and adoption alone, so no custom keeps a widower from his
+  stepdaughter. A person's own ancestor is forbidden whatever the customs say.
+- A title's declared order ranks the descendants of its first holder.
 - `advance` gives a woman at most one child in a year, but founders may be twins. No child is born
   after its father's death.
 - A founder's parents have to be alive when the founder is added, but needn't be partners.
+- A partnership begins when it's added, so founders have to be of the allowed ages in that year.
 - A seeker's partner is picked evenly from all the single people whom the customs allow.
 - An outsider arrives with no kin, at any age that's allowed and within the age gap, but is never
   born before the year -2^31, which is the earliest that a founder can have.

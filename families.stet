@@ -98,6 +98,7 @@ pub type Population {
   // The living have a household, and the dead have none.
   claim every id: PersonId { @households.houses(id) == @register.tree.is_living(id) }
   claim @households.has_heads_except([])
+  claim every at, title in @titles { Int(title.id) == at }
   claim every method { identical(@register.customs, old @register.customs) }
   // The past stays as it was recorded.
   claim every method {
@@ -217,6 +218,7 @@ pub fn Population.add_title(
       and @titles
         == old @titles + [
           Title {
+            id: result,
             name,
             succession: succession else @register.customs.succession,
             tenures: [Tenure { holder, since: @register.year }],
@@ -225,9 +227,16 @@ pub fn Population.add_title(
   }
 
   if not @person(holder).is_alive() { fail :dead }
+  id = TitleId(@titles.size)
   tenures: List<Tenure> = [Tenure { holder, since: @year() }]
-  @titles.push(Title { name, succession: succession else @register.customs.succession, tenures })
-  TitleId(@titles.size - 1)
+  @titles.push(Title {
+    id,
+    name,
+    succession: succession else @register.customs.succession,
+    tenures,
+  })
+
+  id
 }
 
 // Lives through the next year, and returns what happened in it, in order. Each call of `draw` has

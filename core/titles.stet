@@ -1,4 +1,5 @@
 // Titles, and how they change hands.
+import ../families { TitleId }
 import ./customs { Succession }
 import ./ranking { is_heir, is_in_order }
 import ./register { Register }
@@ -6,6 +7,7 @@ import ./succession { declared_order, first_living, has_died_out, is_claimant }
 import ./tree { PersonId, Tenure, Tree }
 
 pub data Title {
+  id: TitleId,
   name: Text,
   succession: Succession,
   // Everyone who has held it, earliest first.
@@ -62,7 +64,8 @@ pub spec fn is_handed_on(before: Title, after: Title, register: Register) -> Boo
 
   first = before.tenures[0].holder
   holder = after.tenures[after.tenures.size - 1].holder
-  after.name == before.name
+  after.id == before.id
+    and after.name == before.name
     and after.succession == before.succession
     and if after.extinct_in is none {
       is_heir(register.tree, before.succession, first, holder)

@@ -24,7 +24,7 @@ fn royal_family() -> (Register, List<PersonId>) {
 }
 
 fn crown(king: PersonId, succession: Succession) -> Title {
-  Title { name: "Crown", succession, tenures: [Tenure { holder: king, since: 0 }] }
+  Title { id: TitleId(0), name: "Crown", succession, tenures: [Tenure { holder: king, since: 0 }] }
 }
 
 fn line(law: Succession) -> Text {

@@ -14,6 +14,7 @@ test "a founding family shares a household, and its children are in line for a t
 
   expect "{world.person(parents.mother).name}" == "Eve Vale"
   expect world.partner(parents.mother) == parents.father
+  expect world.titles().map(title => title.id) == [crown, earldom]
   expect world.household_of(son)?.members == [parents.mother, parents.father, son, daughter]
   expect world.line_of_succession(world.title(crown)) == [daughter, son]
   expect world.line_of_succession(world.title(earldom)) == [son]

@@ -2,7 +2,7 @@
 import families {
   AdoptionCustoms, Ages, ChildSurname, Customs, Ending, Event, HouseholdCustoms, Link,
   NamingCustoms, PartnerCustoms, PartnerSurname, PersonId, Population, Residence, Sex, Succession,
-  Ties, Title, TitleId,
+  Ties, Title,
 }
 import random
 import ./changes { Change, hard_times }
@@ -211,9 +211,9 @@ fn check_events(before: Population, world: Population, events: [Event]) {
     }
   }
 
-  for at, title in world.titles() {
-    if title == before.titles()[at] { continue }
-    id = TitleId(at)
+  for title in world.titles() {
+    id = title.id
+    if title == before.title(id) { continue }
     changed.push(if title.holder() is some(heir) { :inherited(id, heir) } else { :extinct(id) })
   }
 

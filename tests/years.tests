@@ -1,5 +1,5 @@
-import families { Ages, Customs, Population, Rates }
-import ./helpers { add, add_couple, run, settled }
+import families { Ages, Customs, Parents, Population, Rates }
+import ./helpers { add, add_couple, run, settled, still }
 
 test "however high the rate, children come only at the allowed ages" {
   customs = Customs {
@@ -34,6 +34,21 @@ test "a title skips an heir who dies in the same year as its holder, and ends wi
   expect run(edit world, 99) == [:died(parents.mother), :died(daughter), :extinct(crown)]
   expect world.title(crown).extinct_in == 71 and world.year() == 140
   expect world.add_title("Earldom", son) fails :dead
+}
+
+test "a new king isn't his own heir, though the title was read before he had it" (seed: u32) {
+  var world = Population(1200, Rates { ..still, deaths: [(51, 1.0)] })
+  hugh = add(edit world, "Hugh", :male, 1150)
+  parents = Parents { mother: add(edit world, "Ada", :female, 1160), father: hugh }
+  _ = world.add_partnership(parents.mother, hugh)
+  ivo = add(edit world, "Ivo", :male, 1190, parents)
+  nell = add(edit world, "Nell", :female, 1192, parents)
+  crown = world.add_title("The Crown", hugh)
+  kept = copy world.title(crown)
+  expect world.line_of_succession(kept) == [ivo, nell]
+  _ = run(edit world, 1, seed)
+  expect world.title(crown).holder() == ivo
+  expect world.line_of_succession(kept) == [nell]
 }
 
 test "births and deaths come at about the given rates" {

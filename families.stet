@@ -329,6 +329,9 @@ pub fn Population.title(self, id: TitleId) -> read Title { @titles[id] }
 // now, since an old copy has its old holder.
 pub fn Population.line_of_succession(self, title: Title) -> List<PersonId> {
   claim titles.is_line_of_succession(result, title, @register.tree)
+  claim if @titles.get(Int(title.id)) is some(now) {
+    every heir in result { @register.tree.is_living(heir) and heir != now.holder() }
+  }
 
   titles.line_of_succession(title, @register)
 }

@@ -7,8 +7,6 @@
 - `describe` gives just one of several equally short ways. So a man who left one sister for another
   may be a "sister's former husband", and not a "brother-in-law". Should a way that crosses no
   separation come first?
-- `line_of_succession` takes a `Title`, so a copy from before a vacancy gives a line that has the
-  present holder in it. Should it take a `TitleId`, though every caller would have to change?
 
 ## Rules that must always hold
 1. Nobody is their own ancestor, by birth or by adoption.
@@ -21,6 +19,7 @@
 8. A refused call changes nothing.
 9. The past stays as it was recorded: each birth, parent, adoption, death and ended partnership, and
    the past holders of each title and heads of each household.
+10. A line of succession never has the title's present holder, or anyone dead, in it.
 
 ## Other rules that a user would notice
 - A year goes in this order: births, separations, new partnerships, deaths, adoptions, new homes

@@ -54,12 +54,12 @@ with `stet build demo/main.stet -o tmp/demo`, and run `tmp/demo 2` for the histo
 | `people()`, `living()`, `person(id)` | People, with their names, dates, parents, adoption, children and partnerships. |
 | `partnerships()`, `partnership(id)`, `partner(id)` | Who was with whom, and when and how it ended. |
 | `households()`, `household_of(id)` | Households, with their members and everyone who has headed them. |
-| `titles()`, `title(id)`, `line_of_succession(title)` | Titles with their holders, and the living heirs in order. |
+| `titles()`, `title(id)`, `line_of_succession(id)` | Titles with their ids and holders, and the living heirs in order. |
 | `describe(a, b)` | What b is to a: "half-sister", "stepson", "wife's uncle", "husband, and third cousin once removed". |
 | `relation(a, b)` | The same as data, to word or draw in your own way. |
 
 Use an id only with the population that gave it out. Keep ids from year to year, and not copies of
-records, which go out of date: `line_of_succession` trusts the title that it's given.
+records, which go out of date.
 
 ## Customs
 
@@ -111,8 +111,8 @@ For any founders, rates, customs and random numbers, after any calls in any orde
   title's succession says, which core/ranking.stet spells out.
 - After each year, a title whose holder has died has gone to the living claimant who comes before
   all the others, or is recorded as extinct if there's none. Other titles are unchanged.
-- `line_of_succession` is every living claimant but the holder, in that order. An extinct title has
-  no line.
+- `line_of_succession` is every living claimant but the title's present holder, in that order. An
+  extinct title has no line.
 - A new title follows the customs' succession, unless it's given its own.
 
 **Your own changes**

@@ -325,15 +325,14 @@ pub fn Population.titles(self) -> [Title] { @titles }
 
 pub fn Population.title(self, id: TitleId) -> read Title { @titles[id] }
 
-// Returns the living people who would inherit a title, next heir first. Give it the title as it is
-// now, since an old copy has its old holder.
-pub fn Population.line_of_succession(self, title: Title) -> List<PersonId> {
-  claim titles.is_line_of_succession(result, title, @register.tree)
-  claim if @titles.get(Int(title.id)) is some(now) {
-    every heir in result { @register.tree.is_living(heir) and heir != now.holder() }
+// Returns the living people who would inherit a title, next heir first.
+pub fn Population.line_of_succession(self, id: TitleId) -> List<PersonId> {
+  claim titles.is_line_of_succession(result, @titles[id], @register.tree)
+  claim every heir in result {
+    @register.tree.is_living(heir) and heir != @titles[id].holder()
   }
 
-  titles.line_of_succession(title, @register)
+  titles.line_of_succession(@titles[id], @register)
 }
 
 // Says what `b` is to `a`, whether they're living or dead.

@@ -55,7 +55,7 @@ fn print_title(world: Population, title: Title) {
 
   if title.extinct_in is some(year) { Console.print("  {year}  extinct") }
   holder = title.holder() else return
-  for heir in world.line_of_succession(title).first_items(3) {
+  for heir in world.line_of_succession(title.id).first_items(3) {
     Console.print("  heir  {with_dates(world, heir)}, {world.describe(holder, heir)}")
   }
 }

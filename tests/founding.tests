@@ -16,8 +16,8 @@ test "a founding family shares a household, and its children are in line for a t
   expect world.partner(parents.mother) == parents.father
   expect world.titles().map(title => title.id) == [crown, earldom]
   expect world.household_of(son)?.members == [parents.mother, parents.father, son, daughter]
-  expect world.line_of_succession(world.title(crown)) == [daughter, son]
-  expect world.line_of_succession(world.title(earldom)) == [son]
+  expect world.line_of_succession(crown) == [daughter, son]
+  expect world.line_of_succession(earldom) == [son]
 }
 
 test "a title follows the customs' succession, unless it's given its own" {
@@ -30,8 +30,8 @@ test "a title follows the customs' succession, unless it's given its own" {
   earldom = world.add_title("Earldom", parents.father, Succession {})
 
   expect world.title(crown).succession == sons_first
-  expect world.line_of_succession(world.title(crown)) == [son, daughter]
-  expect world.line_of_succession(world.title(earldom)) == [daughter, son]
+  expect world.line_of_succession(crown) == [son, daughter]
+  expect world.line_of_succession(earldom) == [daughter, son]
 }
 
 test "founders are held to the customs, and a refusal adds nothing" {
@@ -51,7 +51,7 @@ test "founders may be twins, and the first recorded is the elder" {
   parents = add_couple(edit world, 1170)
   twins = ["Hal", "Ivo"].map(name => add(edit world, name, :male, 1200, parents))
   crown = world.add_title("Crown", parents.father)
-  expect world.line_of_succession(world.title(crown)) == twins
+  expect world.line_of_succession(crown) == twins
 }
 
 test "rates and customs with no clear meaning are refused" {

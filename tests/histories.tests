@@ -178,7 +178,7 @@ fn check_title(world: Population, before: Title, now: Title) {
   expect now.holder() == if is_vacant { claimants.first() } else { before.holder() }
   expect now.extinct_in
     == if is_vacant and claimants.is_empty() { some(world.year()) } else { before.extinct_in }
-  expect world.line_of_succession(now) == claimants.filter(id => id != now.holder())
+  expect world.line_of_succession(before.id) == claimants.filter(id => id != now.holder())
 }
 
 table stage(event: Event) -> Int {

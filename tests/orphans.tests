@@ -34,7 +34,7 @@ test "an orphan is adopted by strangers who are old enough, and takes their name
   expect world.person(orphan).adoption?.parents == adopters
   expect world.person(orphan).name.surname == "Vale"
   expect world.household_of(orphan)?.head() == adopters.mother
-  expect world.line_of_succession(world.title(crown)) == [orphan]
+  expect world.line_of_succession(crown) == [orphan]
 }
 
 test "kin adopt before strangers, and shelter an orphan whom nobody adopts" (seed: u32) {

@@ -45,10 +45,10 @@ test "a new king isn't his own heir, though the title was read before he had it"
   nell = add(edit world, "Nell", :female, 1192, parents)
   crown = world.add_title("The Crown", hugh)
   kept = copy world.title(crown)
-  expect world.line_of_succession(kept) == [ivo, nell]
+  expect world.line_of_succession(crown) == [ivo, nell]
   _ = run(edit world, 1, seed)
   expect world.title(crown).holder() == ivo
-  expect world.line_of_succession(kept) == [nell]
+  for id in [crown, kept.id, world.titles()[0].id] { expect world.line_of_succession(id) == [nell] }
 }
 
 test "births and deaths come at about the given rates" {

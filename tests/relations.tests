@@ -1,0 +1,25 @@
+// Which of several ways between two people is given.
+import families { Customs, PartnerCustoms, Population }
+import ./helpers { add, add_couple, run, still }
+
+// Nobody seeks a partner, and every couple separates in the next year.
+const fickle = Customs { partners: PartnerCustoms { seeking_chance: 0.0, separation_chance: 1.0 } }
+
+test "a man who leaves one sister for another is an in-law again" (seed: u32) {
+  var world = Population(1200, still, fickle)
+  parents = add_couple(edit world, 1155)
+  ann = add(edit world, "Ann", :female, 1178, parents)
+  bess = add(edit world, "Bess", :female, 1179, parents)
+  cora = add(edit world, "Cora", :female, 1180, parents)
+  tom = add(edit world, "Tom", :male, 1176)
+  (first, second) = each((bess, cora), (cora, bess))
+  _ = world.add_partnership(tom, first)
+  _ = run(edit world, 2, seed)
+  expect world.describe(ann, tom) == "sister's former husband"
+
+  _ = world.add_partnership(tom, second)
+  expect world.describe(ann, tom) == "brother-in-law"
+  expect world.describe(parents.mother, tom) == "son-in-law"
+  expect world.describe(tom, ann) == "sister-in-law"
+  expect world.describe(first, tom) == "former husband"
+}

@@ -252,13 +252,14 @@ fn check_description(world: Population, description: Str, links: [Link], b: Pers
   for at, link in links.last_items(phrases.size) { check_phrase(world, phrases[at], link.to) }
 }
 
-fn check_relation(world: Population, a: PersonId, b: PersonId, distance: Int?) {
+fn check_relation(world: Population, a: PersonId, b: PersonId, best: (Int, Int)?) {
+  distance = best.map(way => way.0)
   relation = world.relation(a, b)
   expect (relation is :same_person) == (a == b) and (relation is :unrelated) == (distance is none)
   expect not world.describe(a, b).is_empty()
   :related(connection) = relation else return
   check_description(world, world.describe(a, b), connection.links, b)
-  var from = a, length = 0
+  var from = a, length = 0, separations = 0
   for link in connection.links {
     match link.tie {
       :kin(kinship) => {
@@ -276,6 +277,9 @@ fn check_relation(world: Population, a: PersonId, b: PersonId, distance: Int?) {
       :partner(id) => {
         expect Set.of([world.partnership(id).woman, world.partnership(id).man])
           == Set.of([from, link.to])
+        is_separation = world.partnership(id).ended?.cause == :separation
+        expect is_separation == model.have_separated(world, world.partnership(id))
+        if is_separation { separations += 1 }
         length += 1
       }
     }
@@ -283,9 +287,18 @@ fn check_relation(world: Population, a: PersonId, b: PersonId, distance: Int?) {
     from = link.to
   }
 
-  expect from == b and length == distance
+  expect from == b and (length, separations) == best
+  if model.degree(world, a, b, true) == distance {
+    expect connection.links is [Link { tie: :kin(_), .. }]
+  }
+
   by_birth = model.degree(world, a, b, false)
   expect connection.also_by_birth?.degree() == if by_birth == distance { none } else { by_birth }
+}
+
+fn check_relations(world: Population, someone: PersonId) {
+  ways = model.best_ways(world, someone)
+  for other in world.people() { check_relation(world, someone, other.id, ways.get(other.id)) }
 }
 
 // One of the changes is made before each year, over and over.
@@ -315,12 +328,7 @@ fn live_and_check(
 
   check_people(world, customs)
   check_partnerships(world, customs.partners)
-  someone = world.people()[world.people().size * 3 / 4].id
-  distances = model.distances(world, someone)
-  for other in world.people() {
-    check_relation(world, someone, other.id, distances.get(other.id))
-  }
-
+  check_relations(world, world.people()[world.people().size * 3 / 4].id)
   events
 }
 
@@ -395,6 +403,17 @@ const usual = Choices {
   child_surname: :both,
   partner_surname: :wife_takes_his,
   succession: Succession {},
+}
+
+test "any two people are joined by the best way, where a few often part and reunite" (seed: u32) {
+  set_time_limit(120s)
+  var customs = customs_from(Choices { ..usual, is_open: false, forbidden_degree: 2 })
+  customs.partners.separation_chance = 0.4
+  customs.partners.most_in_a_life = none
+  var world = Population(0, hard_times, customs)
+  for _ in 0..5 { _ = add_couple(edit world, -7) }
+  _ = run(edit world, 16, seed)
+  for person in world.people() { check_relations(world, person.id) }
 }
 
 test "the histories that are checked have every kind of event" {

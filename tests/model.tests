@@ -1,6 +1,6 @@
 // Slow, plain versions of the rules. They read only people's parents, dates and partnerships, and
 // call none of the package's logic.
-import families { Customs, Parents, PartnerCustoms, Person, PersonId, Population, Succession }
+import families { Customs, Parents, PartnerCustoms, Partnership, Person, PersonId, Population, Succession }
 
 // Each parent, and whether the link is by adoption.
 pub fn parents_of(person: Person) -> List<(PersonId, Bool)> {
@@ -93,21 +93,28 @@ pub fn may_be_partners(
       or found > customs.forbidden_degree)
 }
 
-// The fewest links of any kind from this person to each other, found by trying every link until
-// none gives a shorter way.
-pub fn distances(world: Population, start: PersonId) -> Map<PersonId, Int> {
-  var links = world.partnerships().map(couple => (couple.woman, couple.man))
+// A couple are judged by the latest of their partnerships.
+pub fn have_separated(world: Population, couple: Partnership) -> Bool {
+  latest = world.partnerships().last_where(other => other.woman == couple.woman and other.man == couple.man)
+  latest?.ended?.cause == :separation
+}
+
+// The fewest links of any kind from this person to each other, and the fewest separations on a way
+// of that length. They're found by trying every link until none gives a better way.
+pub fn best_ways(world: Population, start: PersonId) -> Map<PersonId, (Int, Int)> {
+  var links = world.partnerships().map(couple => (couple.woman, couple.man, have_separated(world, couple)))
   for person in world.people() {
-    for (parent, _) in parents_of(person) { links.push((person.id, parent)) }
+    for (parent, _) in parents_of(person) { links.push((person.id, parent, false)) }
   }
 
-  var found = Map.of_pairs([(start, 0)]), is_done = false
+  var found = Map.of_pairs([(start, (0, 0))]), is_done = false
   while not is_done {
     is_done = true
-    for (a, b) in links + links.map(link => (link.1, link.0)) {
-      length = (found.get(a) else continue) + 1
-      if found.get(b) is some(known) and known <= length { continue }
-      found[b] = length
+    for (a, b, is_separation) in links + links.map(link => (link.1, link.0, link.2)) {
+      (length, separations) = found.get(a) else continue
+      way = (length + 1, if is_separation { separations + 1 } else { separations })
+      if found.get(b) is some(known) and known <= way { continue }
+      found[b] = way
       is_done = false
     }
   }

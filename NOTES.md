@@ -4,9 +4,6 @@
 - An outsider's age is picked evenly from those that the customs allow. So customs that limit
   neither a partner's age nor the age gap bring outsiders who are millions of years old. Should the
   death rates limit that age too?
-- `describe` gives just one of several equally short ways. So a man who left one sister for another
-  may be a "sister's former husband", and not a "brother-in-law". Should a way that crosses no
-  separation come first?
 
 ## Rules that must always hold
 1. Nobody is their own ancestor, by birth or by adoption.
@@ -20,6 +17,8 @@
 9. The past stays as it was recorded: each birth, parent, adoption, death and ended partnership, and
    the past holders of each title and heads of each household.
 10. A line of succession never has the title's present holder, or anyone dead, in it.
+11. The way given between two people is a shortest one, and no equally short way crosses fewer
+    separations.
 
 ## Other rules that a user would notice
 - A year goes in this order: births, separations, new partnerships, deaths, adoptions, new homes
@@ -55,6 +54,9 @@
   Being adopted counts against an heir before their sex does.
 - A holder is never displaced by a later birth, a minor may hold a title, and one person may hold
   several. An extinct title stays extinct.
+- Of equally short ways between two people, kinship by birth comes first, and then by adoption. A
+  partnership that a death ended is no separation, and a couple who reunited are judged by their
+  latest partnership.
 - `describe` uses no in-law or step word across a separation, and no step word for a child who
   wasn't alive during the partnership.
 - It calls a descendant "adopted" only if they were adopted themselves. All other kinship through

@@ -156,8 +156,8 @@ against plain models, and also that:
   are kept.
 - A year's events are just what changed in it, in the order of its stages, and `advance` gives no
   woman two children in a year.
-- `relation` finds a shortest way between two people, and their nearest kinship by birth, and
-  tells half kin from full.
+- `relation` finds a shortest way between two people, and no equally short one crosses fewer
+  separations. It also finds their nearest kinship by birth, and tells half kin from full.
 - What `describe` says of each person's sex, adoption and death agrees with their record.
 
 Large samples test that births, deaths, seeking, separations, outsiders, adoptions and namesakes

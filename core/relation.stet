@@ -23,7 +23,8 @@ pub type Tie = kin(Kinship) | partner(PartnershipId)
 pub data Link { tie: Tie, to: PersonId }
 
 pub data Connection {
-  // The shortest way from the first person to the second.
+  // A shortest way from the first person to the second. No other as short crosses fewer
+  // separations.
   links: List<Link>,
   // Their nearest kinship by birth, if they have one and it isn't that shortest way.
   also_by_birth: Kinship?,
@@ -31,7 +32,8 @@ pub data Connection {
 
 pub type Relation = same_person | related(Connection) | unrelated
 
-// Says what `b` is to `a`. Of equally short ways, birth comes first, and then adoption.
+// Says what `b` is to `a`. Of equally short ways, birth comes first, then adoption, and then the
+// one that crosses the fewest separations.
 pub fn relation(register: Register, a: PersonId, b: PersonId) -> Relation {
   if a == b { return :same_person }
   by_birth = nearest_by(register, a, b, :birth, Size.largest())
@@ -100,16 +102,27 @@ fn parents_at(
 type Direction = to_parent | to_child | to_partner(PartnershipId)
 type Step { from: PersonId, direction: Direction, to: PersonId }
 
-// Returns a shortest path, if there's one of fewer steps than the limit.
+// The best way that's known to someone. The rest of it is the way to `last.from`.
+type Way { last: Step, length: Int, separations: Int }
+
+// Returns the shortest path that crosses the fewest separations, if it has fewer steps than the
+// limit.
 fn shortest_path(register: Register, a: PersonId, b: PersonId, limit: Int) -> List<Step>? {
-  var reached_by = Map<PersonId, Step>(), edge: List<PersonId> = [a], length = 1
-  while length < limit and not edge.is_empty() and not reached_by.has(b) {
+  var ways = Map<PersonId, Way>(), edge: List<PersonId> = [a], length = 1
+  while length < limit and not edge.is_empty() and not ways.has(b) {
     var next = List<PersonId>()
     for from in edge {
+      so_far = if from == a { 0 } else { ways[from].separations }
       for step in steps_from(register, register.person(from)) {
-        if step.to == a or reached_by.has(step.to) { continue }
-        reached_by[step.to] = step
-        next.push(step.to)
+        if step.to == a { continue }
+        separations = if crosses_separation(register, step) { so_far + 1 } else { so_far }
+        if ways.get(step.to) is some(known) {
+          if (known.length, known.separations) <= (length, separations) { continue }
+        } else {
+          next.push(step.to)
+        }
+
+        ways[step.to] = Way { last: step, length, separations }
       }
     }
 
@@ -117,9 +130,13 @@ fn shortest_path(register: Register, a: PersonId, b: PersonId, limit: Int) -> Li
     length += 1
   }
 
-  var path: List<Step> = [try reached_by.get(b)]
-  while reached_by.get(path[path.size - 1].from) is some(step) { path.push(step) }
+  var path: List<Step> = [(try ways.get(b)).last]
+  while ways.get(path[path.size - 1].from) is some(way) { path.push(way.last) }
   path.reversed()
+}
+
+fn crosses_separation(register: Register, step: Step) -> Bool {
+  step.direction is :to_partner(id) and register.tree.partnerships[id].ended?.cause == :separation
 }
 
 fn steps_from(register: Register, person: Person) -> List<Step> {
@@ -128,7 +145,7 @@ fn steps_from(register: Register, person: Person) -> List<Step> {
     person.all_parents(:birth_and_adoption).map(to => Step { from, direction: :to_parent, to })
   for to in person.children { steps.push(Step { from, direction: :to_child, to }) }
 
-  // The latest comes first, so that a couple who reunited aren't called former partners.
+  // The latest comes first, since it's the one that a couple who reunited are judged by.
   for id in reverse person.partnerships {
     steps.push(Step {
       from,

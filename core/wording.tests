@@ -91,3 +91,17 @@ test "a child who was born to an adopted son isn't called adopted" {
   expect both_ways(register, elders.father, born) == "adoptive grandson / adoptive grandfather"
   expect both_ways(register, elders.father, ward) == "adopted grandson / adoptive grandfather"
 }
+
+test "a man who left one sister and outlived another is still a brother-in-law" {
+  var register = Register(Customs {}, 40)
+  parents = strangers(edit register, 0)
+  ann = child(edit register, parents, :female, 20)
+  bess = child(edit register, parents, :female, 21)
+  cora = child(edit register, parents, :female, 22)
+  tom = founder(edit register, :male, 20)
+  register.separate(register.unite(bess, tom))
+  register.begin_year()
+  _ = register.unite(cora, tom)
+  register.record_death(cora)
+  expect both_ways(register, ann, tom) == "brother-in-law / sister-in-law"
+}

@@ -1,6 +1,8 @@
 // Slow, plain versions of the rules. They read only people's parents, dates and partnerships, and
 // call none of the package's logic.
-import families { Customs, Parents, PartnerCustoms, Partnership, Person, PersonId, Population, Succession }
+import families {
+  Customs, Parents, PartnerCustoms, Partnership, Person, PersonId, Population, Succession,
+}
 
 // Each parent, and whether the link is by adoption.
 pub fn parents_of(person: Person) -> List<(PersonId, Bool)> {
@@ -95,14 +97,16 @@ pub fn may_be_partners(
 
 // A couple are judged by the latest of their partnerships.
 pub fn have_separated(world: Population, couple: Partnership) -> Bool {
-  latest = world.partnerships().last_where(other => other.woman == couple.woman and other.man == couple.man)
+  latest = world.partnerships()
+    .last_where(other => other.woman == couple.woman and other.man == couple.man)
   latest?.ended?.cause == :separation
 }
 
 // The fewest links of any kind from this person to each other, and the fewest separations on a way
 // of that length. They're found by trying every link until none gives a better way.
 pub fn best_ways(world: Population, start: PersonId) -> Map<PersonId, (Int, Int)> {
-  var links = world.partnerships().map(couple => (couple.woman, couple.man, have_separated(world, couple)))
+  var links =
+    world.partnerships().map(couple => (couple.woman, couple.man, have_separated(world, couple)))
   for person in world.people() {
     for (parent, _) in parents_of(person) { links.push((person.id, parent, false)) }
   }

@@ -23,3 +23,20 @@ test "a man who leaves one sister for another is an in-law again" (seed: u32) {
   expect world.describe(tom, ann) == "sister-in-law"
   expect world.describe(first, tom) == "former husband"
 }
+
+test "a couple who reunited are judged by their latest partnership" {
+  var world = Population(1200, still, fickle)
+  parents = add_couple(edit world, 1155)
+  ann = add(edit world, "Ann", :female, 1178, parents)
+  bess = add(edit world, "Bess", :female, 1179, parents)
+  cora = add(edit world, "Cora", :female, 1180, parents)
+  tom = add(edit world, "Tom", :male, 1176)
+  for wife in [cora, bess] {
+    _ = world.add_partnership(tom, wife)
+    _ = run(edit world, 2)
+  }
+
+  latest = world.add_partnership(tom, cora)
+  expect world.describe(ann, tom) == "brother-in-law" and world.describe(tom, cora) == "wife"
+  expect world.relation(ann, tom) is :related(way) and way.links[1].tie == :partner(latest)
+}

@@ -157,17 +157,19 @@ fn changed_partners(world: Population, id: PersonId) -> Bool {
     )
 }
 
-// Whoever is recorded as a new head is still the head at the end of the year, unless they've died
-// or changed partners. The exception is a child whom the last head left behind for such a change.
-fn check_new_heads(before: Population, world: Population) {
+// The heads who could be read before the year are still listed. Whoever is recorded after them is
+// still the head at the end of the year, unless they've died, or are an adult who changed partners.
+fn check_new_heads(before: Population, world: Population, customs: Customs) {
   for household in world.households() {
-    known = before.households().get(Int(household.id))?.heads.size else 1
-    for at in known..household.heads.size {
-      head = household.heads[at].holder
-      expect household.head() == head
-        or world.person(head).died is not none
-        or changed_partners(world, head)
-        or changed_partners(world, household.heads[at - 1].holder)
+    known = before.households().get(Int(household.id))?.heads else household.heads.first_items(1)
+    expect household.heads.first_items(known.size) == known
+    for tenure in household.heads[known.size..] {
+      head = world.person(tenure.holder)
+      is_adult = world.year() - head.born >= customs.adult_age
+      expect tenure.since == world.year()
+      expect household.head() == head.id
+        or head.died is not none
+        or (is_adult and changed_partners(world, head.id))
     }
   }
 }
@@ -322,7 +324,7 @@ fn live_and_check(
     check_events(before, world, happened)
     events.append(happened)
     check_households(world)
-    check_new_heads(before, world)
+    check_new_heads(before, world, customs)
     for at, title in world.titles() { check_title(world, before.titles()[at], title) }
   }
 

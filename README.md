@@ -127,7 +127,8 @@ For any founders, rates, customs and random numbers, after any calls in any orde
 - No call changes a person's sex, year of birth, parents, given name or surname at birth, or who was
   in a partnership and when it began.
 - A death, an adoption or the end of a partnership is never changed once it's recorded.
-- A title keeps its past holders, and a household its past heads. Neither comes back once it's over.
+- A title keeps its past holders, and a household every head whom you could once read in its list.
+  Neither comes back once it's over.
 
 The compiler also checks that the calls which make or change a population use no clock, no files and
 no random numbers but yours.
@@ -150,8 +151,9 @@ Whole histories are grown under generated customs, including extreme numbers and
 founders, partnerships and titles are added and the rates change. Those check the main rules above
 against plain models, and also that:
 - Partners go on living together.
-- Whoever becomes a head is still the head at the year's end, unless they died, or they or the last
-  head began or ended a partnership.
+- Whoever is listed as taking over a household in a year still heads it at the year's end, unless
+  they died, or are an adult who began or ended a partnership. So a child who was left behind, and
+  got a new home in that year, isn't listed.
 - The ages, age gaps and waiting times for adoptions, and for the partnerships that `advance` makes,
   are kept.
 - A year's events are just what changed in it, in the order of its stages, and `advance` gives no

@@ -10,7 +10,7 @@ pub module
 
 import ./core/customs
 import ./core/dice
-import ./core/households { Households, Ward }
+import ./core/households { Households, PassingHeads, Ward }
 import ./core/matchmaking { Singles }
 import ./core/naming
 import ./core/orphans
@@ -106,7 +106,12 @@ pub type Population {
       and past.keeps_tree(old @register.tree, @register.tree, old @register.year)
   }
   claim every method { past.keeps_titles(old @titles, @titles) }
-  claim every method { past.keeps_households(old @households.all, @households.all) }
+  claim every pub method { past.keeps_households(old @households.all, @households.all) }
+  // A stage of `advance` may drop a head, but only one from that year, whom no user has read.
+  claim every method {
+    past.keeps_households_before(old @households.all, @households.all, old @register.year)
+  }
+  claim @households.has_no_heads_after(@register.year)
 
 pub fn Population.new(
   year: i32,
@@ -186,7 +191,7 @@ pub fn Population.add_partnership(edit self, a: PersonId, b: PersonId) -> Partne
       and @households.home(a) == @households.home(b)
   }
 
-  start_couple(edit @register, edit @households, a, b)
+  start_couple(edit @register, edit @households, a, b, :keep)
 }
 
 // This takes no Population, since one of the two may be an outsider who has no home until now.
@@ -195,11 +200,12 @@ fn start_couple(
   edit homes: Households,
   a: PersonId,
   b: PersonId,
+  passing: PassingHeads,
 ) -> PartnershipId fails Refusal {
   (woman, man) = if register.person(a).sex is :female { (a, b) } else { (b, a) }
   id = register.unite(woman, man)
   naming.share_surname(edit register, woman, man)
-  homes.house_couple(register, woman, man)
+  homes.house_couple(register, woman, man, passing)
   id
 }
 

@@ -22,6 +22,12 @@ pub fn Household.head(self) -> PersonId? {
   if @ended_in is none { @heads[@heads.size - 1].holder } else { none }
 }
 
+// A passing head is a minor who takes over a household, and moves out of it in the same year. They
+// head it in the meantime, which may decide where they live with a partner. Within `advance`,
+// they're then dropped from its list. Between years they're kept, since the user may have read the
+// list.
+pub type PassingHeads = keep | drop
+
 pub type Households { pub readonly all: List<Household>, homes: Map<PersonId, HouseholdId> }
   // Whoever has a home is listed there once, and nowhere else.
   claim every id, home in @homes {
@@ -34,7 +40,24 @@ pub type Households { pub readonly all: List<Household>, homes: Map<PersonId, Ho
   claim every pub method {
     if (old self).has_heads_except([]) { @has_heads_except([]) }
   }
-  claim every method { past.keeps_households(old @all, @all) }
+
+pub spec fn Households.has_no_heads_after(self, year: Int) -> Bool {
+  every household in @all {
+    every tenure in household.heads { tenure.since <= year }
+  }
+}
+
+// What a change in this year keeps of the past. It dates no head in a later year.
+pub spec fn keeps_past(
+  before: Households,
+  after: Households,
+  year: Int,
+  passing: PassingHeads,
+) -> Bool {
+  past.keeps_households_before(before.all, after.all, year)
+    and (passing is :drop or past.keeps_households(before.all, after.all))
+    and (not before.has_no_heads_after(year) or after.has_no_heads_after(year))
+}
 
 // Every household that hasn't ended is headed by someone who lives there, but for these.
 pub spec fn Households.has_heads_except(self, unsettled: [HouseholdId]) -> Bool {
@@ -67,21 +90,28 @@ pub fn Households.has_guardian(self, register: Register, id: PersonId) -> Bool {
 }
 
 // Starts a household that's headed by the first of these people.
-pub fn Households.found(edit self, register: Register, people: [PersonId]) {
+pub fn Households.found(
+  edit self,
+  register: Register,
+  people: [PersonId],
+  passing: PassingHeads = :keep,
+) {
   require people.size > 0
   claim takes_in(old self, self, people)
   claim every id in people { @homes.get(id) == @homes.get(people[0]) }
+  claim keeps_past(old self, self, register.year, passing)
 
   id = HouseholdId(@all.size)
   heads: List<Tenure> = [Tenure { holder: people[0], since: register.year }]
   @all.push(Household { id, name: register.person(people[0]).name.surname, members: [], heads })
-  @move(register, people, id)
+  @move(register, people, id, passing)
 }
 
 pub fn Households.move_in_with(edit self, register: Register, id: PersonId, host: PersonId) {
   claim takes_in(old self, self, [id])
+  claim keeps_past(old self, self, register.year, :keep)
 
-  @move(register, [id], @home(host) else panic("a host has a home"))
+  @move(register, [id], @home(host) else panic("a host has a home"), :keep)
 }
 
 // A child who is to move into a guardian's household.
@@ -92,28 +122,38 @@ pub data Ward { child: PersonId, guardian: PersonId }
 pub fn Households.regroup(edit self, register: Register, dead: [PersonId], wards: [Ward]) {
   proved require every ward in wards { @houses(ward.child) and not dead.has(ward.child) }
   claim every id: PersonId { @houses(id) == ((old self).houses(id) and not dead.has(id)) }
+  claim keeps_past(old self, self, register.year, :drop)
 
   var left = List<HouseholdId>()
   for id in dead {
     invariant if (old self).has_heads_except([]) { @has_heads_except(left) }
+    invariant keeps_past(old self, self, register.year, :keep)
 
     if @leave(id) is some(home) { left.push(home) }
   }
 
   for ward in wards {
     invariant if (old self).has_heads_except([]) { @has_heads_except(left) }
+    invariant keeps_past(old self, self, register.year, :keep)
     invariant every id: PersonId { @houses(id) == ((old self).houses(id) and not dead.has(id)) }
 
     home = @home(ward.guardian) else panic("a guardian has a home")
     if @enter(ward.child, home) is some(old_home) { left.push(old_home) }
   }
 
-  @settle_all(register, left)
+  @settle_all(register, left, :drop)
 }
 
-pub fn Households.house_couple(edit self, register: Register, woman: PersonId, man: PersonId) {
+pub fn Households.house_couple(
+  edit self,
+  register: Register,
+  woman: PersonId,
+  man: PersonId,
+  passing: PassingHeads,
+) {
   claim takes_in(old self, self, [woman, man])
   claim @homes.get(woman) == @homes.get(man)
+  claim keeps_past(old self, self, register.year, passing)
 
   // Whatever the customs, no head has to leave home for a partner who already lives there.
   claim if (old @homes).get(woman) is some(shared) and (old @homes).get(man) == shared {
@@ -132,9 +172,9 @@ pub fn Households.house_couple(edit self, register: Register, woman: PersonId, m
 
   family = [first, second] + @dependents(register, first) + @dependents(register, second)
   if @home_for_couple(register, first, second) is some(home) {
-    @move(register, family, home)
+    @move(register, family, home, passing)
   } else {
-    @found(register, family)
+    @found(register, family, passing)
   }
 }
 
@@ -181,6 +221,7 @@ fn Households.home_as_eldest(self, register: Register, id: PersonId) -> Househol
 // The partner who came later starts a household, and takes the children that they're to keep.
 pub fn Households.split_couple(edit self, register: Register, couple: Partnership) {
   claim takes_in(old self, self, [couple.woman, couple.man])
+  claim keeps_past(old self, self, register.year, :drop)
 
   home = @home(couple.woman) else panic("a couple has a home")
   first = @all[home].members.first_where(id => id == couple.woman or id == couple.man)
@@ -189,7 +230,7 @@ pub fn Households.split_couple(edit self, register: Register, couple: Partnershi
   has_custody = register.person(leaver).sex == register.customs.households.custody
   children = @dependents(register, leaver)
     .filter(id => has_custody or not register.person(stayer).children.has(id))
-  @found(register, [leaver] + children)
+  @found(register, [leaver] + children, :drop)
 }
 
 // Returns the children who move when this parent does.
@@ -209,7 +250,13 @@ fn Households.children_at(
   register.person(parent).children.filter(id => @home(id) == home)
 }
 
-fn Households.move(edit self, register: Register, people: [PersonId], home: HouseholdId) {
+fn Households.move(
+  edit self,
+  register: Register,
+  people: [PersonId],
+  home: HouseholdId,
+  passing: PassingHeads,
+) {
   proved require Int(home) < @all.size and @all[home].ended_in is none
   spec head = last_head((old self).all[home])
   spec was_headed =
@@ -218,10 +265,12 @@ fn Households.move(edit self, register: Register, people: [PersonId], home: Hous
   claim takes_in(old self, self, people)
   claim every id in people { @homes.get(id) == home }
   claim if was_headed { @has_heads_except([]) }
+  claim keeps_past(old self, self, register.year, passing)
 
   var left = List<HouseholdId>()
   for at, id in people {
     invariant takes_in(old self, self, people[..at])
+    invariant keeps_past(old self, self, register.year, :keep)
     invariant every moved in people[..at] { @homes.get(moved) == home }
     invariant if was_headed {
       @has_heads_except(left + [home]) and (@homes.get(head) == home or people[at..].has(head))
@@ -230,16 +279,23 @@ fn Households.move(edit self, register: Register, people: [PersonId], home: Hous
     if @enter(id, home) is some(old_home) { left.push(old_home) }
   }
 
-  @settle_all(register, left)
+  @settle_all(register, left, passing)
 }
 
-fn Households.settle_all(edit self, register: Register, left: [HouseholdId]) {
+fn Households.settle_all(
+  edit self,
+  register: Register,
+  left: [HouseholdId],
+  passing: PassingHeads,
+) {
   claim if (old self).has_heads_except(left) { @has_heads_except([]) }
+  claim keeps_past(old self, self, register.year, passing)
 
   for at, home in left {
     invariant if (old self).has_heads_except(left) { @has_heads_except(left[at..]) }
+    invariant keeps_past(old self, self, register.year, passing)
 
-    @settle(register, home)
+    @settle(register, home, passing)
   }
 }
 
@@ -265,12 +321,14 @@ fn Households.leave(edit self, id: PersonId) -> HouseholdId? {
 
 // If a household has lost its head, it passes to their widow or widower, their eldest adult child
 // at home, or its eldest member. If it's empty, it ends.
-fn Households.settle(edit self, register: Register, home: HouseholdId) {
+fn Households.settle(edit self, register: Register, home: HouseholdId, passing: PassingHeads) {
   claim @has_head(@all[home])
+  claim keeps_past(old self, self, register.year, passing)
   claim every at, household in old @all { at == Int(home) or @all[at] == household }
 
   head = @all[home].head() else return
   if @home(head) == home { return }
+  if passing is :drop and @was_passing(register, @all[home]) { _ = @all[home].heads.pop() }
   adult_children = @children_at(register, head, home).filter(id => register.is_adult(id))
   next = @bereaved_at(register, head, home)
     else eldest(register, adult_children)
@@ -280,6 +338,15 @@ fn Households.settle(edit self, register: Register, home: HouseholdId) {
   } else {
     @all[home].ended_in = register.year
   }
+}
+
+// Whether the head who has just gone was a passing one, and neither died there nor founded it.
+fn Households.was_passing(self, register: Register, household: Household) -> Bool {
+  tenure = household.heads[household.heads.size - 1]
+  household.heads.size > 1
+    and tenure.since == register.year
+    and not register.is_adult(tenure.holder)
+    and @home(tenure.holder) is not none
 }
 
 fn Households.bereaved_at(

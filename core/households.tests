@@ -24,7 +24,7 @@ fn Village.child(edit self, parents: Parents, sex: Sex, born: Int) -> PersonId {
 
 fn Village.marry(edit self, woman: PersonId, man: PersonId) {
   _ = @register.unite(woman, man)
-  @households.house_couple(@register, woman, man)
+  @households.house_couple(@register, woman, man, :keep)
 }
 
 fn Village.bury(edit self, dead: [PersonId]) {

@@ -52,3 +52,14 @@ pub spec fn keeps_households(before: [Household], after: [Household]) -> Bool {
       and (household.ended_in is none or after[at].ended_in == household.ended_in)
   }
 }
+
+// The same, but for the heads who are dated in this year, which is still under way.
+pub spec fn keeps_households_before(before: [Household], after: [Household], year: Int) -> Bool {
+  before.size <= after.size and every at, household in before {
+    after[at].name == household.name
+      and (every i, tenure in household.heads {
+        tenure.since >= year or after[at].heads.get(i) == tenure
+      })
+      and (household.ended_in is none or after[at].ended_in == household.ended_in)
+  }
+}

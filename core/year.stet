@@ -42,7 +42,10 @@ fn Population.form_couples(edit self, edit events: List<Event>, draw: fn() -> u6
     outsiders = @register.customs.partners.outsiders
     looks_outside = outsiders is :welcome(chance) and dice.happens(chance, draw)
     if not looks_outside and singles.take_match(@register, seeker, draw) is some(partner) {
-      id = @add_partnership(seeker, partner) catch _ { panic("the match was allowed") }
+      id = start_couple(edit @register, edit @households, seeker, partner, :drop) catch _ {
+        panic("the match was allowed")
+      }
+
       events.push(:partnered(id))
     } else if outsiders is :welcome(_) {
       @admit_outsider(seeker, edit events, draw)
@@ -65,7 +68,7 @@ fn Population.admit_outsider(
   }
 
   @living.push(outsider)
-  id = start_couple(edit @register, edit @households, seeker, outsider) catch _ {
+  id = start_couple(edit @register, edit @households, seeker, outsider, :drop) catch _ {
     panic("the match was allowed")
   }
 

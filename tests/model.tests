@@ -1,7 +1,7 @@
 // Slow, plain versions of the rules. They read only people's parents, dates and partnerships, and
 // call none of the package's logic.
 import families {
-  Customs, Parents, PartnerCustoms, Partnership, Person, PersonId, Population, Succession,
+  Customs, Parents, PartnerCustoms, Partnership, Person, PersonId, Population, Rates, Sex, Succession,
 }
 
 // Each parent, and whether the link is by adoption.
@@ -93,6 +93,17 @@ pub fn may_be_partners(
     and lines_up(world, b, true).all(line => line.0 != a)
     and (degree(world, a, b, customs.ties is :birth_and_adoption) is not some(found)
       or found > customs.forbidden_degree)
+}
+
+// Nobody lives to an age if death is certain in the year before it, and in every later year.
+pub fn can_live_to(rates: Rates, sex: Sex, age: Int) -> Bool {
+  bands = if sex is :male { rates.male_deaths else rates.deaths } else { rates.deaths }
+  var chance_before = 0.0
+  for (from_age, chance) in bands {
+    if from_age < age { chance_before = chance } else if chance < 1.0 { return true }
+  }
+
+  chance_before < 1.0
 }
 
 // A couple are judged by the latest of their partnerships.

@@ -1,9 +1,7 @@
 # Notes
 
 ## Open questions
-- An outsider's age is picked evenly from those that the customs allow. So customs that limit
-  neither a partner's age nor the age gap bring outsiders who are millions of years old. Should the
-  death rates limit that age too?
+None.
 
 ## Rules that must always hold
 1. Nobody is their own ancestor, by birth or by adoption.
@@ -35,8 +33,9 @@
 - A founder's parents have to be alive when the founder is added, but needn't be partners.
 - A partnership begins when it's added, so founders have to be of the allowed ages in that year.
 - A seeker's partner is picked evenly from all the single people whom the customs allow.
-- An outsider arrives with no kin, at any age that's allowed and within the age gap, but is never
-  born before the year -2^31, which is the earliest that a founder can have.
+- An outsider arrives with no kin. Their age is picked evenly from those that the customs and the
+  rates in force allow, but they're never born before the year -2^31, which is the earliest that a
+  founder can have.
 - Parents pass on their own surnames, and never one taken from a partner. A taken surname is given
   up at a separation, and kept by a widow or widower.
 - A child isn't given a living sibling's name while the list has another.

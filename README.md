@@ -74,6 +74,12 @@ Every custom has a default, and core/customs.stet explains each one.
 | `adoption` | How likely an orphan is to be adopted, and how much older the new parents are. |
 | `succession` | Primogeniture, ultimogeniture or seniority, a preference for one sex, and the place of adopted heirs. A title may have its own. |
 
+An outsider's age is within the customs' ages and age gap. If the rates in force make death certain
+for their sex at some age and at every later age, they're also no older than the first such age, and
+if that leaves no age, none comes. **Where the rates have no such age, only the customs limit it,**
+so customs with no limit bring outsiders who are millions of years old. To rule that out, end the
+deaths with a band such as `(100, 1.0)`. The rates don't limit a founder's age.
+
 ## Size
 
 Nothing caps the population, so rates with more births than deaths grow it without end. A year's
@@ -161,6 +167,8 @@ against plain models, and also that:
 - `relation` finds a shortest way between two people, and no equally short one crosses fewer
   separations. It also finds their nearest kinship by birth, and tells half kin from full.
 - What `describe` says of each person's sex, adoption and death agrees with their record.
+
+Under generated death rates, outsiders come at just the ages that the customs and rates allow.
 
 Large samples test that births, deaths, seeking, separations, outsiders, adoptions and namesakes
 come at the given chances, and that partners, adopters, names and outsiders' ages are picked evenly.

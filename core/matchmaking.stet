@@ -1,6 +1,7 @@
 // Finds partners for those who seek one.
 import ./dice { below }
 import ./kinship { kin_within }
+import ./rates { Rates }
 import ./register { Register }
 import ./tree { PersonId, Sex }
 
@@ -87,12 +88,15 @@ fn Singles.take_any(
   (cohort, @cohorts[cohort].members.swap_remove(place))
 }
 
-// Returns an age at which a stranger may be the seeker's partner, or none if there's no such age.
-pub fn outsider_age(register: Register, seeker: PersonId, draw: fn() -> u64) -> Int? {
+// Returns an age at which a stranger may be the seeker's partner, and that one can live to, or none
+// if there's no such age.
+pub fn outsider_age(register: Register, rates: Rates, seeker: PersonId, draw: fn() -> u64) -> Int? {
   customs = register.customs.partners
-  allowed = customs.ages(register.person(seeker).sex.opposite())
+  sex = register.person(seeker).sex.opposite()
+  allowed = customs.ages(sex)
   youngest = max(allowed.youngest, register.age(seeker) - customs.largest_age_gap)
   oldest_allowed = min(allowed.oldest, register.age(seeker) + customs.largest_age_gap)
-  oldest = min(oldest_allowed, register.year - earliest_birth)
+  var oldest = min(oldest_allowed, register.year - earliest_birth)
+  if rates.oldest_age(sex) is some(limit) { oldest = min(oldest, limit) }
   if youngest > oldest { none } else { youngest + below(oldest - youngest + 1, draw) }
 }

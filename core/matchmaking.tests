@@ -32,14 +32,20 @@ test "a brother whom one seeker passes over is still there for the next" (seed: 
 }
 
 // An outsider is from 18 to 65 if he's a man, from 18 to 50 if she's a woman, and within 12 years.
+// Neither is older than the age from which death is certain.
 test "an outsider is as likely to have one allowed age as another" {
-  (sex, age, youngest, oldest) =
-    each((Sex.female, 20, 18, 32), (Sex.female, 45, 33, 57), (Sex.male, 45, 33, 50))
+  (sex, age, certain_death, youngest, oldest) = each(
+    (Sex.female, 20, 60, 18, 32),
+    (Sex.female, 45, 60, 33, 57),
+    (Sex.male, 45, 60, 33, 50),
+    (Sex.male, 45, 40, 33, 40),
+  )
+  rates = Rates { births: [], deaths: [(certain_death, 1.0)] }
   var register = Register(Customs {}, age), rng = random.new(1), counts = Map<Int, Int>()
   seeker = founder(edit register, sex, 0)
   ages = List.filled_by(oldest - youngest + 1, at => youngest + at)
   for _ in 0..400 * ages.size {
-    counts.increment(outsider_age(register, seeker, () => rng.next()) else panic("no age"))
+    counts.increment(outsider_age(register, rates, seeker, () => rng.next()) else panic("no age"))
   }
 
   expect counts.keys().sorted() == ages and counts.all((_, count) => 320 < count < 480)

@@ -18,12 +18,21 @@ pub data Rates {
 
 pub fn Rates.birth_chance(self, age: Int) -> Chance { chance_at(@births, age) }
 
-pub fn Rates.death_chance(self, sex: Sex, age: Int) -> Chance {
-  if sex is :male and @male_deaths is some(bands) {
-    chance_at(bands, age)
-  } else {
-    chance_at(@deaths, age)
+pub fn Rates.death_chance(self, sex: Sex, age: Int) -> Chance { chance_at(@death_bands(sex), age) }
+
+// Returns the first age from which death is certain at every age, or none if there's no such age.
+pub fn Rates.oldest_age(self, sex: Sex) -> Int? {
+  var oldest: Int? = none
+  for (from_age, chance) in reverse @death_bands(sex) {
+    if chance < 1.0 { break }
+    oldest = from_age
   }
+
+  oldest
+}
+
+fn Rates.death_bands(self, sex: Sex) -> [Band] {
+  if sex is :male and @male_deaths is some(bands) { bands } else { @deaths }
 }
 
 fn chance_at(bands: [Band], age: Int) -> Chance {

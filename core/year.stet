@@ -53,7 +53,7 @@ fn Population.form_couples(edit self, edit events: List<Event>, draw: fn() -> u6
   }
 }
 
-// Adds a stranger as the seeker's partner, if there's an age that the customs allow.
+// Adds a stranger as the seeker's partner, if there's an age that the customs and rates allow.
 fn Population.admit_outsider(
   edit self,
   seeker: PersonId,
@@ -61,7 +61,7 @@ fn Population.admit_outsider(
   draw: fn() -> u64,
 ) {
   sex = @person(seeker).sex.opposite()
-  age = matchmaking.outsider_age(@register, seeker, draw) else return
+  age = matchmaking.outsider_age(@register, @rates, seeker, draw) else return
   name = naming.name_outsider(@register.customs.naming, sex, draw)
   outsider = @register.add_person(name, sex, @register.year - age, none) catch _ {
     panic("no age is negative")

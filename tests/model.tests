@@ -1,7 +1,8 @@
 // Slow, plain versions of the rules. They read only people's parents, dates and partnerships, and
 // call none of the package's logic.
 import families {
-  Customs, Parents, PartnerCustoms, Partnership, Person, PersonId, Population, Rates, Sex, Succession,
+  Customs, Parents, PartnerCustoms, Partnership, Person, PersonId, Population, Rates, Sex,
+  Succession,
 }
 
 // Each parent, and whether the link is by adoption.

@@ -60,7 +60,8 @@ test "an outsider comes under customs that set no limit on ages" {
 
 test "a widow takes a second partner after the years of waiting" {
   partners = PartnerCustoms { ..eager, outsiders: :welcome(1.0), years_between: 3 }
-  var world = Population(20, Rates { ..still, male_deaths: [(0, 1.0)] }, Customs { partners })
+  rates = Rates { ..still, male_deaths: [(0, 1.0), (100, 0.5)] }
+  var world = Population(20, rates, Customs { partners })
   _ = add_couple(edit world, 0)
   _ = run(edit world, 4)
   expect world.partnerships().map(couple => couple.began) == [20, 24]

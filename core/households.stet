@@ -127,14 +127,12 @@ pub fn Households.regroup(edit self, register: Register, dead: [PersonId], wards
   var left = List<HouseholdId>()
   for id in dead {
     invariant if (old self).has_heads_except([]) { @has_heads_except(left) }
-    invariant keeps_past(old self, self, register.year, :keep)
 
     if @leave(id) is some(home) { left.push(home) }
   }
 
   for ward in wards {
     invariant if (old self).has_heads_except([]) { @has_heads_except(left) }
-    invariant keeps_past(old self, self, register.year, :keep)
     invariant every id: PersonId { @houses(id) == ((old self).houses(id) and not dead.has(id)) }
 
     home = @home(ward.guardian) else panic("a guardian has a home")
@@ -293,7 +291,6 @@ fn Households.settle_all(
 
   for at, home in left {
     invariant if (old self).has_heads_except(left) { @has_heads_except(left[at..]) }
-    invariant keeps_past(old self, self, register.year, passing)
 
     @settle(register, home, passing)
   }

@@ -17,8 +17,8 @@ None.
 10. A line of succession never has the title's present holder, or anyone dead, in it.
 11. The way given between two people is a shortest one, and no equally short way crosses fewer
     separations.
-12. Every household that hasn't ended is headed by one of its members, and a head whom the user could
-    once read in its list stays there.
+12. Every household that hasn't ended is headed by one of its members, and a head whom the user
+    could once read in its list stays there.
 
 ## Other rules that a user would notice
 - A year goes in this order: births, separations, new partnerships, deaths, adoptions, new homes
@@ -46,9 +46,9 @@ None.
   that order. With none of those, they stay, and the eldest heads the household.
 - A household passes to its head's widow or widower, then to their eldest adult child at home, and
   then to its eldest member. It keeps its founder's surname, and ends when it's empty.
-- A minor who is left behind during `advance`, and gets a new home in that same year, is never listed
-  among the old household's heads. That's so whether they're taken in or take a partner. One who
-  dies there is listed, and so is a household's founder.
+- A minor who is left behind during `advance`, and gets a new home in that same year, is never
+  listed among the old household's heads. That's so whether they're taken in or take a partner. One
+  who dies there is listed, and so is a household's founder.
 - A child who is left behind by `add_partnership` heads the home until a new one is found.
 - A founder with no parents starts a household, which ends if they move in with a partner.
 - Minor children move with a parent who takes a new partner. At a separation, the partner who came

@@ -8,17 +8,22 @@ None.
 2. Every child is born to living parents of the ages that the customs allow.
 3. No partners are closer kin than the customs permit, even after later adoptions.
 4. Nobody has two partners at once, or a partner who is dead.
-5. A vacant title goes to the first living person in the declared order, or is recorded as extinct.
+5. A title is vacant when its holder dies or is barred. It goes to the first living person in the
+   declared order who isn't barred, or is recorded as extinct if there's none. So after any call,
+   every title that isn't extinct has a living holder.
 6. Every living person is in exactly one household, and the dead are in none.
-7. The same founders, rates, customs and random numbers give the same history.
+7. The same founders, rates, customs, calls and random numbers give the same history. Only `advance`
+   uses random numbers.
 8. A refused call changes nothing.
 9. The past stays as it was recorded: each birth, parent, adoption, death and ended partnership, and
-   the past holders of each title and heads of each household.
+   the past holders of each title, how they came by it, and the past heads of each household.
 10. A line of succession never has the title's present holder, or anyone dead, in it.
 11. The way given between two people is a shortest one, and no equally short way crosses fewer
     separations.
 12. Every household that hasn't ended is headed by one of its members, and a head whom the user
     could once read in its list stays there.
+13. Someone who is barred from a title never again holds it or stands in its line.
+14. No year begins or separates a partnership of someone who is held back.
 
 ## Other rules that a user would notice
 - A year goes in this order: births, separations, new partnerships, deaths, adoptions, new homes
@@ -27,7 +32,8 @@ None.
 - A partnership is one woman and one man, and `advance` gives children only to partners.
 - Kinship is the civil degree, by birth and adoption alone, so no custom keeps a widower from his
   stepdaughter. A person's own ancestor is forbidden whatever the customs say.
-- A title's declared order ranks the descendants of its first holder.
+- A title's declared order ranks the descendants of its root, who is the person to whom it was last
+  granted, or else its first holder.
 - `advance` gives a woman at most one child in a year, but founders may be twins. No child is born
   after its father's death.
 - A founder's parents have to be alive when the founder is added, but needn't be partners.
@@ -50,10 +56,12 @@ None.
   listed among the old household's heads. That's so whether they're taken in or take a partner. One
   who dies there is listed, and so is a household's founder.
 - A child who is left behind by `add_partnership` heads the home until a new one is found.
+- A minor who takes over a household between years stays in its list, even if `kill` or `separate`
+  moves them out in that same year. Rule 12 requires that.
 - A founder with no parents starts a household, which ends if they move in with a partner.
 - Minor children move with a parent who takes a new partner. At a separation, the partner who came
   to the household later is the one who leaves.
-- Someone who descends from a title's first holder by several lines takes the best of their places.
+- Someone who descends from a title's root by several lines takes the best of their places.
   Being adopted counts against an heir before their sex does.
 - A holder is never displaced by a later birth, a minor may hold a title, and one person may hold
   several. An extinct title stays extinct.
@@ -64,3 +72,14 @@ None.
   wasn't alive during the partnership.
 - It calls a descendant "adopted" only if they were adopted themselves. All other kinship through
   an adoption is "adoptive".
+- `kill` reports the deaths in the order that the people were added, and then the titles in theirs.
+  Those who die together never succeed one another, as holder or as head.
+- `kill` moves only the children of a household in which it took the last adult. Those who had none
+  already wait for the next year, as adoptions do.
+- A bar is from one title, and outlasts a grant and the person's death. Their descendants keep their
+  places.
+- A holder who loses a title by a grant isn't barred, and has whatever place the new order gives.
+- If a bar or a grant could be refused for several reasons, it gives the first of these: the title
+  is extinct, the person is dead, they're barred, they hold it already.
+- A hold affects only the matches and separations that come by chance, and one held partner is
+  enough to keep a couple together. It ends at death, so only the living are listed as held back.

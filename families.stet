@@ -209,6 +209,35 @@ fn start_couple(
   id
 }
 
+// Ends a partnership now, just as a separation by chance does.
+pub fn Population.separate(edit self, id: PartnershipId) fails Refusal uses nothing {
+  claim if fails { identical(self, old self) }
+  claim fails == ((old self).partnership(id).ended is not none)
+  claim if succeeds {
+    @partnership(id).ended == Ending { year: @year(), cause: :separation }
+  }
+
+  claim every at, couple in @partnerships() {
+    at == Int(id) or (old self).partnerships().get(at) == couple
+  }
+
+  if @partnership(id).ended is not none { fail :already_ended }
+  end_couple(edit @register, edit @households, id, :keep)
+}
+
+fn end_couple(
+  edit register: Register,
+  edit homes: Households,
+  id: PartnershipId,
+  passing: PassingHeads,
+) {
+  couple = register.tree.partnerships[id]
+  register.separate(id)
+  naming.resume_own_surname(edit register, couple.woman)
+  naming.resume_own_surname(edit register, couple.man)
+  homes.split_couple(register, couple, passing)
+}
+
 // Creates a title for a living person and their descendants. It follows the customs' order of
 // succession, unless you give it one of its own.
 pub fn Population.add_title(

@@ -217,9 +217,14 @@ fn Households.home_as_eldest(self, register: Register, id: PersonId) -> Househol
 }
 
 // The partner who came later starts a household, and takes the children that they're to keep.
-pub fn Households.split_couple(edit self, register: Register, couple: Partnership) {
+pub fn Households.split_couple(
+  edit self,
+  register: Register,
+  couple: Partnership,
+  passing: PassingHeads,
+) {
   claim takes_in(old self, self, [couple.woman, couple.man])
-  claim keeps_past(old self, self, register.year, :drop)
+  claim keeps_past(old self, self, register.year, passing)
 
   home = @home(couple.woman) else panic("a couple has a home")
   first = @all[home].members.first_where(id => id == couple.woman or id == couple.man)
@@ -228,7 +233,7 @@ pub fn Households.split_couple(edit self, register: Register, couple: Partnershi
   has_custody = register.person(leaver).sex == register.customs.households.custody
   children = @dependents(register, leaver)
     .filter(id => has_custody or not register.person(stayer).children.has(id))
-  @found(register, [leaver] + children, :drop)
+  @found(register, [leaver] + children, passing)
 }
 
 // Returns the children who move when this parent does.

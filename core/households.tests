@@ -92,7 +92,7 @@ test "after a separation, the children live with the parent who has custody" {
   var village = Village(HouseholdCustoms { custody })
   parents = village.couple()
   young = village.child(parents, :male, 45)
-  village.households.split_couple(village.register, village.register.tree.partnerships[0])
+  village.households.split_couple(village.register, village.register.tree.partnerships[0], :keep)
   expect Int(village.household(parents.father).id) == 0
   expect village.household(young).head()
     == if custody is :female { parents.mother } else { parents.father }
@@ -104,7 +104,7 @@ test "a parent without custody still leaves with the children who are theirs alo
   shared = village.child(couple, :male, 45)
   hers =
     village.child(Parents { ..couple, father: founder(edit village.register, :male, 5) }, :male, 40)
-  village.households.split_couple(village.register, village.register.tree.partnerships[0])
+  village.households.split_couple(village.register, village.register.tree.partnerships[0], :keep)
   expect village.household(couple.father).members == [couple.father, shared]
   expect village.household(couple.mother).members == [couple.mother, hers]
 }

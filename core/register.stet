@@ -38,6 +38,7 @@ pub type Refusal =
   | not_free
   | age_gap
   | too_close
+  | already_ended
 
 Refusal is Shown {
   fn text(self) -> Text {
@@ -50,6 +51,7 @@ Refusal is Shown {
       :not_free => "that person isn't free to take a partner"
       :age_gap => "their ages are too far apart"
       :too_close => "they are too closely related"
+      :already_ended => "that partnership has already ended"
     }
   }
 }

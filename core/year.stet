@@ -21,11 +21,7 @@ fn Population.separate_couples(edit self, edit events: List<Event>, draw: fn() -
     id = @register.tree.current_partnership(woman) else continue
     if not dice.happens(@register.customs.partners.separation_chance, draw) { continue }
 
-    couple = @partnership(id)
-    @register.separate(id)
-    naming.resume_own_surname(edit @register, couple.woman)
-    naming.resume_own_surname(edit @register, couple.man)
-    @households.split_couple(@register, couple)
+    end_couple(edit @register, edit @households, id, :drop)
     events.push(:separated(id))
   }
 }

@@ -1,6 +1,9 @@
 // What a user may do between two years of a history. Each change is accepted or refused as a plain
 // model says.
-import families { Customs, Founder, Parents, Person, PersonId, Population, Rates, Sex, Succession }
+import families {
+  Customs, Ending, Founder, Parents, PartnershipId, Person, PersonId, Population, Rates, Sex,
+  Succession,
+}
 import ./model
 
 // Lives are short and eventful, so that a small history has many generations and orphans.
@@ -27,6 +30,7 @@ pub type Change =
   | partnership(u8, u8)
   | title(u8, Succession?)
   | rates(Times)
+  | separation(u8)
 
 // Most numbers pick one of the likely people, so that many changes are accepted.
 fn pick(world: Population, number: u8, is_likely: fn(Person) -> Bool) -> PersonId {
@@ -58,12 +62,21 @@ pub fn make(edit world: Population, customs: Customs, change: Change) -> Bool {
       world.set_rates(rates_in(times))
       true
     }
+    :separation(number) => {
+      someone = pick(world, number, person => world.partner(person.id) is not none)
+      separate(edit world, before.person(someone).partnerships.last() else return false)
+    }
   }
 
   if not is_accepted {
     expect world.people() == before.people() and world.living() == before.living()
     expect world.partnerships() == before.partnerships() and world.titles() == before.titles()
     expect world.households() == before.households()
+  }
+
+  for household in before.households() {
+    heads = world.households()[Int(household.id)].heads
+    expect heads.first_items(household.heads.size) == household.heads
   }
 
   is_accepted
@@ -121,5 +134,22 @@ fn add_title(edit world: Population, customs: Customs, holder: PersonId, law: Su
 
   expect is_allowed and world.title(id).holder() == holder
   expect world.title(id).succession == (law else customs.succession)
+  true
+}
+
+fn separate(edit world: Population, id: PartnershipId) -> Bool {
+  couple = copy world.partnership(id)
+  world.separate(id) catch refusal {
+    expect couple.ended is not none and refusal == :already_ended
+    return false
+  }
+
+  expect couple.ended is none
+  expect world.partnership(id).ended == Ending { year: world.year(), cause: :separation }
+  expect world.household_of(couple.woman)?.id != world.household_of(couple.man)?.id
+  for partner in [couple.woman, couple.man] {
+    expect world.person(partner).name.surname == world.person(partner).name.own_surname
+  }
+
   true
 }

@@ -1,6 +1,7 @@
 // Short ways to start a population in a test.
 import families {
-  Customs, Event, Founder, Parents, PartnerCustoms, PersonId, Population, Rates, Sex,
+  AdoptionCustoms, Customs, Event, Founder, Parents, PartnerCustoms, PersonId, Population, Rates,
+  Sex, Tenure, TitleId,
 }
 import random
 
@@ -36,4 +37,41 @@ pub fn run(edit world: Population, years: Int, seed: Int = 1) -> List<Event> {
   var rng = random.new(seed), events = List<Event>()
   for _ in 0..years { events.append(world.advance(() => rng.next())) }
   events
+}
+
+// A king and queen with three children, and their eldest son's wife and child.
+pub data Court {
+  hugh: PersonId,
+  ada: PersonId,
+  ivo: PersonId,
+  nell: PersonId,
+  wat: PersonId,
+  joan: PersonId,
+  piers: PersonId,
+  crown: TitleId,
+}
+
+// Nobody is adopted, either.
+pub const quiet = Customs { ..settled, adoption: AdoptionCustoms { chance: 0.0 } }
+
+// Starts in 1200. Ivo and Piers live in Joan's household, and the rest in Hugh's.
+pub fn start_court(rates: Rates = still, customs: Customs = quiet) -> (Population, Court) {
+  var world = Population(1200, rates, customs)
+  hugh = add(edit world, "Hugh", :male, 1150)
+  ada = world.add_founder(Founder { given_name: "Ada", surname: "Moor", sex: :female, born: 1155 })
+  _ = world.add_partnership(hugh, ada)
+  royals = Parents { mother: ada, father: hugh }
+  ivo = add(edit world, "Ivo", :male, 1175, royals)
+  nell = add(edit world, "Nell", :female, 1178, royals)
+  wat = add(edit world, "Wat", :male, 1190, royals)
+  joan =
+    world.add_founder(Founder { given_name: "Joan", surname: "Rook", sex: :female, born: 1176 })
+  _ = world.add_partnership(joan, ivo)
+  piers = add(edit world, "Piers", :male, 1196, Parents { mother: joan, father: ivo })
+  crown = world.add_title("The Crown", hugh)
+  (world, Court { hugh, ada, ivo, nell, wat, joan, piers, crown })
+}
+
+pub fn holders(tenures: [Tenure]) -> List<(PersonId, Int)> {
+  tenures.map(tenure => (tenure.holder, tenure.since))
 }

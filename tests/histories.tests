@@ -430,13 +430,14 @@ test "the changes that are checked are both accepted and refused, long after the
   customs = customs_from(Choices { ..usual, is_shy: true })
   var world = found(customs, []), accepted = 0
   _ = run(edit world, 10)
-  kind = each(0..3)
+  kind = each(0..4)
   for number in u8(0)..32 {
     _ = run(edit world, 1, number)
-    kinds: [Change; 3] = [
+    kinds: [Change; 4] = [
       :child(:male, 0, number, number),
       :partnership(number, number),
       :title(number, none),
+      :separation(number),
     ]
     if changes.make(edit world, customs, kinds[kind]) { accepted += 1 }
   }

@@ -73,7 +73,7 @@ pub type Refusal = register.Refusal
 // Someone whom you put into the population yourself. To start with a family, add the parents first.
 pub data Founder { given_name: Text, surname: Text, sex: Sex, born: i32, parents: Parents? = none }
 
-// Something that happened in a year.
+// Something that happened in a year, or that one of your calls caused.
 pub type Event =
   | born(PersonId)
   | separated(PartnershipId)
@@ -99,6 +99,9 @@ pub type Population {
   claim every id: PersonId { @households.houses(id) == @register.tree.is_living(id) }
   claim @households.has_heads_except([])
   claim every at, title in @titles { Int(title.id) == at }
+  claim every title in @titles {
+    title.holder() is not some(id) or @register.tree.is_living(id)
+  }
   claim every method { identical(@register.customs, old @register.customs) }
   // The past stays as it was recorded.
   claim every method {
@@ -238,6 +241,37 @@ fn end_couple(
   homes.split_couple(register, couple, passing)
 }
 
+// Has these people die now, together, so that none of them succeeds another. Their order makes no
+// difference. It returns the deaths, inheritances and extinctions, in the order that a year would.
+pub fn Population.kill(edit self, people: [PersonId]) -> List<Event> fails Refusal uses nothing {
+  claim if fails { identical(self, old self) }
+  claim succeeds == every id in people { (old @register).tree.is_living(id) }
+  claim if succeeds {
+    every id: PersonId {
+      @register.tree.is_living(id) == ((old @register).tree.is_living(id) and not people.has(id))
+    }
+  }
+
+  claim @titles.size == old @titles.size
+  claim every at, title in @titles { titles.is_handed_on((old @titles)[at], title, @register) }
+
+  if people.any(id => not @person(id).is_alive()) { fail :dead }
+  var dead = people.sorted()
+  dead.dedup()
+  for id in dead { @register.record_death(id) }
+  @living.retain(id => @register.person(id).is_alive())
+
+  // Children who had no adult at home before these deaths wait for the next year.
+  guardians = dead.filter(id => not @register.is_dependent(id))
+  bereaved = @households.housemates(guardians).filter(id => @register.person(id).is_alive())
+  sheltered = shelter_children(@register, @households, bereaved)
+  @households.regroup(@register, dead, sheltered, :keep)
+
+  var events = dead.map(id => Event.died(id))
+  pass_titles(edit @titles, @register, edit events)
+  events
+}
+
 // Creates a title for a living person and their descendants. It follows the customs' order of
 // succession, unless you give it one of its own.
 pub fn Population.add_title(
@@ -280,9 +314,6 @@ pub fn Population.advance(edit self, draw: fn() -> u64) -> List<Event> uses noth
   claim @register.year == old @register.year + 1
   claim @titles.size == old @titles.size
   claim every at, title in @titles { titles.is_handed_on((old @titles)[at], title, @register) }
-  claim every title in @titles {
-    title.holder() is not some(id) or @register.tree.is_living(id)
-  }
 
   @register.begin_year()
   var events = List<Event>()
@@ -292,8 +323,7 @@ pub fn Population.advance(edit self, draw: fn() -> u64) -> List<Event> uses noth
   @form_couples(edit events, draw)
 
   // Deaths come after births, so that the rate for age 0 applies to this year's newborns.
-  @bury_and_rehouse(edit events, draw)
-  pass_titles(edit @titles, @register, edit events)
+  @bury_and_succeed(edit events, draw)
   events
 }
 

@@ -89,6 +89,15 @@ pub fn Households.has_guardian(self, register: Register, id: PersonId) -> Bool {
   @home(id) is some(home) and @all[home].members.any(member => register.can_be_guardian(member))
 }
 
+// Returns the members of these people's households, each once and in the order they were added to
+// the population.
+pub fn Households.housemates(self, people: [PersonId]) -> List<PersonId> {
+  claim every id in result { @houses(id) }
+
+  homes = Set.of(people.filter_map(id => @home(id)))
+  homes.keys().flat_map(home => @all[home].members).sorted()
+}
+
 // Starts a household that's headed by the first of these people.
 pub fn Households.found(
   edit self,
@@ -119,10 +128,16 @@ pub data Ward { child: PersonId, guardian: PersonId }
 
 // Takes out the dead, and moves the wards to their new homes. They all go before any household gets
 // a new head, so that none of them succeeds another.
-pub fn Households.regroup(edit self, register: Register, dead: [PersonId], wards: [Ward]) {
+pub fn Households.regroup(
+  edit self,
+  register: Register,
+  dead: [PersonId],
+  wards: [Ward],
+  passing: PassingHeads,
+) {
   proved require every ward in wards { @houses(ward.child) and not dead.has(ward.child) }
   claim every id: PersonId { @houses(id) == ((old self).houses(id) and not dead.has(id)) }
-  claim keeps_past(old self, self, register.year, :drop)
+  claim keeps_past(old self, self, register.year, passing)
 
   var left = List<HouseholdId>()
   for id in dead {
@@ -139,7 +154,7 @@ pub fn Households.regroup(edit self, register: Register, dead: [PersonId], wards
     if @enter(ward.child, home) is some(old_home) { left.push(old_home) }
   }
 
-  @settle_all(register, left, :drop)
+  @settle_all(register, left, passing)
 }
 
 pub fn Households.house_couple(

@@ -29,7 +29,7 @@ fn Village.marry(edit self, woman: PersonId, man: PersonId) {
 
 fn Village.bury(edit self, dead: [PersonId]) {
   for id in dead { @register.record_death(id) }
-  @households.regroup(@register, dead, [])
+  @households.regroup(@register, dead, [], :keep)
 }
 
 fn Village.household(self, id: PersonId) -> Household {

@@ -71,13 +71,14 @@ fn Population.admit_outsider(
   events.extend([:arrived(outsider), :partnered(id)])
 }
 
-// Records the deaths, and finds new homes for the children who need them.
-fn Population.bury_and_rehouse(edit self, edit events: List<Event>, draw: fn() -> u64) {
+// Records the deaths, finds new homes for the children who need them, and passes on the titles.
+fn Population.bury_and_succeed(edit self, edit events: List<Event>, draw: fn() -> u64) {
   dead = record_deaths(edit @register, @rates, @living, edit events, draw)
   @living.retain(id => @register.person(id).is_alive())
   adopted = adopt_orphans(edit @register, @living, edit events, draw)
   sheltered = shelter_children(@register, @households, @living)
-  @households.regroup(@register, dead, adopted + sheltered)
+  @households.regroup(@register, dead, adopted + sheltered, :drop)
+  pass_titles(edit @titles, @register, edit events)
 }
 
 // Returns those who died.

@@ -1,8 +1,8 @@
 // What a user may do between two years of a history. Each change is accepted or refused as a plain
 // model says.
 import families {
-  Customs, Ending, Founder, Parents, PartnershipId, Person, PersonId, Population, Rates, Sex,
-  Succession,
+  Customs, Ending, Event, Founder, Household, Parents, PartnershipId, Person, PersonId, Population,
+  Rates, Sex, Succession, Title,
 }
 import ./model
 
@@ -23,6 +23,8 @@ fn rates_in(times: Times) -> Rates {
 // An age of -1 is a birth that's still to come.
 pub type Age = Int where -1 <= it <= 12
 
+pub type Few = List<u8> where it.size <= 4
+
 // Each u8 picks a person.
 pub type Change =
   | stranger(Sex, Age)
@@ -31,12 +33,17 @@ pub type Change =
   | title(u8, Succession?)
   | rates(Times)
   | separation(u8)
+  | deaths(Few)
 
 // Most numbers pick one of the likely people, so that many changes are accepted.
 fn pick(world: Population, number: u8, is_likely: fn(Person) -> Bool) -> PersonId {
   likely = world.people().filter(person => person.died is none and is_likely(person))
   people = if number % 8 == 7 or likely.is_empty() { world.people() } else { likely[..] }
   people[Int(number) % people.size].id
+}
+
+fn is_holder(world: Population, id: PersonId) -> Bool {
+  world.titles().any(title => title.holder() == id)
 }
 
 // Returns whether the change was accepted.
@@ -65,6 +72,14 @@ pub fn make(edit world: Population, customs: Customs, change: Change) -> Bool {
     :separation(number) => {
       someone = pick(world, number, person => world.partner(person.id) is not none)
       separate(edit world, before.person(someone).partnerships.last() else return false)
+    }
+    :deaths(numbers) => {
+      // The deaths that matter most are those of holders and parents, so partners die together.
+      named = numbers.map(
+        number => pick(world, number, person => number % 2 == 0 or is_holder(world, person.id))
+      )
+      partners = named.first_items(2).filter_map(id => world.partner(id))
+      kill(edit world, customs, named + partners)
     }
   }
 
@@ -152,4 +167,67 @@ fn separate(edit world: Population, id: PartnershipId) -> Bool {
   }
 
   true
+}
+
+pub fn check_title(world: Population, before: Title, now: Title) {
+  claimants = model.living_claimants(world, now.succession, now.tenures[0].holder)
+  is_vacant = before.holder() is some(id) and world.person(id).died is not none
+  expect now.holder() == if is_vacant { claimants.first() } else { before.holder() }
+  expect now.extinct_in
+    == if is_vacant and claimants.is_empty() { some(world.year()) } else { before.extinct_in }
+  expect world.line_of_succession(before.id) == claimants.filter(id => id != now.holder())
+}
+
+// Checks every title, and returns an event for each that has changed hands.
+fn successions(before: Population, world: Population) -> List<Event> {
+  for title in before.titles() { check_title(world, title, world.title(title.id)) }
+  passed = world.titles().filter(title => title.holder() != before.title(title.id).holder())
+  passed.map(title => if title.holder() is some(heir) {
+    Event.inherited(title.id, heir)
+  } else {
+    Event.extinct(title.id)
+  })
+}
+
+fn kill(edit world: Population, customs: Customs, named: [PersonId]) -> Bool {
+  before = copy world
+  is_allowed = named.all(id => world.person(id).died is none)
+  events = world.kill(named) catch refusal {
+    expect not is_allowed and refusal == :dead
+    return false
+  }
+
+  dead = before.living().filter(id => named.has(id))
+  expect is_allowed and events == dead.map(id => Event.died(id)) + successions(before, world)
+  expect world.people() == before.people().map(person => if named.has(person.id) {
+    Person { ..person, died: world.year() }
+  } else {
+    person
+  })
+
+  for at, couple in before.partnerships() {
+    is_widowed = couple.ended is none and named.any(id => id == couple.woman or id == couple.man)
+    expect world.partnerships()[at].ended
+      == if is_widowed { some(Ending { year: world.year(), cause: :death }) } else { couple.ended }
+  }
+
+  for home in before.households() { check_bereaved(world, customs, home) }
+  true
+}
+
+// Nobody moves but the children whom the deaths left with no adult, and no passing head is listed.
+fn check_bereaved(world: Population, customs: Customs, before: Household) {
+  now = world.households()[Int(before.id)]
+  expect now.heads[before.heads.size..].all(tenure => tenure.holder == now.head())
+  adults = before.members.filter(id => not model.is_dependent(world, customs, id))
+  is_left_alone = not adults.is_empty() and adults.all(id => world.person(id).died is not none)
+  for id in before.members {
+    home = world.household_of(id) else continue
+    relatives = if is_left_alone { model.guardians(world, customs, id) } else { [] }
+    expect if relatives.is_empty() {
+      home.id == before.id
+    } else {
+      relatives.any(relative => home.members.has(relative))
+    }
+  }
 }

@@ -2,10 +2,10 @@
 import families {
   AdoptionCustoms, Ages, ChildSurname, Customs, Ending, Event, HouseholdCustoms, Link,
   NamingCustoms, PartnerCustoms, PartnerSurname, PersonId, Population, Residence, Sex, Succession,
-  Ties, Title,
+  Ties,
 }
 import random
-import ./changes { Change, hard_times }
+import ./changes { Change, check_title, hard_times }
 import ./extremes { Extreme }
 import ./helpers { add, add_couple, run }
 import ./model
@@ -99,7 +99,6 @@ fn check_people(world: Population, customs: Customs) {
     for id in [adoption.parents.mother, adoption.parents.father] {
       expect person.born - world.person(id).born >= customs.adoption.least_age_gap
       expect adoption.year - world.person(id).born >= customs.adult_age
-      expect world.person(id).died != adoption.year
     }
   }
 }
@@ -174,15 +173,6 @@ fn check_new_heads(before: Population, world: Population, customs: Customs) {
   }
 }
 
-fn check_title(world: Population, before: Title, now: Title) {
-  claimants = model.living_claimants(world, now.succession, now.tenures[0].holder)
-  is_vacant = before.holder() is some(id) and world.person(id).died is not none
-  expect now.holder() == if is_vacant { claimants.first() } else { before.holder() }
-  expect now.extinct_in
-    == if is_vacant and claimants.is_empty() { some(world.year()) } else { before.extinct_in }
-  expect world.line_of_succession(before.id) == claimants.filter(id => id != now.holder())
-}
-
 table stage(event: Event) -> Int {
   :born(_)                        => 0
   :separated(_)                   => 1
@@ -202,7 +192,14 @@ fn check_events(before: Population, world: Population, events: [Event]) {
     }
 
     if person.died != earlier?.died { changed.push(:died(person.id)) }
-    if person.adoption != earlier?.adoption { changed.push(:adopted(person.id)) }
+    if person.adoption != earlier?.adoption {
+      adoption = person.adoption else panic("an adoption was undone")
+      changed.push(:adopted(person.id))
+      for id in [adoption.parents.mother, adoption.parents.father] {
+        expect world.person(id).died is none
+      }
+    }
+
     if person.sex is :male { continue }
     for id in person.partnerships {
       was = before.partnerships().get(Int(id))
@@ -430,14 +427,15 @@ test "the changes that are checked are both accepted and refused, long after the
   customs = customs_from(Choices { ..usual, is_shy: true })
   var world = found(customs, []), accepted = 0
   _ = run(edit world, 10)
-  kind = each(0..4)
+  kind = each(0..5)
   for number in u8(0)..32 {
     _ = run(edit world, 1, number)
-    kinds: [Change; 4] = [
+    kinds: [Change; 5] = [
       :child(:male, 0, number, number),
       :partnership(number, number),
       :title(number, none),
       :separation(number),
+      :deaths([number]),
     ]
     if changes.make(edit world, customs, kinds[kind]) { accepted += 1 }
   }

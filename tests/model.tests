@@ -96,6 +96,22 @@ pub fn may_be_partners(
       or found > customs.forbidden_degree)
 }
 
+pub fn is_dependent(world: Population, customs: Customs, id: PersonId) -> Bool {
+  person = world.person(id)
+  world.year() - person.born < customs.adult_age
+    and person.partnerships.is_empty()
+    and person.children.is_empty()
+}
+
+// The parents, siblings, grandparents, aunts and uncles who could take a child in.
+pub fn guardians(world: Population, customs: Customs, child: PersonId) -> List<PersonId> {
+  elders = lines_up(world, child, true).filter(line => 1 <= line.1 <= 2).map(line => line.0)
+  world.living().filter(
+    id => not is_dependent(world, customs, id)
+      and (elders.has(id) or parents_of(world.person(id)).any(link => elders.has(link.0)))
+  )
+}
+
 // Nobody lives to an age if death is certain in the year before it, and in every later year.
 pub fn can_live_to(rates: Rates, sex: Sex, age: Int) -> Bool {
   bands = if sex is :male { rates.male_deaths else rates.deaths } else { rates.deaths }

@@ -64,7 +64,7 @@ None.
 - Someone who descends from a title's root by several lines takes the best of their places.
   Being adopted counts against an heir before their sex does.
 - A holder is never displaced by a later birth, a minor may hold a title, and one person may hold
-  several. An extinct title stays extinct.
+  several. An extinct title stays extinct, even if someone who was barred has a child later.
 - Of equally short ways between two people, kinship by birth comes first, and then by adoption. A
   partnership that a death ended is no separation, and a couple who reunited are judged by their
   latest partnership.

@@ -100,7 +100,7 @@ pub type Population {
   claim @households.has_heads_except([])
   claim every at, title in @titles { Int(title.id) == at }
   claim every title in @titles {
-    title.holder() is not some(id) or @register.tree.is_living(id)
+    title.holder() is not some(id) or (@register.tree.is_living(id) and not title.barred.has(id))
   }
   claim every method { identical(@register.customs, old @register.customs) }
   // The past stays as it was recorded.
@@ -308,6 +308,27 @@ pub fn Population.add_title(
   id
 }
 
+// Bars someone from one title for good, though their descendants keep their places. Barring the
+// holder is an abdication, and returns the inheritance or the extinction that follows.
+pub fn Population.bar(edit self, id: TitleId, person: PersonId) -> List<Event> fails Refusal
+    uses nothing {
+  claim if fails { identical(self, old self) }
+  claim succeeds == ((old self).titles[id].extinct_in is none and @register.tree.is_living(person))
+  claim identical(self, Population { ..old self, titles: @titles })
+  claim @titles.size == old @titles.size
+  claim every at, title in @titles { at == Int(id) or title == (old @titles)[at] }
+  claim if succeeds {
+    titles.is_barred_from((old self).titles[id], @titles[id], person, @register)
+  }
+
+  if @titles[id].extinct_in is not none { fail :extinct }
+  if not @person(person).is_alive() { fail :dead }
+  @titles[id].barred.add(person)
+  var events = List<Event>()
+  pass_title(edit @titles[id], @register, edit events)
+  events
+}
+
 // Lives through the next year, and returns what happened in it, in order. Each call of `draw` has
 // to give 64 random bits, as `() => rng.next()` does. The same numbers give the same year.
 pub fn Population.advance(edit self, draw: fn() -> u64) -> List<Event> uses nothing {
@@ -394,7 +415,9 @@ pub fn Population.title(self, id: TitleId) -> read Title { @titles[id] }
 pub fn Population.line_of_succession(self, id: TitleId) -> List<PersonId> {
   claim titles.is_line_of_succession(result, @titles[id], @register.tree)
   claim every heir in result {
-    @register.tree.is_living(heir) and heir != @titles[id].holder()
+    @register.tree.is_living(heir)
+      and heir != @titles[id].holder()
+      and not @titles[id].barred.has(heir)
   }
 
   titles.line_of_succession(@titles[id], @register)

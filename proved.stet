@@ -1,9 +1,9 @@
 // Laws that follow from the package's claims. Users can't import this file.
 import ./families { Event, Population }
 import ./core/customs { Succession }
-import ./core/ranking { comes_before }
+import ./core/ranking { comes_before, is_eligible }
 import ./core/register { Register }
-import ./core/succession { declared_order, first_living, is_claimant }
+import ./core/succession { declared_order, first_eligible, is_claimant }
 import ./core/tree { PartnershipId, PersonId, Tree, ancestors_are_older }
 
 // Going up from someone's parent never leads back to them, however far it goes.
@@ -50,16 +50,17 @@ pub proof fn the_heir_is_first_in_the_declared_order(
   register: Register,
   law: Succession,
   first: PersonId,
+  barred: Set<PersonId>,
 ) {
   claim if declared_order(register, law, first) returns order
-      and first_living(register, law, first) returns found {
-    found == order.first_where(id => register.tree.is_living(id))
+      and first_eligible(register, law, first, barred) returns found {
+    found == order.first_where(id => is_eligible(register.tree, barred, id))
   }
 
   if declared_order(register, law, first) returns order
-      and first_living(register, law, first) returns found {
+      and first_eligible(register, law, first, barred) returns found {
     prove found is not some(id) or order.has(id)
-    at = order.find_where(id => register.tree.is_living(id)) else return
+    at = order.find_where(id => is_eligible(register.tree, barred, id)) else return
     heir = found else return
     the_order_has_no_ties(register.tree, law, first, heir, order[at])
   }

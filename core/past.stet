@@ -34,12 +34,17 @@ pub spec fn keeps_partnership(before: Partnership, after: Partnership, year: Int
       or (before.ended is none and (after.ended?.year else year) >= year))
 }
 
-// A title keeps its name, its rule and its past holders, and an extinct one stays as it is.
+// A title keeps its name, its rule, its past holders and its bars, and gains no holder who was
+// barred. An extinct one stays as it is.
 pub spec fn keeps_titles(before: [Title], after: [Title]) -> Bool {
   before.size <= after.size and every at, title in before {
     after[at].name == title.name
       and after[at].succession == title.succession
       and title.tenures.is_prefix_of(after[at].tenures)
+      and (every id in title.barred { after[at].barred.has(id) })
+      and (every i, tenure in after[at].tenures {
+        i < title.tenures.size or not title.barred.has(tenure.holder)
+      })
       and (title.extinct_in is none or after[at] == title)
   }
 }

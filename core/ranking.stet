@@ -27,13 +27,27 @@ pub spec fn is_in_order(tree: Tree, law: Succession, first: PersonId, people: [P
   }
 }
 
-// Whether this is a living claimant who comes before every other.
-pub spec fn is_heir(tree: Tree, law: Succession, first: PersonId, heir: PersonId) -> Bool {
-  tree.is_living(heir) and is_claimant(tree, law, first, heir) and every other: PersonId {
-    if other != heir and tree.is_living(other) and is_claimant(tree, law, first, other) {
-      comes_before(tree, law, first, heir, other)
+pub spec fn is_eligible(tree: Tree, barred: Set<PersonId>, id: PersonId) -> Bool {
+  tree.is_living(id) and not barred.has(id)
+}
+
+// Whether this is a living, unbarred claimant who comes before every other.
+pub spec fn is_heir(
+  tree: Tree,
+  law: Succession,
+  first: PersonId,
+  barred: Set<PersonId>,
+  heir: PersonId,
+) -> Bool {
+  is_eligible(tree, barred, heir)
+    and is_claimant(tree, law, first, heir)
+    and every other: PersonId {
+      if other != heir
+          and is_eligible(tree, barred, other)
+          and is_claimant(tree, law, first, other) {
+        comes_before(tree, law, first, heir, other)
+      }
     }
-  }
 }
 
 spec fn is_elder(a: Person, b: Person) -> Bool {

@@ -39,6 +39,7 @@ pub type Refusal =
   | age_gap
   | too_close
   | already_ended
+  | extinct
 
 Refusal is Shown {
   fn text(self) -> Text {
@@ -52,6 +53,7 @@ Refusal is Shown {
       :age_gap => "their ages are too far apart"
       :too_close => "they are too closely related"
       :already_ended => "that partnership has already ended"
+      :extinct => "that title is extinct"
     }
   }
 }

@@ -1,6 +1,6 @@
 // The order in which people inherit a title.
 import ./customs { Succession }
-import ./ranking { Walk, has_better_line, is_better_child, is_heir, is_in_order }
+import ./ranking { Walk, has_better_line, is_better_child, is_eligible, is_heir, is_in_order }
 import ./register { Register, lists_every_child }
 import ./tree { Person, PersonId, Tree }
 
@@ -77,35 +77,54 @@ pub fn declared_order(register: Register, law: Succession, first: PersonId) -> L
   order
 }
 
-// Whether everyone with a claim is dead.
-pub spec fn has_died_out(tree: Tree, law: Succession, first: PersonId) -> Bool {
+// Whether everyone with a claim is dead or barred.
+pub spec fn has_died_out(
+  tree: Tree,
+  law: Succession,
+  first: PersonId,
+  barred: Set<PersonId>,
+) -> Bool {
   every id: PersonId {
     every generations: Size {
-      if has_claim(tree, law, first, id, generations) { not tree.is_living(id) }
+      if has_claim(tree, law, first, id, generations) { not is_eligible(tree, barred, id) }
     }
   }
 }
 
-// Returns the first living person in the declared order.
-pub fn first_living(register: Register, law: Succession, first: PersonId) -> PersonId? {
+pub fn may_hold(register: Register, barred: Set<PersonId>, id: PersonId) -> Bool {
+  register.person(id).is_alive() and not barred.has(id)
+}
+
+// Returns the first living person in the declared order who isn't barred.
+pub fn first_eligible(
+  register: Register,
+  law: Succession,
+  first: PersonId,
+  barred: Set<PersonId>,
+) -> PersonId? {
   claim if result is some(heir) {
-    is_heir(register.tree, law, first, heir)
+    is_heir(register.tree, law, first, barred, heir)
   } else {
-    has_died_out(register.tree, law, first)
+    has_died_out(register.tree, law, first, barred)
   }
 
-  if law.order is not :eldest_living { return find_in_lines(register, law, first) }
-  declared_order(register, law, first).first_where(id => register.person(id).is_alive())
+  if law.order is not :eldest_living { return find_in_lines(register, law, first, barred) }
+  declared_order(register, law, first).first_where(id => may_hold(register, barred, id))
 }
 
 // Walks as `by_lines` does, but stops at the heir. After many generations, nearly everyone has a
 // claim, and only a few extinct lines come before the heir's.
-fn find_in_lines(register: Register, law: Succession, first: PersonId) -> PersonId? {
+fn find_in_lines(
+  register: Register,
+  law: Succession,
+  first: PersonId,
+  barred: Set<PersonId>,
+) -> PersonId? {
   proved require law.order is not :eldest_living
   claim if result is some(heir) {
-    is_heir(register.tree, law, first, heir)
+    is_heir(register.tree, law, first, barred, heir)
   } else {
-    has_died_out(register.tree, law, first)
+    has_died_out(register.tree, law, first, barred)
   }
 
   var listed = Set<PersonId>(), waiting: List<PersonId> = [first]
@@ -113,7 +132,7 @@ fn find_in_lines(register: Register, law: Succession, first: PersonId) -> Person
   proof ranking.walk_starts(register.tree, law, first)
   while waiting.pop() is some(next) {
     invariant leaves_nobody_out(register.tree, law, first, listed, waiting)
-    invariant every id in listed { not register.tree.is_living(id) }
+    invariant every id in listed { not is_eligible(register.tree, barred, id) }
     invariant every id in waiting { has_claim(register.tree, law, first, id, listed.size) }
     invariant ranking.is_walk(register.tree, law, first, walk, listed.keys(), waiting)
 
@@ -123,7 +142,7 @@ fn find_in_lines(register: Register, law: Succession, first: PersonId) -> Person
       continue
     }
 
-    if register.person(next).is_alive() {
+    if may_hold(register, barred, next) {
       proof ranking.walk_stops(register.tree, law, first, walk, listed.keys(), waiting, next)
       return next
     }

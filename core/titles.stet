@@ -1,9 +1,9 @@
 // Titles, and how they change hands.
 import ../families { TitleId }
 import ./customs { Succession }
-import ./ranking { is_heir, is_in_order }
+import ./ranking { is_eligible, is_heir, is_in_order }
 import ./register { Register }
-import ./succession { declared_order, first_living, has_died_out, is_claimant }
+import ./succession { declared_order, first_eligible, has_died_out, is_claimant, may_hold }
 import ./tree { PersonId, Tenure, Tree }
 
 pub data Title {
@@ -13,6 +13,8 @@ pub data Title {
   // Everyone who has held it, earliest first.
   tenures: List<Tenure>,
   extinct_in: Int? = none,
+  // Everyone who has been barred from it, living or dead.
+  barred: Set<PersonId> = Set(),
 } where tenures.size > 0
 
 pub fn Title.first_holder(self) -> PersonId {
@@ -30,18 +32,20 @@ pub fn Title.holder(self) -> PersonId? {
 }
 
 pub fn is_vacant(title: Title, register: Register) -> Bool {
-  title.holder() is some(holder) and not register.person(holder).is_alive()
+  title.holder() is some(holder) and not may_hold(register, title.barred, holder)
 }
 
-// The line is every living claimant but the holder, each once and in the declared order. An extinct
-// title has none.
+// The line is every living claimant but the holder and the barred, each once and in the declared
+// order. An extinct title has none.
 pub spec fn is_line_of_succession(line: [PersonId], title: Title, tree: Tree) -> Bool {
   if title.extinct_in is not none { return line.is_empty() }
   first = title.tenures[0].holder
   holder = title.tenures[title.tenures.size - 1].holder
   is_in_order(tree, title.succession, first, line) and every id: PersonId {
     line.has(id)
-      == (id != holder and tree.is_living(id) and is_claimant(tree, title.succession, first, id))
+      == (id != holder
+        and is_eligible(tree, title.barred, id)
+        and is_claimant(tree, title.succession, first, id))
   }
 }
 
@@ -51,14 +55,14 @@ pub fn line_of_succession(title: Title, register: Register) -> List<PersonId> {
 
   holder = title.holder() else return []
   order = declared_order(register, title.succession, title.first_holder())
-  order.filter(id => id != holder and register.person(id).is_alive())
+  order.filter(id => id != holder and may_hold(register, title.barred, id))
 }
 
-// A title stays as it is unless its holder has died. Then it goes to the first living person in the
-// declared order, or is recorded as extinct.
+// A title stays as it is unless its holder has died or been barred. Then it goes to the first
+// living person in the declared order who isn't barred, or is recorded as extinct.
 pub spec fn is_handed_on(before: Title, after: Title, register: Register) -> Bool {
   if before.extinct_in is not none
-      or register.tree.is_living(before.tenures[before.tenures.size - 1].holder) {
+      or is_eligible(register.tree, before.barred, before.tenures[before.tenures.size - 1].holder) {
     return after == before
   }
 
@@ -67,28 +71,42 @@ pub spec fn is_handed_on(before: Title, after: Title, register: Register) -> Boo
   after.id == before.id
     and after.name == before.name
     and after.succession == before.succession
+    and after.barred == before.barred
     and if after.extinct_in is none {
-      is_heir(register.tree, before.succession, first, holder)
+      is_heir(register.tree, before.succession, first, before.barred, holder)
         and after.tenures == before.tenures + [Tenure { holder, since: register.year }]
     } else {
-      has_died_out(register.tree, before.succession, first)
+      has_died_out(register.tree, before.succession, first, before.barred)
         and after.extinct_in == register.year
         and after.tenures == before.tenures
     }
+}
+
+// This person joins the barred, and then the title is handed on if it was theirs.
+pub spec fn is_barred_from(
+  before: Title,
+  after: Title,
+  person: PersonId,
+  register: Register,
+) -> Bool {
+  (every id: PersonId {
+    after.barred.has(id) == (before.barred.has(id) or id == person)
+  }) and is_handed_on(Title { ..before, barred: after.barred }, after, register)
 }
 
 pub fn fill_vacancy(edit title: Title, register: Register) {
   require is_vacant(title, register)
   claim is_handed_on(old title, title, register)
 
-  // Whatever the order, no title is held by the dead, or dies out while someone with a claim lives.
+  // Whatever the order, no title is held by the dead or the barred, or dies out while anyone else
+  // has a claim.
   claim if title.holder() is some(holder) {
-    register.tree.is_living(holder)
+    is_eligible(register.tree, title.barred, holder)
   } else {
-    has_died_out(register.tree, title.succession, title.first_holder())
+    has_died_out(register.tree, title.succession, title.first_holder(), title.barred)
   }
 
-  if first_living(register, title.succession, title.first_holder()) is some(heir) {
+  if first_eligible(register, title.succession, title.first_holder(), title.barred) is some(heir) {
     title.tenures.push(Tenure { holder: heir, since: register.year })
   } else {
     title.extinct_in = register.year

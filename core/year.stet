@@ -158,15 +158,17 @@ fn shelter_children(register: Register, homes: Households, living: [PersonId]) -
 fn pass_titles(edit all: [Title], register: Register, edit events: List<Event>) {
   claim every at, title in all { titles.is_handed_on((old all)[at], title, register) }
   claim every title in all {
-    title.holder() is not some(id) or register.tree.is_living(id)
+    title.holder() is not some(id) or (register.tree.is_living(id) and not title.barred.has(id))
   }
 
   claim past.keeps_titles(old all, all)
 
-  for at in 0..all.size {
-    if not titles.is_vacant(all[at], register) { continue }
-    titles.fill_vacancy(edit all[at], register)
-    id = TitleId(at)
-    events.push(if all[at].holder() is some(heir) { :inherited(id, heir) } else { :extinct(id) })
-  }
+  for at in 0..all.size { pass_title(edit all[at], register, edit events) }
+}
+
+fn pass_title(edit title: Title, register: Register, edit events: List<Event>) {
+  if not titles.is_vacant(title, register) { return }
+  titles.fill_vacancy(edit title, register)
+  id = title.id
+  events.push(if title.holder() is some(heir) { :inherited(id, heir) } else { :extinct(id) })
 }

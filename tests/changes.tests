@@ -2,7 +2,7 @@
 // model says.
 import families {
   Customs, Ending, Event, Founder, Household, Parents, PartnershipId, Person, PersonId, Population,
-  Rates, Sex, Succession, Title,
+  Rates, Refusal, Sex, Succession, Title,
 }
 import ./model
 
@@ -25,7 +25,7 @@ pub type Age = Int where -1 <= it <= 12
 
 pub type Few = List<u8> where it.size <= 4
 
-// Each u8 picks a person.
+// Each u8 picks a person, but the first in a bar picks a title.
 pub type Change =
   | stranger(Sex, Age)
   | child(Sex, Age, u8, u8)
@@ -34,12 +34,30 @@ pub type Change =
   | rates(Times)
   | separation(u8)
   | deaths(Few)
+  | bar(u8, u8)
 
 // Most numbers pick one of the likely people, so that many changes are accepted.
 fn pick(world: Population, number: u8, is_likely: fn(Person) -> Bool) -> PersonId {
   likely = world.people().filter(person => person.died is none and is_likely(person))
   people = if number % 8 == 7 or likely.is_empty() { world.people() } else { likely[..] }
   people[Int(number) % people.size].id
+}
+
+fn pick_title(world: Population, number: u8) -> Title? {
+  if world.titles().is_empty() { none } else { world.titles()[Int(number) % world.titles().size] }
+}
+
+// Most numbers pick the holder, one of the next two heirs, or someone who is barred.
+fn pick_rival(world: Population, title: Title, number: u8) -> PersonId {
+  next = world.line_of_succession(title.id).first_items(2)
+  pick(
+    world,
+    number,
+    person => number % 3 == 0
+      or person.id == title.holder()
+      or next.has(person.id)
+      or title.barred.has(person.id),
+  )
 }
 
 fn is_holder(world: Population, id: PersonId) -> Bool {
@@ -80,6 +98,10 @@ pub fn make(edit world: Population, customs: Customs, change: Change) -> Bool {
       )
       partners = named.first_items(2).filter_map(id => world.partner(id))
       kill(edit world, customs, named + partners)
+    }
+    :bar(which, number) => {
+      title = pick_title(before, which) else return false
+      bar(edit world, title, pick_rival(before, title, number))
     }
   }
 
@@ -170,8 +192,16 @@ fn separate(edit world: Population, id: PartnershipId) -> Bool {
 }
 
 pub fn check_title(world: Population, before: Title, now: Title) {
+  if before.extinct_in is not none {
+    expect now == before and world.line_of_succession(before.id) == []
+    return
+  }
+
   claimants = model.living_claimants(world, now.succession, now.tenures[0].holder)
-  is_vacant = before.holder() is some(id) and world.person(id).died is not none
+    .filter(id => not now.barred.has(id))
+  is_vacant =
+    before.holder() is some(id) and (world.person(id).died is not none or now.barred.has(id))
+  expect now.barred.has_all(before.barred)
   expect now.holder() == if is_vacant { claimants.first() } else { before.holder() }
   expect now.extinct_in
     == if is_vacant and claimants.is_empty() { some(world.year()) } else { before.extinct_in }
@@ -230,4 +260,26 @@ fn check_bereaved(world: Population, customs: Customs, before: Household) {
       relatives.any(relative => home.members.has(relative))
     }
   }
+}
+
+fn bar(edit world: Population, title: Title, id: PersonId) -> Bool {
+  before = copy world
+  reason: Refusal? = if title.extinct_in is not none {
+    :extinct
+  } else if world.person(id).died is not none {
+    :dead
+  } else {
+    none
+  }
+
+  events = world.bar(title.id, id) catch refusal {
+    expect refusal == reason
+    return false
+  }
+
+  expect reason is none and events == successions(before, world)
+  expect world.title(title.id).barred == Set.of(title.barred.keys() + [id])
+  expect world.titles().all(other => other.id == title.id or other == before.title(other.id))
+  expect world.people() == before.people() and world.households() == before.households()
+  true
 }

@@ -357,6 +357,17 @@ test "every rule holds when the user adds to a history, or changes its rates" (
   _ = grow_and_check(choices, [], to_make, () => rng.next())
 }
 
+test "every rule holds when the user changes a history that has titles from the start" (
+  choices: Choices,
+  laws: [Succession; 3],
+  to_make: [Change; 11],
+  seed: u32,
+) {
+  set_time_limit(120s)
+  var rng = random.new(seed)
+  _ = grow_and_check(choices, laws, to_make, () => rng.next())
+}
+
 test "every rule holds for numbers that are far from random" (
   choices: Choices,
   law: Succession,
@@ -425,17 +436,18 @@ test "the histories that are checked have every kind of event" {
 
 test "the changes that are checked are both accepted and refused, long after the first year" {
   customs = customs_from(Choices { ..usual, is_shy: true })
-  var world = found(customs, []), accepted = 0
+  var world = found(customs, List.filled(8, Succession {})), accepted = 0
   _ = run(edit world, 10)
-  kind = each(0..5)
+  kind = each(0..6)
   for number in u8(0)..32 {
     _ = run(edit world, 1, number)
-    kinds: [Change; 5] = [
+    kinds: [Change; 6] = [
       :child(:male, 0, number, number),
       :partnership(number, number),
       :title(number, none),
       :separation(number),
       :deaths([number]),
+      :bar(number, number),
     ]
     if changes.make(edit world, customs, kinds[kind]) { accepted += 1 }
   }

@@ -329,6 +329,34 @@ pub fn Population.bar(edit self, id: TitleId, person: PersonId) -> List<Event> f
   events
 }
 
+// Gives a title to anyone who is alive. From now on, its declared order ranks their descendants.
+// The holder who loses it isn't barred.
+pub fn Population.grant(edit self, id: TitleId, person: PersonId) fails Refusal uses nothing {
+  spec before = (old self).titles[id]
+
+  claim if fails { identical(self, old self) }
+  claim succeeds
+    == (before.extinct_in is none
+      and @register.tree.is_living(person)
+      and not before.barred.has(person)
+      and before.holder() != person)
+  claim identical(self, Population { ..old self, titles: @titles })
+  claim @titles.size == old @titles.size
+  claim every at, title in @titles { at == Int(id) or title == (old @titles)[at] }
+  claim if succeeds {
+    @titles[id] == Title { ..before, tenures: @titles[id].tenures }
+      and @titles[id].tenures
+        == before.tenures + [Tenure { holder: person, since: @year(), is_granted: true }]
+      and @titles[id].root() == person
+  }
+
+  holder = @titles[id].holder() else fail :extinct
+  if not @person(person).is_alive() { fail :dead }
+  if @titles[id].barred.has(person) { fail :barred }
+  if person == holder { fail :already_holder }
+  @titles[id].tenures.push(Tenure { holder: person, since: @year(), is_granted: true })
+}
+
 // Lives through the next year, and returns what happened in it, in order. Each call of `draw` has
 // to give 64 random bits, as `() => rng.next()` does. The same numbers give the same year.
 pub fn Population.advance(edit self, draw: fn() -> u64) -> List<Event> uses nothing {

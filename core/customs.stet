@@ -94,7 +94,8 @@ pub type Order = eldest_line | youngest_line | eldest_living
 pub type Preference = either | first(Sex) | only(Sex)
 pub type AdoptedHeirs = excluded | after_birth_heirs | equal
 
-// The declared order in which the descendants of a title's first holder inherit it.
+// The declared order in which the descendants of a title's root inherit it. The root is its first
+// holder, or the person to whom it was last granted.
 pub data Succession {
   order: Order = :eldest_line,
   sex: Preference = :either,

@@ -106,12 +106,12 @@ pub spec fn is_senior(
     )
 }
 
-// A line of descent, from a title's first holder down.
+// A line of descent, from a title's root down.
 pub spec data Line { people: List<PersonId> }
 
 pub spec fn Line.to(self, child: PersonId) -> Line { Line { people: @people + [child] } }
 
-// Whether the first holder's claim passes down this line to this person.
+// Whether the root's claim passes down this line to this person.
 pub spec fn is_line(
   tree: Tree,
   law: Succession,

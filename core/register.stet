@@ -40,6 +40,8 @@ pub type Refusal =
   | too_close
   | already_ended
   | extinct
+  | barred
+  | already_holder
 
 Refusal is Shown {
   fn text(self) -> Text {
@@ -54,6 +56,8 @@ Refusal is Shown {
       :too_close => "they are too closely related"
       :already_ended => "that partnership has already ended"
       :extinct => "that title is extinct"
+      :barred => "that person is barred from the title"
+      :already_holder => "that person already holds the title"
     }
   }
 }

@@ -1,4 +1,4 @@
-// The order in which people inherit a title.
+// The order in which people inherit a title. `first` is its root, from whom every claim descends.
 import ./customs { Succession }
 import ./ranking { Walk, has_better_line, is_better_child, is_eligible, is_heir, is_in_order }
 import ./register { Register, lists_every_child }
@@ -12,7 +12,7 @@ pub spec fn passes_to(law: Succession, parent: PersonId, child: Person) -> Bool 
     and (law.sex is not :only(sex) or child.sex == sex)
 }
 
-// Whether the first holder's claim comes down to this person, in at most this many generations.
+// Whether the root's claim comes down to this person, in at most this many generations.
 pub spec fn has_claim(
   tree: Tree,
   law: Succession,

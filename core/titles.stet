@@ -23,6 +23,18 @@ pub fn Title.first_holder(self) -> PersonId {
   @tenures[0].holder
 }
 
+// Returns the person whose descendants the declared order ranks. That's whoever was last granted
+// the title, or else its first holder.
+pub fn Title.root(self) -> PersonId {
+  claim any at in 0..@tenures.size {
+    @tenures[at].holder == result
+      and (at == 0 or @tenures[at].is_granted)
+      and every later in at + 1..@tenures.size { not @tenures[later].is_granted }
+  }
+
+  @tenures.last_where(tenure => tenure.is_granted)?.holder else @first_holder()
+}
+
 // Returns none if the title is extinct.
 pub fn Title.holder(self) -> PersonId? {
   claim (result is none) == (@extinct_in is not none)
@@ -39,7 +51,7 @@ pub fn is_vacant(title: Title, register: Register) -> Bool {
 // order. An extinct title has none.
 pub spec fn is_line_of_succession(line: [PersonId], title: Title, tree: Tree) -> Bool {
   if title.extinct_in is not none { return line.is_empty() }
-  first = title.tenures[0].holder
+  first = title.root()
   holder = title.tenures[title.tenures.size - 1].holder
   is_in_order(tree, title.succession, first, line) and every id: PersonId {
     line.has(id)
@@ -54,7 +66,7 @@ pub fn line_of_succession(title: Title, register: Register) -> List<PersonId> {
   claim is_line_of_succession(result, title, register.tree)
 
   holder = title.holder() else return []
-  order = declared_order(register, title.succession, title.first_holder())
+  order = declared_order(register, title.succession, title.root())
   order.filter(id => id != holder and may_hold(register, title.barred, id))
 }
 
@@ -66,7 +78,7 @@ pub spec fn is_handed_on(before: Title, after: Title, register: Register) -> Boo
     return after == before
   }
 
-  first = before.tenures[0].holder
+  first = before.root()
   holder = after.tenures[after.tenures.size - 1].holder
   after.id == before.id
     and after.name == before.name
@@ -103,10 +115,10 @@ pub fn fill_vacancy(edit title: Title, register: Register) {
   claim if title.holder() is some(holder) {
     is_eligible(register.tree, title.barred, holder)
   } else {
-    has_died_out(register.tree, title.succession, title.first_holder(), title.barred)
+    has_died_out(register.tree, title.succession, title.root(), title.barred)
   }
 
-  if first_eligible(register, title.succession, title.first_holder(), title.barred) is some(heir) {
+  if first_eligible(register, title.succession, title.root(), title.barred) is some(heir) {
     title.tenures.push(Tenure { holder: heir, since: register.year })
   } else {
     title.extinct_in = register.year

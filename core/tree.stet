@@ -80,7 +80,13 @@ pub spec fn Partnership.joins(self, a: PersonId, b: PersonId) -> Bool {
 }
 
 // Someone's time with a title or as head of a household. It lasts until the next tenure begins.
-pub data Tenure { holder: PersonId, since: Int }
+pub data Tenure {
+  holder: PersonId,
+  since: Int,
+  // Whether they came by a grant. That's never so for a title's first holder, or a household's
+  // head.
+  is_granted: Bool = false,
+}
 
 // Everyone who has lived and every partnership, in the order they were recorded.
 pub data Tree { people: List<Person> = [], partnerships: List<Partnership> = [] }

@@ -18,11 +18,13 @@ test "a barred heir's son keeps his place, and a barred king abdicates that titl
   expect world.person(hugh).is_alive() and world.person(ivo).is_alive()
   expect world.title(crown).barred == Set.of([hugh, ivo]) and world.title(earldom).barred.is_empty()
   expect world.bar(crown, court.joan) fails :extinct
+  expect world.grant(crown, court.joan) fails :extinct
 }
 
 test "a barred heir is passed over when the holder dies in a later year" (seed: u32) {
   var (world, court) = start_court(Rates { ..still, deaths: [(51, 1.0)] })
   _ = world.bar(court.crown, court.ivo)
+  expect world.grant(court.crown, court.ivo) fails :barred
   expect run(edit world, 1, seed) == [:died(court.hugh), :inherited(court.crown, court.piers)]
   expect world.line_of_succession(court.crown) == [court.nell, court.wat]
 }

@@ -2,7 +2,7 @@
 // model says.
 import families {
   Customs, Ending, Event, Founder, Household, Parents, PartnershipId, Person, PersonId, Population,
-  Rates, Refusal, Sex, Succession, Title,
+  Rates, Refusal, Sex, Succession, Tenure, Title,
 }
 import ./model
 
@@ -25,7 +25,7 @@ pub type Age = Int where -1 <= it <= 12
 
 pub type Few = List<u8> where it.size <= 4
 
-// Each u8 picks a person, but the first in a bar picks a title.
+// Each u8 picks a person, but the first in a bar or a grant picks a title.
 pub type Change =
   | stranger(Sex, Age)
   | child(Sex, Age, u8, u8)
@@ -35,6 +35,7 @@ pub type Change =
   | separation(u8)
   | deaths(Few)
   | bar(u8, u8)
+  | grant(u8, u8)
 
 // Most numbers pick one of the likely people, so that many changes are accepted.
 fn pick(world: Population, number: u8, is_likely: fn(Person) -> Bool) -> PersonId {
@@ -102,6 +103,10 @@ pub fn make(edit world: Population, customs: Customs, change: Change) -> Bool {
     :bar(which, number) => {
       title = pick_title(before, which) else return false
       bar(edit world, title, pick_rival(before, title, number))
+    }
+    :grant(which, number) => {
+      title = pick_title(before, which) else return false
+      grant(edit world, title, pick_rival(before, title, number))
     }
   }
 
@@ -197,8 +202,13 @@ pub fn check_title(world: Population, before: Title, now: Title) {
     return
   }
 
-  claimants = model.living_claimants(world, now.succession, now.tenures[0].holder)
-    .filter(id => not now.barred.has(id))
+  var root = before.tenures[0].holder
+  for tenure in before.tenures {
+    if tenure.is_granted { root = tenure.holder }
+  }
+
+  claimants =
+    model.living_claimants(world, now.succession, root).filter(id => not now.barred.has(id))
   is_vacant =
     before.holder() is some(id) and (world.person(id).died is not none or now.barred.has(id))
   expect now.barred.has_all(before.barred)
@@ -281,5 +291,30 @@ fn bar(edit world: Population, title: Title, id: PersonId) -> Bool {
   expect world.title(title.id).barred == Set.of(title.barred.keys() + [id])
   expect world.titles().all(other => other.id == title.id or other == before.title(other.id))
   expect world.people() == before.people() and world.households() == before.households()
+  true
+}
+
+fn grant(edit world: Population, title: Title, id: PersonId) -> Bool {
+  reason: Refusal? = if title.extinct_in is not none {
+    :extinct
+  } else if world.person(id).died is not none {
+    :dead
+  } else if title.barred.has(id) {
+    :barred
+  } else if title.holder() == id {
+    :already_holder
+  } else {
+    none
+  }
+
+  world.grant(title.id, id) catch refusal {
+    expect refusal == reason
+    return false
+  }
+
+  tenures = title.tenures + [Tenure { holder: id, since: world.year(), is_granted: true }]
+  expect reason is none
+  expect world.title(title.id) == Title { ..title, tenures }
+  check_title(world, world.title(title.id), world.title(title.id))
   true
 }

@@ -438,16 +438,17 @@ test "the changes that are checked are both accepted and refused, long after the
   customs = customs_from(Choices { ..usual, is_shy: true })
   var world = found(customs, List.filled(8, Succession {})), accepted = 0
   _ = run(edit world, 10)
-  kind = each(0..6)
+  kind = each(0..7)
   for number in u8(0)..32 {
     _ = run(edit world, 1, number)
-    kinds: [Change; 6] = [
+    kinds: [Change; 7] = [
       :child(:male, 0, number, number),
       :partnership(number, number),
       :title(number, none),
       :separation(number),
       :deaths([number]),
       :bar(number, number),
+      :grant(number, number),
     ]
     if changes.make(edit world, customs, kinds[kind]) { accepted += 1 }
   }

@@ -91,10 +91,13 @@ pub type Population {
   titles: List<Title> = [],
   // This saves going through the dead in each year.
   living: List<PersonId> = [],
+  // Those whom chance neither matches nor separates.
+  held_back: Set<PersonId> = Set(),
 }
   claim every id: PersonId {
     @living.count_of(id) == if @register.tree.is_living(id) { 1 } else { 0 }
   }
+  claim every id in @held_back { @register.tree.is_living(id) }
   // The living have a household, and the dead have none.
   claim every id: PersonId { @households.houses(id) == @register.tree.is_living(id) }
   claim @households.has_heads_except([])
@@ -260,6 +263,7 @@ pub fn Population.kill(edit self, people: [PersonId]) -> List<Event> fails Refus
   dead.dedup()
   for id in dead { @register.record_death(id) }
   @living.retain(id => @register.person(id).is_alive())
+  @held_back.retain(id => @register.person(id).is_alive())
 
   // Children who had no adult at home before these deaths wait for the next year.
   guardians = dead.filter(id => not @register.is_dependent(id))
@@ -270,6 +274,35 @@ pub fn Population.kill(edit self, people: [PersonId]) -> List<Event> fails Refus
   var events = dead.map(id => Event.died(id))
   pass_titles(edit @titles, @register, edit events)
   events
+}
+
+// Holds someone back from chance matches, until they're released or die. They seek nobody, nobody
+// picks them, and their partnership never separates by chance. Your own calls still work on them.
+pub fn Population.hold_back(edit self, id: PersonId) fails Refusal uses nothing {
+  claim if fails { identical(self, old self) }
+  claim succeeds == @register.tree.is_living(id)
+  claim identical(self, Population { ..old self, held_back: @held_back })
+  claim if succeeds {
+    every other: PersonId {
+      @held_back.has(other) == ((old @held_back).has(other) or other == id)
+    }
+  }
+
+  if not @person(id).is_alive() { fail :dead }
+  @held_back.add(id)
+}
+
+// Undoes `hold_back`.
+pub fn Population.release(edit self, id: PersonId) fails Refusal uses nothing {
+  claim if fails { identical(self, old self) }
+  claim succeeds == @register.tree.is_living(id)
+  claim identical(self, Population { ..old self, held_back: @held_back })
+  claim every other: PersonId {
+    @held_back.has(other) == ((old @held_back).has(other) and other != id)
+  }
+
+  if not @person(id).is_alive() { fail :dead }
+  @held_back.swap_remove(id)
 }
 
 // Creates a title for a living person and their descendants. It follows the customs' order of
@@ -361,6 +394,11 @@ pub fn Population.grant(edit self, id: TitleId, person: PersonId) fails Refusal 
 // to give 64 random bits, as `() => rng.next()` does. The same numbers give the same year.
 pub fn Population.advance(edit self, draw: fn() -> u64) -> List<Event> uses nothing {
   claim @register.year == old @register.year + 1
+  claim spares(old @held_back, (old self).partnerships(), @partnerships())
+  claim every id: PersonId {
+    @held_back.has(id) == ((old @held_back).has(id) and @register.tree.is_living(id))
+  }
+
   claim @titles.size == old @titles.size
   claim every at, title in @titles { titles.is_handed_on((old @titles)[at], title, @register) }
 
@@ -388,6 +426,9 @@ pub fn Population.living(self) -> [PersonId] {
 
   @living
 }
+
+// The living people who are held back, in no particular order.
+pub fn Population.held_back(self) -> read Set<PersonId> { @held_back }
 
 pub fn Population.person(self, id: PersonId) -> read Person { @register.person(id) }
 

@@ -1,6 +1,15 @@
 // The stages of a year. Each proposes changes by chance, and the register decides what's allowed.
 part of families
 
+// No partnership of these people has begun or separated.
+spec fn spares(held_back: Set<PersonId>, before: [Partnership], after: [Partnership]) -> Bool {
+  every at, couple in after {
+    if held_back.has(couple.woman) or held_back.has(couple.man) {
+      before.get(at) is some(was) and (couple == was or couple.ended?.cause == :death)
+    }
+  }
+}
+
 fn Population.give_birth(edit self, edit events: List<Event>, draw: fn() -> u64) {
   for mother in copy @living {
     if @person(mother).sex is not :female { continue }
@@ -20,6 +29,7 @@ fn Population.separate_couples(edit self, edit events: List<Event>, draw: fn() -
     if @person(woman).sex is not :female { continue }
     id = @register.tree.current_partnership(woman) else continue
     if not dice.happens(@register.customs.partners.separation_chance, draw) { continue }
+    if @held_back.has(woman) or @held_back.has(@partnership(id).man) { continue }
 
     end_couple(edit @register, edit @households, id, :drop)
     events.push(:separated(id))
@@ -27,7 +37,7 @@ fn Population.separate_couples(edit self, edit events: List<Event>, draw: fn() -
 }
 
 fn Population.form_couples(edit self, edit events: List<Event>, draw: fn() -> u64) {
-  free = @living.filter(id => @register.is_free(id))
+  free = @living.filter(id => @register.is_free(id) and not @held_back.has(id))
   var singles = Singles(@register, free)
   var seekers = free.filter(_ => dice.happens(@register.customs.partners.seeking_chance, draw))
 
@@ -75,6 +85,7 @@ fn Population.admit_outsider(
 fn Population.bury_and_succeed(edit self, edit events: List<Event>, draw: fn() -> u64) {
   dead = record_deaths(edit @register, @rates, @living, edit events, draw)
   @living.retain(id => @register.person(id).is_alive())
+  @held_back.retain(id => @register.person(id).is_alive())
   adopted = adopt_orphans(edit @register, @living, edit events, draw)
   sheltered = shelter_children(@register, @households, @living)
   @households.regroup(@register, dead, adopted + sheltered, :drop)

@@ -26,6 +26,21 @@ test "no seeker has the first choice more often than another" {
   expect counts.size == 3 and counts.all((_, count) => 335 < count < 465)
 }
 
+test "a seeker chooses evenly from those who aren't held back" {
+  var start = Population(30, still, Customs { partners: eager }), counts = Map<PersonId, Int>()
+  women = [0, 0, 0, 1, 2, 2].map(born => add(edit start, "Ida", :female, i32(born)))
+  for at in [0, 1, 4] { start.hold_back(women[at]) }
+  man = add(edit start, "Hal", :male, 3)
+  for seed in 0..1200 {
+    var world = copy start
+    _ = run(edit world, 1, seed)
+    counts.increment(world.partner(man) else panic("single"))
+  }
+
+  expect counts.keys().sorted() == [women[2], women[3], women[5]]
+  expect counts.all((_, count) => 335 < count < 465)
+}
+
 test "seekers look outside at the given chance, though someone inside would do" {
   partners = PartnerCustoms { ..eager, seeking_chance: 0.5, outsiders: :welcome(0.25) }
   var world = Population(20, still, Customs { partners })

@@ -36,6 +36,8 @@ pub type Change =
   | deaths(Few)
   | bar(u8, u8)
   | grant(u8, u8)
+  | hold(u8)
+  | release(u8)
 
 // Most numbers pick one of the likely people, so that many changes are accepted.
 fn pick(world: Population, number: u8, is_likely: fn(Person) -> Bool) -> PersonId {
@@ -108,13 +110,24 @@ pub fn make(edit world: Population, customs: Customs, change: Change) -> Bool {
       title = pick_title(before, which) else return false
       grant(edit world, title, pick_rival(before, title, number))
     }
+    :hold(number) => set_held(edit world, pick(before, number, _ => true), true)
+    :release(number) => {
+      held = before.held_back()
+      set_held(
+        edit world,
+        pick(before, number, person => held.is_empty() or held.has(person.id)),
+        false,
+      )
+    }
   }
 
   if not is_accepted {
     expect world.people() == before.people() and world.living() == before.living()
     expect world.partnerships() == before.partnerships() and world.titles() == before.titles()
-    expect world.households() == before.households()
+    expect world.households() == before.households() and world.held_back() == before.held_back()
   }
+
+  if change is not :hold(_) | :release(_) { check_holds_last(before, world) }
 
   for household in before.households() {
     heads = world.households()[Int(household.id)].heads
@@ -317,4 +330,21 @@ fn grant(edit world: Population, title: Title, id: PersonId) -> Bool {
   expect world.title(title.id) == Title { ..title, tenures }
   check_title(world, world.title(title.id), world.title(title.id))
   true
+}
+
+fn set_held(edit world: Population, id: PersonId, is_held: Bool) -> Bool {
+  others = world.held_back().keys().filter(other => other != id)
+  is_allowed = world.person(id).died is none
+  (if is_held { world.hold_back(id) } else { world.release(id) }) catch refusal {
+    expect not is_allowed and refusal == :dead
+    return false
+  }
+
+  expect is_allowed and world.held_back() == Set.of(if is_held { others + [id] } else { others })
+  true
+}
+
+// Only a death ends a hold, unless the user does.
+pub fn check_holds_last(before: Population, world: Population) {
+  expect world.held_back() == before.held_back().filter(id => world.person(id).died is none)
 }

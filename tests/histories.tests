@@ -5,7 +5,7 @@ import families {
   Ties,
 }
 import random
-import ./changes { Change, check_title, hard_times }
+import ./changes { Change, check_holds_last, check_title, hard_times }
 import ./extremes { Extreme }
 import ./helpers { add, add_couple, run }
 import ./model
@@ -227,6 +227,16 @@ fn check_events(before: Population, world: Population, events: [Event]) {
   expect Set.of(mothers).size == mothers.size
 }
 
+fn check_held_back(before: Population, world: Population, events: [Event]) {
+  check_holds_last(before, world)
+  for event in events {
+    if event is :partnered(id) | :separated(id) {
+      couple = world.partnership(id)
+      expect not before.held_back().has(couple.woman) and not before.held_back().has(couple.man)
+    }
+  }
+}
+
 const female_words = ["mother", "daughter", "sister", "aunt", "niece", "wife", "widow"]
 const male_words = ["father", "son", "brother", "uncle", "nephew", "husband", "widower"]
 
@@ -319,6 +329,7 @@ fn live_and_check(
     before = copy world
     happened = world.advance(draw)
     check_events(before, world, happened)
+    check_held_back(before, world, happened)
     events.append(happened)
     check_households(world)
     check_new_heads(before, world, customs)
@@ -438,10 +449,10 @@ test "the changes that are checked are both accepted and refused, long after the
   customs = customs_from(Choices { ..usual, is_shy: true })
   var world = found(customs, List.filled(8, Succession {})), accepted = 0
   _ = run(edit world, 10)
-  kind = each(0..7)
+  kind = each(0..9)
   for number in u8(0)..32 {
     _ = run(edit world, 1, number)
-    kinds: [Change; 7] = [
+    kinds: [Change; 9] = [
       :child(:male, 0, number, number),
       :partnership(number, number),
       :title(number, none),
@@ -449,6 +460,8 @@ test "the changes that are checked are both accepted and refused, long after the
       :deaths([number]),
       :bar(number, number),
       :grant(number, number),
+      :hold(number),
+      :release(number),
     ]
     if changes.make(edit world, customs, kinds[kind]) { accepted += 1 }
   }

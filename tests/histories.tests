@@ -379,6 +379,25 @@ test "every rule holds when the user changes a history that has titles from the 
   _ = grow_and_check(choices, laws, to_make, () => rng.next())
 }
 
+test "every rule holds when the user makes many changes within one year" (
+  choices: Choices,
+  laws: [Succession; 3],
+  to_make: [Change; 24],
+  seed: u32,
+) {
+  set_time_limit(120s)
+  customs = customs_from(choices)
+  var world = found(customs, laws), rng = random.new(seed)
+  _ = run(edit world, 12, seed)
+  for change in to_make {
+    _ = changes.make(edit world, customs, change)
+    check_households(world)
+    for title in world.titles() { check_title(world, title, title) }
+  }
+
+  _ = live_and_check(world, customs, 3, [], () => rng.next())
+}
+
 test "every rule holds for numbers that are far from random" (
   choices: Choices,
   law: Succession,

@@ -1,8 +1,9 @@
 // Grows a small kingdom for three centuries, and prints who reigned and who is next in line.
-// An argument is the seed, for another history.
+// Then it decides a battle and a usurpation, as a game would. An argument is the seed, for another
+// history.
 import families {
-  Customs, Founder, HouseholdCustoms, NamingCustoms, Parents, PersonId, Population, Rates,
-  Succession, Title,
+  Customs, Event, Founder, HouseholdCustoms, NamingCustoms, Parents, PersonId, Population, Rates,
+  Succession, Title, TitleId,
 }
 import random
 
@@ -54,6 +55,10 @@ fn print_title(world: Population, title: Title) {
   }
 
   if title.extinct_in is some(year) { Console.print("  {year}  extinct") }
+  print_heirs(world, title)
+}
+
+fn print_heirs(world: Population, title: Title) {
   holder = title.holder() else return
   for heir in world.line_of_succession(title.id).first_items(3) {
     Console.print("  heir  {with_dates(world, heir)}, {world.describe(holder, heir)}")
@@ -66,6 +71,40 @@ fn print_household(world: Population, id: PersonId) {
   for member in household.members {
     Console.print("  {with_dates(world, member)}, {world.describe(id, member)}")
   }
+}
+
+fn print_events(world: Population, events: [Event]) {
+  for event in events {
+    match event {
+      :died(id) => Console.print("  {with_dates(world, id)} falls")
+      :inherited(title, heir) =>
+        Console.print("  {with_dates(world, heir)} inherits {world.title(title).name}")
+      :extinct(title) => Console.print("  Nobody is left to inherit {world.title(title).name}")
+      else => {}
+    }
+  }
+}
+
+// The monarch and the first two adults in line die together, so neither of those ever reigns.
+fn fight_battle(edit world: Population, crown: TitleId) {
+  monarch = world.title(crown).holder() else return
+  adults = world.line_of_succession(crown)
+    .filter(id => world.year() - world.person(id).born >= customs.adult_age)
+  Console.print("\nA battle in {world.year()}")
+  events = world.kill([monarch] + adults.first_items(2))
+  print_events(world, events)
+}
+
+// The head of the largest other household takes the crown, and bars the monarch from it for good.
+fn usurp(edit world: Population, crown: TitleId) {
+  monarch = world.title(crown).holder() else return
+  rivals = world.households().filter(household => not household.members.has(monarch))
+  usurper = rivals.max_by(household => household.members.size)?.head() else return
+  world.grant(crown, usurper)
+  _ = world.bar(crown, monarch)
+  Console.print("\nA usurper in {world.year()}")
+  Console.print("  {with_dates(world, usurper)} takes the crown from {with_dates(world, monarch)}")
+  print_heirs(world, world.title(crown))
 }
 
 fn main() -> u8 {
@@ -90,5 +129,7 @@ fn main() -> u8 {
   )
   for title in world.titles() { print_title(world, title) }
   if world.title(crown).holder() is some(monarch) { print_household(world, monarch) }
+  fight_battle(edit world, crown)
+  usurp(edit world, crown)
   0
 }

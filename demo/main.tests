@@ -9,3 +9,22 @@ test "the demo prints each title's holders from the first" {
     "  1200  Aldous Vale (1170-1247), first holder\n  1247  Hugh Vale (1195-1255), son\n"
   )
 }
+
+test "the demo ends with a battle and a usurper" {
+  var stdout = FakeStdout.new()
+  code = with Console = edit stdout, Log = FakeLog.new() { main() }
+  expect code == 0
+  expect stdout.out.utf8_lossy().trim().ends_with("""
+    A battle in 1500
+      Winifred Carver (1463-1500) falls
+      Freya Dunn (1466-1500) falls
+      Thea Vale (1467-1500) falls
+      Leif Carver (born 1490) inherits The Crown, which sons inherit before daughters
+
+    A usurper in 1500
+      Victor Reeve (born 1453) takes the crown from Leif Carver (born 1490)
+      heir  Giles Reeve (born 1474), son
+      heir  Ralph Reeve (born 1475), son
+      heir  Simon Reeve (born 1491), son
+    """)
+}

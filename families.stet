@@ -208,6 +208,12 @@ fn start_couple(
   b: PersonId,
   passing: PassingHeads,
 ) -> PartnershipId fails Refusal {
+  claim if succeeds {
+    register.tree.partnerships.last() is some(couple)
+      and register.tree.partnerships == old register.tree.partnerships + [couple]
+      and couple.joins(a, b)
+  }
+
   (woman, man) = if register.person(a).sex is :female { (a, b) } else { (b, a) }
   id = register.unite(woman, man)
   naming.share_surname(edit register, woman, man)
@@ -237,6 +243,20 @@ fn end_couple(
   id: PartnershipId,
   passing: PassingHeads,
 ) {
+  claim past.keeps_tree(old register.tree, register.tree, register.year)
+  claim households.keeps_past(old homes, homes, register.year, passing)
+  claim every person: PersonId {
+    register.tree.is_living(person) == (old register).tree.is_living(person)
+      and (if (old homes).houses(person) { homes.houses(person) })
+      and if homes.houses(person) {
+        (old homes).houses(person) or register.tree.is_living(person)
+      }
+  }
+
+  claim every at, couple in register.tree.partnerships {
+    at == Int(id) or (old register).tree.partnerships.get(at) == couple
+  }
+
   couple = register.tree.partnerships[id]
   register.separate(id)
   naming.resume_own_surname(edit register, couple.woman)
@@ -261,7 +281,8 @@ pub fn Population.kill(edit self, people: [PersonId]) -> List<Event> fails Refus
   if people.any(id => not @person(id).is_alive()) { fail :dead }
   var dead = people.sorted()
   dead.dedup()
-  for id in dead { @register.record_death(id) }
+  prove every id: PersonId { dead.has(id) == people.has(id) }
+  record_named_deaths(edit @register, dead)
   @living.retain(id => @register.person(id).is_alive())
   @held_back.retain(id => @register.person(id).is_alive())
 
@@ -274,6 +295,22 @@ pub fn Population.kill(edit self, people: [PersonId]) -> List<Event> fails Refus
   var events = dead.map(id => Event.died(id))
   pass_titles(edit @titles, @register, edit events)
   events
+}
+
+fn record_named_deaths(edit register: Register, dead: [PersonId]) {
+  claim past.keeps_tree(old register.tree, register.tree, register.year)
+  claim every id: PersonId {
+    register.tree.is_living(id) == ((old register).tree.is_living(id) and not dead.has(id))
+  }
+
+  for at, id in dead {
+    invariant every other: PersonId {
+      register.tree.is_living(other)
+        == ((old register).tree.is_living(other) and not dead[..at].has(other))
+    }
+
+    register.record_death(id)
+  }
 }
 
 // Holds someone back from chance matches, until they're released or die. They seek nobody, nobody

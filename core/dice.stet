@@ -21,5 +21,7 @@ pub fn one_of<T: Copy>(items: [T], draw: fn() -> u64) -> T {
 }
 
 pub fn shuffle<T>(edit items: [T], draw: fn() -> u64) {
+  claim is_permutation(items, old items)
+
   for last in reverse 1..items.size { items.swap(last, below(last + 1, draw)) }
 }

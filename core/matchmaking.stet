@@ -19,11 +19,29 @@ type Cohort { sex: Sex, born: Int, members: List<PersonId> }
 // birth, so that a seeker never has to look at someone of the wrong age.
 pub type Singles { cohorts: List<Cohort> }
 
+pub spec fn Singles.has(self, id: PersonId) -> Bool {
+  any cohort in @cohorts { cohort.members.has(id) }
+}
+
+spec fn Singles.are_among(self, others: Singles) -> Bool {
+  every cohort in @cohorts {
+    every id in cohort.members { others.has(id) }
+  }
+}
+
 pub fn Singles.new(register: Register, free: [PersonId]) -> Singles {
+  claim every id: PersonId {
+    if result.has(id) { free.has(id) }
+  }
+
   var cohorts = List<Cohort>()
   for (sex, born), members in free.group_by(
     id => (register.person(id).sex, register.person(id).born)
   ) {
+    invariant every cohort in cohorts {
+      every id in cohort.members { free.has(id) }
+    }
+
     cohorts.push(Cohort { sex, born, members })
   }
 
@@ -38,11 +56,19 @@ pub fn Singles.take_match(
   seeker: PersonId,
   draw: fn() -> u64,
 ) -> PersonId? {
+  claim every id: PersonId {
+    if @has(id) or result == id { (old self).has(id) }
+  }
+
   customs = register.customs.partners
   var kin = List<(Int, PersonId)>()
   var marks: SideTable<PersonId, Bool>? = none
   var found: PersonId? = none
   while found is none and @take_any(register, seeker, draw) is some((cohort, candidate)) {
+    invariant @are_among(old self)
+    invariant every entry in kin { (old self).has(entry.1) }
+    invariant found is not some(id) or (old self).has(id)
+
     // Someone who found a partner by seeking is still listed, and is dropped here.
     if not register.is_free(candidate) { continue }
     is_marked = marks is some(is_kin) and is_kin[candidate]
@@ -56,7 +82,12 @@ pub fn Singles.take_match(
     }
   }
 
-  for (cohort, relative) in kin { @cohorts[cohort].members.push(relative) }
+  for (cohort, relative) in kin {
+    invariant @are_among(old self)
+
+    @cohorts[cohort].members.push(relative)
+  }
+
   found
 }
 
@@ -67,6 +98,9 @@ fn Singles.take_any(
   seeker: PersonId,
   draw: fn() -> u64,
 ) -> (Int, PersonId)? {
+  claim @are_among(old self)
+  claim result is not some((_, id)) or (old self).has(id)
+
   sex = register.person(seeker).sex.opposite()
   born = register.person(seeker).born
   gap = register.customs.partners.largest_age_gap

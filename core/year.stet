@@ -5,9 +5,17 @@ part of families
 spec fn spares(held_back: Set<PersonId>, before: [Partnership], after: [Partnership]) -> Bool {
   every at, couple in after {
     if held_back.has(couple.woman) or held_back.has(couple.man) {
-      before.get(at) is some(was) and (couple == was or couple.ended?.cause == :death)
+      before.get(at) is some(was)
+        and (couple == was
+          or (couple.ended?.cause == :death
+            and couple == Partnership { ..was, ended: couple.ended }))
     }
   }
+}
+
+spec fn ends_only_by_death(before: [Partnership], after: [Partnership]) -> Bool {
+  after.size == before.size
+    and every at, couple in after { couple == before[at] or couple.ended?.cause == :death }
 }
 
 fn Population.give_birth(edit self, edit events: List<Event>, draw: fn() -> u64) {
@@ -25,11 +33,22 @@ fn Population.give_birth(edit self, edit events: List<Event>, draw: fn() -> u64)
 }
 
 fn Population.separate_couples(edit self, edit events: List<Event>, draw: fn() -> u64) {
+  claim spares(@held_back, (old self).partnerships(), @partnerships())
+
   for woman in @living {
+    invariant past.keeps_tree(old @register.tree, @register.tree, @register.year)
+    invariant every id: PersonId {
+      @register.tree.is_living(id) == (old @register).tree.is_living(id)
+        and @households.houses(id) == (old @households).houses(id)
+    }
+
+    invariant spares(@held_back, (old self).partnerships(), @partnerships())
+
     if @person(woman).sex is not :female { continue }
     id = @register.tree.current_partnership(woman) else continue
     if not dice.happens(@register.customs.partners.separation_chance, draw) { continue }
-    if @held_back.has(woman) or @held_back.has(@partnership(id).man) { continue }
+    couple = @partnership(id)
+    if @held_back.has(couple.woman) or @held_back.has(couple.man) { continue }
 
     end_couple(edit @register, edit @households, id, :drop)
     events.push(:separated(id))
@@ -37,6 +56,8 @@ fn Population.separate_couples(edit self, edit events: List<Event>, draw: fn() -
 }
 
 fn Population.form_couples(edit self, edit events: List<Event>, draw: fn() -> u64) {
+  claim spares(@held_back, (old self).partnerships(), @partnerships())
+
   free = @living.filter(id => @register.is_free(id) and not @held_back.has(id))
   var singles = Singles(@register, free)
   var seekers = free.filter(_ => dice.happens(@register.customs.partners.seeking_chance, draw))
@@ -44,10 +65,17 @@ fn Population.form_couples(edit self, edit events: List<Event>, draw: fn() -> u6
   // Otherwise the eldest would always have the first choice.
   dice.shuffle(edit seekers, draw)
   for seeker in seekers {
+    invariant spares(@held_back, (old self).partnerships(), @partnerships())
+    invariant every id: PersonId {
+      if singles.has(id) { not @held_back.has(id) }
+    }
+
+    prove not @held_back.has(seeker)
     if not @register.is_free(seeker) { continue }
     outsiders = @register.customs.partners.outsiders
     looks_outside = outsiders is :welcome(chance) and dice.happens(chance, draw)
     if not looks_outside and singles.take_match(@register, seeker, draw) is some(partner) {
+      prove not @held_back.has(partner)
       id = start_couple(edit @register, edit @households, seeker, partner, :drop) catch _ {
         panic("the match was allowed")
       }
@@ -66,6 +94,9 @@ fn Population.admit_outsider(
   edit events: List<Event>,
   draw: fn() -> u64,
 ) {
+  proved require not @held_back.has(seeker)
+  claim spares(@held_back, (old self).partnerships(), @partnerships())
+
   sex = @person(seeker).sex.opposite()
   age = matchmaking.outsider_age(@register, @rates, seeker, draw) else return
   name = naming.name_outsider(@register.customs.naming, sex, draw)
@@ -73,6 +104,7 @@ fn Population.admit_outsider(
     panic("no age is negative")
   }
 
+  prove not @held_back.has(outsider)
   @living.push(outsider)
   id = start_couple(edit @register, edit @households, seeker, outsider, :drop) catch _ {
     panic("the match was allowed")
@@ -83,6 +115,11 @@ fn Population.admit_outsider(
 
 // Records the deaths, finds new homes for the children who need them, and passes on the titles.
 fn Population.bury_and_succeed(edit self, edit events: List<Event>, draw: fn() -> u64) {
+  claim spares(old @held_back, (old self).partnerships(), @partnerships())
+  claim every id: PersonId {
+    @held_back.has(id) == ((old @held_back).has(id) and @register.tree.is_living(id))
+  }
+
   dead = record_deaths(edit @register, @rates, @living, edit events, draw)
   @living.retain(id => @register.person(id).is_alive())
   @held_back.retain(id => @register.person(id).is_alive())
@@ -105,8 +142,11 @@ fn record_deaths(
     register.tree.is_living(id) == ((old register).tree.is_living(id) and not result.has(id))
   }
 
+  claim ends_only_by_death(old register.tree.partnerships, register.tree.partnerships)
+
   var dead = List<PersonId>()
   for id in living {
+    invariant ends_only_by_death(old register.tree.partnerships, register.tree.partnerships)
     invariant every other: PersonId {
       register.tree.is_living(other)
         == ((old register).tree.is_living(other) and not dead.has(other))

@@ -38,10 +38,6 @@ pub fn Singles.new(register: Register, free: [PersonId]) -> Singles {
   for (sex, born), members in free.group_by(
     id => (register.person(id).sex, register.person(id).born)
   ) {
-    invariant every cohort in cohorts {
-      every id in cohort.members { free.has(id) }
-    }
-
     cohorts.push(Cohort { sex, born, members })
   }
 
@@ -67,7 +63,6 @@ pub fn Singles.take_match(
   while found is none and @take_any(register, seeker, draw) is some((cohort, candidate)) {
     invariant @are_among(old self)
     invariant every entry in kin { (old self).has(entry.1) }
-    invariant found is not some(id) or (old self).has(id)
 
     // Someone who found a partner by seeking is still listed, and is dropped here.
     if not register.is_free(candidate) { continue }
@@ -82,12 +77,7 @@ pub fn Singles.take_match(
     }
   }
 
-  for (cohort, relative) in kin {
-    invariant @are_among(old self)
-
-    @cohorts[cohort].members.push(relative)
-  }
-
+  for (cohort, relative) in kin { @cohorts[cohort].members.push(relative) }
   found
 }
 

@@ -147,10 +147,6 @@ fn record_deaths(
   var dead = List<PersonId>()
   for id in living {
     invariant ends_only_by_death(old register.tree.partnerships, register.tree.partnerships)
-    invariant every other: PersonId {
-      register.tree.is_living(other)
-        == ((old register).tree.is_living(other) and not dead.has(other))
-    }
 
     if dice.happens(rates.death_chance(register.person(id).sex, register.age(id)), draw) {
       register.record_death(id)

@@ -118,6 +118,16 @@ pub type Population {
     past.keeps_households_before(old @households.all, @households.all, old @register.year)
   }
   claim @households.has_no_heads_after(@register.year)
+  // The calls that are left out of these each claim what they change.
+  claim every pub method except [advance] { @register.year == old @register.year }
+  claim every pub method except [advance, add_title, kill, bar, grant] {
+    identical(@titles, old @titles)
+  }
+  claim every pub method except [hold_back, release] {
+    every id: PersonId {
+      @held_back.has(id) == ((old @held_back).has(id) and @register.tree.is_living(id))
+    }
+  }
 
 pub fn Population.new(
   year: i32,
@@ -432,10 +442,6 @@ pub fn Population.grant(edit self, id: TitleId, person: PersonId) fails Refusal 
 pub fn Population.advance(edit self, draw: fn() -> u64) -> List<Event> uses nothing {
   claim @register.year == old @register.year + 1
   claim spares(old @held_back, (old self).partnerships(), @partnerships())
-  claim every id: PersonId {
-    @held_back.has(id) == ((old @held_back).has(id) and @register.tree.is_living(id))
-  }
-
   claim @titles.size == old @titles.size
   claim every at, title in @titles { titles.is_handed_on((old @titles)[at], title, @register) }
 

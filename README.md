@@ -40,8 +40,9 @@ fn main() {
 1330: Osric Brook, great-great-grandson
 ```
 
-demo/main.stet is a longer program, with founding families, two titles and their heirs. Build it
-with `stet build demo/main.stet -o tmp/demo`, and run `tmp/demo 2` for the history with seed 2.
+demo/main.stet is a longer program, with founding families, two titles and their heirs, a battle and
+a usurper. Build it with `stet build demo/main.stet -o tmp/demo`, and run `tmp/demo 2` for the
+history with seed 2.
 
 ## A population's calls
 
@@ -54,12 +55,30 @@ with `stet build demo/main.stet -o tmp/demo`, and run `tmp/demo 2` for the histo
 | `people()`, `living()`, `person(id)` | People, with their names, dates, parents, adoption, children and partnerships. |
 | `partnerships()`, `partnership(id)`, `partner(id)` | Who was with whom, and when and how it ended. |
 | `households()`, `household_of(id)` | Households, with their members and everyone who has headed them. |
-| `titles()`, `title(id)`, `line_of_succession(id)` | Titles with their ids and holders, and the living heirs in order. |
+| `titles()`, `title(id)`, `line_of_succession(id)` | Titles with their ids, holders and bars, and the living heirs in order. |
 | `describe(a, b)` | What b is to a: "half-sister", "stepson", "wife's uncle", "husband, and third cousin once removed". |
 | `relation(a, b)` | The same as data, to word or draw in your own way. |
 
 Use an id only with the population that gave it out. Keep ids from year to year, and not copies of
 records, which go out of date.
+
+## Deciding what happens
+
+These calls take effect at once, in the present year, and use no random numbers. One that's refused
+fails with a `Refusal` that says why, and changes nothing.
+
+| Call | What it does | Refused as |
+|-|-|-|
+| `kill(people)` | They die together, and none succeeds another. Households and titles pass on, and children whom this leaves with no adult move in with a relative. Adoptions wait for the next year. | `:dead`, if any of them is |
+| `separate(partnership)` | Ends it as a separation by chance does, with the same surnames, homes, custody and wait. | `:already_ended` |
+| `bar(title, person)` | They never again hold that title or stand in its line, but their descendants keep their places. Barring the holder is an abdication. | `:extinct`, `:dead` |
+| `grant(title, person)` | Gives it to anyone, and from then on its order ranks their descendants. It keeps its bars, and adds none. | `:extinct`, `:dead`, `:barred`, `:already_holder` |
+| `hold_back(person)`, `release(person)` | While they're held, chance neither matches nor separates them. Your own calls still work on them. | `:dead` |
+
+`kill` and `bar` return the deaths, inheritances and extinctions that they caused, and the next year
+doesn't report those again. `held_back()` is the set of living people who are held. A title's
+`barred` is the set who are barred from it, each of its `tenures` says whether it `is_granted`, and
+its `root()` is the person whose descendants its order ranks.
 
 ## Customs
 
@@ -84,14 +103,20 @@ deaths with a band such as `(100, 1.0)`. The rates don't limit a founder's age.
 
 Nothing caps the population, so rates with more births than deaths grow it without end. A year's
 time goes by the number who are alive. On one core, 500 years with 290,000 people in all took 5 s,
-with or without 500 titles. With 3 million people they took 70 s and 1.1 GB, and `describe` then took
-about a second for two people picked at random. Three customs cost more:
+with or without 500 titles. With 3 million people they took 70 s and 1.1 GB, and `describe` then
+took about a second for two people picked at random. Three customs cost more:
 - A forbidden degree so high that nearly everyone is kin makes each seeker look through them all.
   250 years with 60,000 people took 0.5 s at degree 4, 1 s at degree 8 and 13 s at degree 14.
-- Seniority looks at every descendant of the first holder at each vacancy, as
+- Seniority looks at every descendant of the title's root at each vacancy, as
   `line_of_succession` does for any title, and its old holders make vacancies frequent. With 300,000
   people, 20 such titles took 90 s in place of 5 s.
 - Each birth looks through the list of given names. With 5,000 for each sex, as many people took 15 s.
+
+Each `kill` goes through the living once, so name a battle's dead in one call. With 3 million
+people, of whom 520,000 were alive, one death took 3 ms (9 ms with everyone held back), and 260,000
+together took 0.2 s. The other deciding calls took microseconds, but for an abdication, which costs
+what any vacancy does. A title is only found extinct by looking at all its root's descendants, so
+killing everyone who was left, after 500 titles had been founded, took 53 s.
 
 ## What's proved
 
@@ -115,10 +140,15 @@ For any founders, rates, customs and random numbers, after any calls in any orde
 **Titles**
 - The declared order has everyone with a claim, each once, and nobody else. It ranks them as the
   title's succession says, which core/ranking.stet spells out.
-- After each year, a title whose holder has died has gone to the living claimant who comes before
-  all the others, or is recorded as extinct if there's none. Other titles are unchanged.
-- `line_of_succession` is every living claimant but the title's present holder, in that order. An
-  extinct title has no line.
+- A claim descends from the person to whom the title was last granted, or else its first holder.
+- After every call, each title that isn't extinct has a living holder who isn't barred from it.
+- After a year, a `kill` or a `bar`, a title whose holder has died or been barred has gone to the
+  living, unbarred claimant who comes before all the others, or is recorded as extinct if there's
+  none. Other titles are unchanged, but for the new bar. No call but those and `grant` changes a
+  title.
+- `line_of_succession` is every living claimant but the title's present holder and the barred, in
+  that order. An extinct title has no line.
+- A bar is never lifted, and nobody who is barred becomes the title's holder again.
 - A new title follows the customs' succession, unless it's given its own.
 
 **Your own changes**
@@ -127,7 +157,16 @@ For any founders, rates, customs and random numbers, after any calls in any orde
   holder is dead.
 - An accepted founder is recorded with the sex, year of birth and parents that you gave. An accepted
   partnership makes the two each other's `partner` from that year, and puts them in one household.
-- If one of those or `set_rates` is refused, the population is exactly as it was.
+- `kill`, `separate`, `bar`, `grant`, `hold_back` and `release` are refused just in the cases that
+  their table gives. Which reason they give is only tested.
+- After `kill`, those you named are dead, and nobody else has died. `separate` records that one
+  partnership as separated in this year, and changes no other.
+- `bar` and `grant` change nothing but their title. A grant adds the one tenure, marked as granted.
+- `hold_back` and `release` change nothing but whether that person is held. Nothing else ends a hold
+  but a death.
+- No year begins or separates a partnership of anyone who is held back.
+- No call but `advance` changes the year.
+- If any of these calls or `set_rates` is refused, the population is exactly as it was.
 
 **The past**
 - No call changes a person's sex, year of birth, parents, given name or surname at birth, or who was
@@ -154,16 +193,18 @@ no random numbers but yours.
 ## What's only tested
 
 Whole histories are grown under generated customs, including extreme numbers and years, while
-founders, partnerships and titles are added and the rates change. Those check the main rules above
-against plain models, and also that:
+founders, partnerships and titles are added, the rates change, and the user kills, separates, bars,
+grants and holds back. Those check the main rules above against plain models, and also that:
 - Partners go on living together.
-- Whoever is listed as taking over a household in a year still heads it at the year's end, unless
-  they died, or are an adult who began or ended a partnership. So a child who was left behind, and
-  got a new home in that year, isn't listed.
+- Whoever is listed as taking over a household during `advance` still heads it at the year's end,
+  unless they died, or are an adult who began or ended a partnership. So a child who was left
+  behind, and got a new home in that year, isn't listed.
 - The ages, age gaps and waiting times for adoptions, and for the partnerships that `advance` makes,
   are kept.
 - A year's events are just what changed in it, in the order of its stages, and `advance` gives no
   woman two children in a year.
+- `kill` and `bar` return just what they caused, in a year's order. `kill` lists none of its dead as
+  a new head, and moves just the children whom it left with no adult and who have a relative.
 - `relation` finds a shortest way between two people, and no equally short one crosses fewer
   separations. It also finds their nearest kinship by birth, and tells half kin from full.
 - What `describe` says of each person's sex, adoption and death agrees with their record.
@@ -173,6 +214,7 @@ Under generated death rates, outsiders come at just the ages that the customs an
 Large samples test that births, deaths, seeking, separations, outsiders, adoptions and namesakes
 come at the given chances, and that partners, adopters, names and outsiders' ages are picked evenly.
 
-Examples test that the same numbers give the same history. They also cover names, where people live,
+Examples test that the same numbers give the same history, and that `kill` and `separate` leave the
+same people, homes and titles as chance would. They also cover names, where people live,
 who heads a household, who takes a child in, which rates and customs are refused, and the English of
 `describe`. test/readme.sh runs the example at the top of this page, and compares what it prints.

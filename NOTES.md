@@ -1,7 +1,9 @@
 # Notes
 
 ## Open questions
-None.
+- Should a partnership that has ended stand in the way of an adoption? Rule 3 has always covered
+  every recorded partnership, so for now it does. Under the default customs, a king can't adopt his
+  daughter's husband, and can't adopt her widower or her former husband either.
 
 ## Rules that must always hold
 1. Nobody is their own ancestor, by birth or by adoption.
@@ -24,6 +26,8 @@ None.
     could once read in its list stays there.
 13. Someone who is barred from a title never again holds it or stands in its line.
 14. No year begins or separates a partnership of someone who is held back.
+15. Nobody is adopted twice.
+16. An adoption takes away no kinship by birth, and takes nobody out of a line of succession.
 
 ## Other rules that a user would notice
 - A year goes in this order: births, separations, new partnerships, deaths, adoptions, new homes
@@ -45,9 +49,16 @@ None.
 - Parents pass on their own surnames, and never one taken from a partner. A taken surname is given
   up at a separation, and kept by a widow or widower.
 - A child isn't given a living sibling's name while the list has another.
-- Only a minor whose birth parents have both died, and who has had no partner or child, is adopted,
-  and only once. Adopters are an adult couple. The child takes their surname and home, and keeps
-  all kinship and claims by birth.
+- Chance adopts only a minor whose birth parents are known and have both died, and who has had no
+  partner or child. Adopters are an adult couple, and the child takes their surname and home.
+- Adopters are at least a year older than the person, even if the customs ask for no gap.
+- An adoption that the user chooses is refused if it would make forbidden kin of any two partners,
+  past or present. Rule 3 requires that. It can be a partnership of the person or of a descendant.
+- If an adoption could be refused for several reasons, it gives the first of these: the partnership
+  has ended, the person is dead, they were adopted before, they were born to an adopter, an adopter
+  is too young, it would make partners kin.
+- A living birth parent still counts as a parent after an adoption. They take in a child who is left
+  with no adult before an adoptive parent does, and a child who lives with them may move with them.
 - Children left with no adult at home move in with a parent, sibling, grandparent, aunt or uncle, in
   that order. With none of those, they stay, and the eldest heads the household.
 - A household passes to its head's widow or widower, then to their eldest adult child at home, and

@@ -114,6 +114,18 @@ pub fn is_descendant(tree: Tree, younger: PersonId, elder: PersonId) -> Bool {
   ancestors(tree, search).has(elder)
 }
 
+// Returns the person and their descendants, by birth or by adoption.
+pub fn descendants(tree: Tree, start: PersonId) -> Set<PersonId> {
+  var found = Set<PersonId>(), waiting: List<PersonId> = [start]
+  while waiting.pop() is some(next) {
+    if found.has(next) { continue }
+    found.add(next)
+    waiting.extend(tree.people[next].children)
+  }
+
+  found
+}
+
 // Marks everyone who is kin of this degree or closer. It only speeds up a search for a partner, and
 // never decides that two people may be partners.
 pub fn kin_within(

@@ -2,7 +2,7 @@
 // through here, and is refused if it would break a custom. So the code that makes the random
 // choices can't break one.
 import ./customs { Ages, Customs, PartnerCustoms }
-import ./kinship { are_within, descends, is_descendant, is_kin_within }
+import ./kinship { are_within, descendants, descends, is_descendant, is_kin_within }
 import ./past
 import ./tree {
   Adoption, Ending, Name, Parents, Partnership, PartnershipId, Person, PersonId, Sex, Ties, Tree,
@@ -42,6 +42,9 @@ pub type Refusal =
   | extinct
   | barred
   | already_holder
+  | already_adopted
+  | own_child
+  | makes_partners_kin
 
 Refusal is Shown {
   fn text(self) -> Text {
@@ -50,7 +53,7 @@ Refusal is Shown {
       :dead => "that person has died"
       :wrong_sex => "a couple is a woman and a man"
       :wrong_age => "the customs don't allow it at that age"
-      :not_adoptable => "only an orphan with no family of their own can be adopted, and only once"
+      :not_adoptable => "only an orphan with no family of their own is adopted by chance"
       :not_free => "that person isn't free to take a partner"
       :age_gap => "their ages are too far apart"
       :too_close => "they are too closely related"
@@ -58,6 +61,9 @@ Refusal is Shown {
       :extinct => "that title is extinct"
       :barred => "that person is barred from the title"
       :already_holder => "that person already holds the title"
+      :already_adopted => "that person was adopted before"
+      :own_child => "that person was born to one of the adopters"
+      :makes_partners_kin => "that would make two partners, past or present, too closely related"
     }
   }
 }
@@ -278,7 +284,7 @@ pub fn Register.record_death(edit self, id: PersonId) {
   proof kinship_is_kept(old @tree, @tree, none, @customs.partners)
 }
 
-// Whether this is a living minor who has lost both parents, and has no other family yet.
+// Whether chance may adopt them: a living minor who has lost both parents, and has no other family.
 pub fn Register.is_adoptable(self, id: PersonId) -> Bool {
   child = @person(id)
   parents = child.parents else return false
@@ -286,10 +292,15 @@ pub fn Register.is_adoptable(self, id: PersonId) -> Bool {
   is_orphan and child.is_alive() and @is_dependent(id) and child.adoption is none
 }
 
+// Says why these two can't adopt this person, if they can't. `adopt` also looks at the partnerships
+// of the person and their descendants, of which a dependent has none.
 pub fn Register.adoption_refusal(self, id: PersonId, parents: Parents) -> Refusal? {
-  if not @is_adoptable(id) { return :not_adoptable }
+  person = @person(id)
+  if not person.is_alive() { return :dead }
+  if person.adoption is not none { return :already_adopted }
+  if person.was_born_to(parents.mother) or person.was_born_to(parents.father) { return :own_child }
   if @couple_refusal(parents.mother, parents.father) is some(refusal) { return refusal }
-  gap = @person(id).born - max(@person(parents.mother).born, @person(parents.father).born)
+  gap = person.born - max(@person(parents.mother).born, @person(parents.father).born)
   are_adults = @is_adult(parents.mother) and @is_adult(parents.father)
   if are_adults and gap > 0 and gap >= @customs.adoption.least_age_gap { none } else { :wrong_age }
 }
@@ -301,10 +312,38 @@ pub fn Register.adopt(edit self, id: PersonId, parents: Parents) fails Refusal {
   }
 
   if @adoption_refusal(id, parents) is some(refusal) { fail refusal }
+
+  // Only these gain ancestors. Their partnerships are judged with the adoption in place.
+  family = descendants(@tree, id)
   @tree.people[id].adoption = Adoption { parents, year: @year }
+  if has_too_close_partner(@tree, @customs.partners, family) {
+    @tree.people[id].adoption = none
+    fail :makes_partners_kin
+  }
+
   @tree.people[parents.mother].children.push(id)
   @tree.people[parents.father].children.push(id)
   proof kinship_is_kept(old @tree, @tree, id, @customs.partners)
+}
+
+// An adoption by chance, which is only ever of an orphan.
+pub fn Register.adopt_orphan(edit self, id: PersonId, parents: Parents) fails Refusal {
+  if not @is_adoptable(id) { fail :not_adoptable }
+  @adopt(id, parents)
+}
+
+// Whether any of these people has, or once had, a partner who is forbidden kin.
+fn has_too_close_partner(tree: Tree, customs: PartnerCustoms, people: Set<PersonId>) -> Bool {
+  proved require tree.is_ordered()
+
+  for id in people {
+    for own in tree.people[id].partnerships {
+      couple = tree.partnerships[own]
+      if is_too_close(tree, customs, couple.woman, couple.man) { return true }
+    }
+  }
+
+  false
 }
 
 // Says why this person can't take any partner this year, if they can't.
@@ -324,9 +363,16 @@ pub fn Register.is_free(self, id: PersonId) -> Bool { @single_refusal(id) is non
 pub fn Register.are_too_close(self, a: PersonId, b: PersonId) -> Bool {
   claim result == are_forbidden_kin(@tree, @customs.partners, a, b)
 
-  is_kin_within(@tree, a, b, @customs.partners.forbidden_degree, @customs.partners.ties)
-    or is_descendant(@tree, a, b)
-    or is_descendant(@tree, b, a)
+  is_too_close(@tree, @customs.partners, a, b)
+}
+
+fn is_too_close(tree: Tree, customs: PartnerCustoms, a: PersonId, b: PersonId) -> Bool {
+  proved require tree.is_ordered()
+  claim result == are_forbidden_kin(tree, customs, a, b)
+
+  is_kin_within(tree, a, b, customs.forbidden_degree, customs.ties)
+    or is_descendant(tree, a, b)
+    or is_descendant(tree, b, a)
 }
 
 pub fn Register.partnership_refusal(self, woman: PersonId, man: PersonId) -> Refusal? {

@@ -49,13 +49,13 @@ test "an orphan is adopted once, by a couple who are old enough" {
   id = orphan(edit register, :female)
   too_young = strangers(edit register, 83)
   old_enough = strangers(edit register, 82)
-  expect register.adopt(id, too_young) fails :wrong_age
-  register.adopt(id, old_enough)
+  expect register.adopt_orphan(id, too_young) fails :wrong_age
+  register.adopt_orphan(id, old_enough)
   expect register.person(id).adoption == Adoption { parents: old_enough, year: 100 }
   expect register.person(old_enough.father).children == [id]
   expect register.person(id).all_parents(:birth).size == 2
   expect register.person(id).all_parents(:birth_and_adoption).size == 4
-  expect register.adopt(id, old_enough) fails :not_adoptable
+  expect register.adopt_orphan(id, old_enough) fails :not_adoptable
 }
 
 test "an orphan isn't adopted by a couple of whom one has died" {
@@ -63,19 +63,19 @@ test "an orphan isn't adopted by a couple of whom one has died" {
   id = orphan(edit register, :female)
   couple = strangers(edit register, 70)
   register.record_death(each(couple.mother, couple.father))
-  expect register.adopt(id, couple) fails :dead
+  expect register.adopt_orphan(id, couple) fails :dead
 }
 
-test "a child with a living parent isn't adopted" {
+test "a child with a living parent isn't adopted by chance" {
   var register = Register(Customs {}, 20)
   parents = strangers(edit register, 0)
   id = child(edit register, parents, :male, 20)
   register.record_death(each(parents.mother, parents.father))
   others = strangers(edit register, 0)
-  expect register.adopt(id, others) fails :not_adoptable
+  expect register.adopt_orphan(id, others) fails :not_adoptable
 }
 
-test "an orphan who has come of age isn't adopted" {
+test "an orphan who has come of age isn't adopted by chance" {
   var register = Register(Customs {}, 100)
   id = orphan(edit register, :male)
   for _ in 0..15 { register.begin_year() }
@@ -139,11 +139,91 @@ test "partners are of the allowed ages, and near enough in age" {
   _ = register.unite(woman, founder(edit register, :male, 70))
 }
 
-test "an orphan who has had a partner isn't adopted, since that could make the two kin" {
+test "an orphan who has had a partner isn't adopted by chance" {
   var register = Register(Customs { adult_age: 21 }, 100)
   id = orphan(edit register, :female)
   for _ in 0..18 { register.begin_year() }
   parents = strangers(edit register, 70)
   _ = register.unite(id, child(edit register, parents, :male, 100))
-  expect register.adopt(id, parents) fails :not_adoptable
+  expect register.adopt_orphan(id, parents) fails :not_adoptable
+}
+
+test "anyone who is alive may be adopted once, but not by their own parent" {
+  var register = Register(Customs {}, 50)
+  parents = strangers(edit register, 0)
+  others = strangers(edit register, 0)
+  id = child(edit register, parents, :male, 20)
+  expect register.adopt(id, Parents { ..others, mother: parents.mother }) fails :own_child
+  expect register.adopt(id, Parents { ..others, father: parents.father }) fails :own_child
+  register.adopt(id, others)
+  expect register.person(id).adoption == Adoption { parents: others, year: 50 }
+  expect register.adopt(id, strangers(edit register, 0)) fails :already_adopted
+  register.record_death(id)
+  expect register.adopt(id, others) fails :dead
+}
+
+test "adopters are adults, and are older than the person even if the customs ask for no gap" {
+  var customs = Customs {}
+  customs.adoption.least_age_gap = 0
+  var register = Register(customs, 16)
+  adults = strangers(edit register, 0)
+  minors = strangers(edit register, 1)
+  baby = founder(edit register, :male, 16)
+  expect register.adopt(baby, Parents { ..adults, mother: minors.mother }) fails :wrong_age
+  expect register.adopt(baby, Parents { ..adults, father: minors.father }) fails :wrong_age
+  expect register.adopt(founder(edit register, :male, 0), adults) fails :wrong_age
+  expect register.adopt(adults.father, adults) fails :wrong_age
+  register.adopt(minors.father, adults)
+}
+
+test "a son-in-law, past or present, is adopted only where adoption makes no forbidden kin" {
+  ties = each(Ties.all)
+  var register = Register(Customs { partners: PartnerCustoms { ties } }, 50)
+  parents = strangers(edit register, 0)
+  daughter = child(edit register, parents, :female, 20)
+  id = founder(edit register, :male, 20)
+  couple = register.unite(daughter, id)
+  match each("partners", "separated", "widowed") {
+    "separated" => register.separate(couple)
+    "widowed" => register.record_death(daughter)
+    else => {}
+  }
+
+  before = copy register.tree
+  if ties is :birth {
+    register.adopt(id, parents)
+  } else {
+    expect register.adopt(id, parents) fails :makes_partners_kin
+    expect register.tree == before
+  }
+}
+
+test "an adoption can't bring a descendant's partner within the forbidden degree" {
+  forbidden_degree = each(3, 4)
+  var register = Register(Customs { partners: PartnerCustoms { forbidden_degree } }, 80)
+  parents = strangers(edit register, 0)
+  daughter = child(edit register, parents, :female, 45)
+  heirs = strangers(edit register, 18)
+  son = founder(edit register, :male, 36)
+  register.adopt(son, heirs)
+  wife = founder(edit register, :female, 36)
+  grandson = child(edit register, Parents { mother: wife, father: son }, :male, 54)
+  _ = register.unite(daughter, grandson)
+
+  // She would be her husband's great-aunt.
+  if forbidden_degree == 4 {
+    expect register.adopt(heirs.father, parents) fails :makes_partners_kin
+  } else {
+    register.adopt(heirs.father, parents)
+  }
+}
+
+test "no custom lets an adoption make someone the ancestor of a former partner" {
+  partners = PartnerCustoms { forbidden_degree: 0, largest_age_gap: 99, ties: :birth }
+  var register = Register(Customs { partners }, 60)
+  elders = strangers(edit register, 0)
+  parents = strangers(edit register, 20)
+  daughter = child(edit register, parents, :female, 40)
+  register.separate(register.unite(daughter, elders.father))
+  expect register.adopt(each(daughter, parents.mother), elders) fails :makes_partners_kin
 }

@@ -181,7 +181,7 @@ fn adopt_orphans(
     invariant every ward in wards { living.has(ward.child) }
 
     parents = orphans.choose_parents(register, child, couples, draw) else continue
-    register.adopt(child, parents) catch _ { panic("the adoption was allowed") }
+    register.adopt_orphan(child, parents) catch _ { panic("the adoption was allowed") }
     naming.take_adoptive_surname(edit register, child, parents)
     wards.push(Ward { child, guardian: parents.mother })
     events.push(:adopted(child))

@@ -323,6 +323,21 @@ fn record_named_deaths(edit register: Register, dead: [PersonId]) {
   }
 }
 
+// Has a couple adopt someone now, who needn't be an orphan or a minor. A minor who has had no
+// partner or child takes their surname and moves in with them. No title changes hands.
+pub fn Population.adopt(edit self, id: PartnershipId, person: PersonId) fails Refusal uses nothing {
+  claim if fails { identical(self, old self) }
+
+  couple = @partnership(id)
+  if couple.ended is not none { fail :already_ended }
+  parents = Parents { mother: couple.woman, father: couple.man }
+  @register.adopt(person, parents)
+  if @register.is_dependent(person) {
+    naming.take_adoptive_surname(edit @register, person, parents)
+    @households.move_in_with(@register, person, parents.mother)
+  }
+}
+
 // Holds someone back from chance matches, until they're released or die. They seek nobody, nobody
 // picks them, and their partnership never separates by chance. Your own calls still work on them.
 pub fn Population.hold_back(edit self, id: PersonId) fails Refusal uses nothing {

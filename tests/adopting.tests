@@ -1,0 +1,214 @@
+// Adoptions that the user chooses.
+import families {
+  Adoption, Customs, Founder, Parents, PartnershipId, PersonId, Population, Refusal, Sex,
+  Succession, TitleId,
+}
+import ./helpers { add, holders, quiet, run, settled, still }
+
+// A king and queen with one daughter, and a family who are no kin to them.
+data Realm {
+  hugh: PersonId,
+  ada: PersonId,
+  nell: PersonId,
+  tom: PersonId,
+  joan: PersonId,
+  piers: PersonId,
+  una: PersonId,
+  royals: PartnershipId,
+  crown: TitleId,
+  earldom: TitleId,
+  barony: TitleId,
+  manor: TitleId,
+}
+
+fn add_named(
+  edit world: Population,
+  name: Str,
+  sex: Sex,
+  born: i32,
+  parents: Parents? = none,
+) -> PersonId {
+  (given_name, surname) = name.cut(' ')
+  world.add_founder(Founder { given_name, surname: surname else "", sex, born, parents })
+}
+
+// Starts in 1200. The Rooks live in Joan's household, and the Vales in Hugh's.
+fn start_realm(customs: Customs = quiet) -> (Population, Realm) {
+  var world = Population(1200, still, customs)
+  hugh = add(edit world, "Hugh", :male, 1150)
+  ada = add_named(edit world, "Ada Moor", :female, 1155)
+  royals = world.add_partnership(hugh, ada)
+  nell = add(edit world, "Nell", :female, 1178, Parents { mother: ada, father: hugh })
+  tom = add_named(edit world, "Tom Rook", :male, 1173)
+  joan = add_named(edit world, "Joan Fenn", :female, 1172)
+  _ = world.add_partnership(tom, joan)
+  rooks = Parents { mother: joan, father: tom }
+  piers = add_named(edit world, "Piers Rook", :male, 1194, rooks)
+  una = add_named(edit world, "Una Rook", :female, 1196, rooks)
+  crown = world.add_title("The Crown", hugh, Succession { adopted: :equal })
+  earldom = world.add_title("The Earldom", hugh, Succession { adopted: :after_birth_heirs })
+  barony = world.add_title("The Barony", hugh, Succession { adopted: :excluded })
+  manor = world.add_title("The Manor", tom)
+  (world, Realm { hugh, ada, nell, tom, joan, piers, una, royals, crown, earldom, barony, manor })
+}
+
+fn certain_adoption() -> Customs {
+  var customs = settled
+  customs.adoption.chance = 1.0
+  customs
+}
+
+fn by_royals(realm: Realm, year: Int) -> Adoption {
+  Adoption { parents: Parents { mother: realm.ada, father: realm.hugh }, year }
+}
+
+fn head_of(world: Population, id: PersonId) -> PersonId? { world.household_of(id)?.head() }
+
+fn expect_refused(edit world: Population, couple: PartnershipId, id: PersonId, reason: Refusal) {
+  before = copy world
+  expect world.adopt(couple, id) fails refusal and refusal == reason
+  expect world.people() == before.people() and world.partnerships() == before.partnerships()
+  expect world.households() == before.households() and world.titles() == before.titles()
+}
+
+test "a child whose parents are alive takes the adopters' name and home, and keeps his claims" {
+  var (world, realm) = start_realm()
+  Realm { hugh, nell, tom, joan, piers, una, .. } = realm
+  world.adopt(realm.royals, piers)
+  expect world.person(piers).adoption == by_royals(realm, 1200)
+  expect "{world.person(piers).name}" == "Piers Vale"
+  expect world.person(piers).name.birth_surname == "Rook"
+  expect head_of(world, piers) == hugh and head_of(world, una) == joan
+  expect [hugh, nell, tom].map(id => world.describe(id, piers))
+    == ["adopted son", "adoptive brother", "son"]
+  expect world.line_of_succession(realm.crown) == [nell, piers]
+  expect world.line_of_succession(realm.manor) == [piers, una]
+  expect run(edit world, 1) == []
+}
+
+test "a grown man keeps his name and home, and brings his children into each line that allows it" {
+  var (world, realm) = start_realm()
+  Realm { hugh, nell, tom, joan, piers, una, crown, earldom, barony, .. } = realm
+  world.adopt(realm.royals, tom)
+  expect "{world.person(tom).name}" == "Tom Rook"
+  expect world.partner(tom) == joan and head_of(world, tom) == joan
+  expect world.describe(hugh, piers) == "adoptive grandson"
+  expect world.line_of_succession(crown) == [tom, piers, una, nell]
+  expect world.line_of_succession(earldom) == [nell, tom, piers, una]
+  expect world.line_of_succession(barony) == [nell]
+  expect world.kill([hugh])
+    == [:died(hugh), :inherited(crown, tom), :inherited(earldom, nell), :inherited(barony, nell)]
+}
+
+test "a refused adoption says why, and changes nothing" {
+  var (world, realm) = start_realm()
+  Realm { nell, tom, joan, piers, una, royals, .. } = realm
+  expect_refused(edit world, royals, joan, :wrong_age)
+  expect_refused(edit world, royals, nell, :own_child)
+  world.adopt(royals, piers)
+  expect_refused(edit world, royals, piers, :already_adopted)
+  _ = world.kill([una])
+  expect_refused(edit world, royals, una, :dead)
+  world.separate(royals)
+  expect_refused(edit world, royals, tom, :already_ended)
+}
+
+test "an adoption displaces no holder, lifts no bar and revives no title" {
+  var (world, realm) = start_realm()
+  Realm { hugh, nell, tom, piers, una, crown, earldom, .. } = realm
+  expect world.bar(crown, hugh) == [:inherited(crown, nell)]
+  _ = world.bar(crown, tom)
+  _ = world.bar(earldom, nell)
+  expect world.bar(earldom, hugh) == [:extinct(earldom)]
+  world.adopt(realm.royals, tom)
+  expect world.title(crown).holder() == nell and world.line_of_succession(crown) == [piers, una]
+  expect world.title(earldom).extinct_in == 1200 and world.line_of_succession(earldom) == []
+}
+
+test "an orphan who heads a household stays in its list, and his sister waits for chance" (
+  seed: u32,
+) {
+  var (world, realm) = start_realm(certain_adoption())
+  Realm { tom, joan, piers, una, .. } = realm
+  _ = world.kill([tom, joan])
+  expect head_of(world, una) == piers
+  world.adopt(realm.royals, piers)
+  home = copy (world.household_of(una) else panic("no household"))
+  expect home.members == [una] and holders(home.heads) == [(joan, 1200), (piers, 1200), (una, 1200)]
+  expect run(edit world, 1, seed) == [:adopted(una)]
+  expect world.person(una).adoption == by_royals(realm, 1201)
+}
+
+test "a child with no known parents is adopted by choice, and never by chance" (seed: u32) {
+  var (world, realm) = start_realm(certain_adoption())
+  wat = add_named(edit world, "Wat Marsh", :male, 1190)
+  expect run(edit world, 1, seed) == []
+  world.adopt(realm.royals, wat)
+  expect world.person(wat).adoption == by_royals(realm, 1201)
+  expect "{world.person(wat).name}" == "Wat Vale" and head_of(world, wat) == realm.hugh
+  own = world.households().last() else panic("no household")
+  expect own.name == "Marsh" and own.ended_in == 1201
+  expect world.line_of_succession(realm.crown) == [realm.nell, wat]
+}
+
+test "a king can't adopt his daughter's husband, unless the customs count only kin by birth" {
+  var customs = quiet
+  customs.partners.ties = each(:birth, :birth_and_adoption)
+  var (world, realm) = start_realm(customs)
+  ivo = add_named(edit world, "Ivo Pike", :male, 1176)
+  _ = world.add_partnership(realm.nell, ivo)
+  if customs.partners.ties is :birth {
+    world.adopt(realm.royals, ivo)
+    expect world.line_of_succession(realm.crown) == [ivo, realm.nell]
+  } else {
+    expect_refused(edit world, realm.royals, ivo, :makes_partners_kin)
+  }
+}
+
+test "an adopted man's new sister can't become his partner" {
+  var (world, realm) = start_realm()
+  ivo = add_named(edit world, "Ivo Pike", :male, 1176)
+  world.adopt(realm.royals, ivo)
+  expect world.add_partnership(realm.nell, ivo) fails :too_close
+}
+
+test "a grandson who is adopted is still a grandson, and takes the better of his places" {
+  var (world, realm) = start_realm()
+  Realm { hugh, nell, tom, .. } = realm
+  elder = add(edit world, "Ivo", :male, 1197, Parents { mother: nell, father: tom })
+  younger = add(edit world, "Kit", :male, 1198, Parents { mother: nell, father: tom })
+  law = Succession { order: :youngest_line, adopted: :equal }
+  duchy = world.add_title("The Duchy", hugh, law)
+  world.adopt(realm.royals, elder)
+  expect world.describe(hugh, elder) == "adopted son, and grandson"
+  expect world.line_of_succession(duchy) == [elder, nell, younger]
+  expect world.line_of_succession(realm.crown) == [nell, elder, younger]
+  expect world.line_of_succession(realm.barony) == [nell, elder, younger]
+}
+
+test "a minor who has had a partner keeps her name and home" {
+  var (world, realm) = start_realm(Customs { ..quiet, adult_age: 21 })
+  ida = add_named(edit world, "Ida Pike", :female, 1181)
+  world.separate(world.add_partnership(ida, add(edit world, "Ivo", :male, 1181)))
+  before = copy world
+  world.adopt(realm.royals, ida)
+  expect world.person(ida).name == before.person(ida).name
+  expect world.households() == before.households()
+}
+
+test "a child who loses both adopters goes back to a birth parent" {
+  var (world, realm) = start_realm(certain_adoption())
+  world.adopt(realm.royals, realm.piers)
+  _ = world.kill([realm.hugh, realm.ada, realm.nell])
+  expect head_of(world, realm.piers) == realm.joan
+  expect run(edit world, 1) == [] and world.person(realm.piers).name.surname == "Vale"
+}
+
+test "an adopted child who still lives with his birth mother moves with her" {
+  var (world, realm) = start_realm()
+  kit = add(edit world, "Kit", :male, 1198, Parents { mother: realm.nell, father: realm.tom })
+  world.adopt(realm.royals, kit)
+  ivo = add_named(edit world, "Ivo Pike", :male, 1176)
+  _ = world.add_partnership(realm.nell, ivo)
+  expect head_of(world, kit) == ivo
+}

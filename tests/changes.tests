@@ -1,8 +1,8 @@
 // What a user may do between two years of a history. Each change is accepted or refused as a plain
 // model says.
 import families {
-  Customs, Ending, Event, Founder, Household, Parents, PartnershipId, Person, PersonId, Population,
-  Rates, Refusal, Sex, Succession, Tenure, Title,
+  Adoption, Customs, Ending, Event, Founder, Household, Kinship, Link, Parents, PartnershipId,
+  Person, PersonId, Population, Rates, Refusal, Sex, Succession, Tenure, Title,
 }
 import ./model
 
@@ -38,6 +38,7 @@ pub type Change =
   | grant(u8, u8)
   | hold(u8)
   | release(u8)
+  | adoption(u8, u8)
 
 // Most numbers pick one of the likely people, so that many changes are accepted.
 fn pick(world: Population, number: u8, is_likely: fn(Person) -> Bool) -> PersonId {
@@ -61,6 +62,19 @@ fn pick_rival(world: Population, title: Title, number: u8) -> PersonId {
       or next.has(person.id)
       or title.barred.has(person.id),
   )
+}
+
+// Most numbers pick a present couple and someone younger, who in half of those has had a partner.
+pub fn pick_adoption(world: Population, one: u8, other: u8) -> (PartnershipId, PersonId)? {
+  adopter = world.person(pick(world, one, person => world.partner(person.id) is not none))
+  heir = pick(
+    world,
+    other,
+    person => person.born > adopter.born + 1
+      and (other % 2 == 0 or not person.partnerships.is_empty()),
+  )
+
+  (try adopter.partnerships.last(), heir)
 }
 
 fn is_holder(world: Population, id: PersonId) -> Bool {
@@ -118,6 +132,10 @@ pub fn make(edit world: Population, customs: Customs, change: Change) -> Bool {
         pick(before, number, person => held.is_empty() or held.has(person.id)),
         false,
       )
+    }
+    :adoption(one, other) => {
+      (couple, heir) = pick_adoption(before, one, other) else return false
+      adopt(edit world, customs, couple, heir)
     }
   }
 
@@ -330,6 +348,57 @@ fn grant(edit world: Population, title: Title, id: PersonId) -> Bool {
   expect world.title(title.id) == Title { ..title, tenures }
   check_title(world, world.title(title.id), world.title(title.id))
   true
+}
+
+fn adopt(edit world: Population, customs: Customs, couple: PartnershipId, id: PersonId) -> Bool {
+  before = copy world
+  reason = model.adoption_refusal(world, customs, world.partnership(couple), world.person(id))
+  world.adopt(couple, id) catch refusal {
+    expect refusal == reason
+    return false
+  }
+
+  parents = Parents {
+    mother: world.partnership(couple).woman,
+    father: world.partnership(couple).man,
+  }
+
+  is_child = model.is_dependent(before, customs, id)
+  var people = copy before.people()
+  people[Int(id)].adoption = Adoption { parents, year: world.year() }
+  for adopter in [parents.mother, parents.father] { people[Int(adopter)].children.push(id) }
+  if is_child { people[Int(id)].name = world.person(id).name }
+  expect reason is none and world.people() == people
+  expect world.partnerships() == before.partnerships() and world.titles() == before.titles()
+  for other in world.living() {
+    host = if is_child and other == id { parents.father } else { other }
+    expect world.household_of(other)?.id == before.household_of(host)?.id
+  }
+
+  check_nothing_is_lost(before, world, id)
+  true
+}
+
+// Everyone is still in each line that they were in, and is as near to this person by birth.
+fn check_nothing_is_lost(before: Population, world: Population, id: PersonId) {
+  for title in world.titles() {
+    check_title(world, title, title)
+    line = world.line_of_succession(title.id)
+    expect before.line_of_succession(title.id).all(heir => line.has(heir))
+  }
+
+  for other in world.living() {
+    expect kinship_by_birth(world, id, other) == kinship_by_birth(before, id, other)
+  }
+}
+
+fn kinship_by_birth(world: Population, a: PersonId, b: PersonId) -> Kinship? {
+  :related(connection) = world.relation(a, b) else return none
+  if connection.links is [Link { tie: :kin(kinship), .. }] and not kinship.is_adoptive {
+    kinship
+  } else {
+    connection.also_by_birth
+  }
 }
 
 fn set_held(edit world: Population, id: PersonId, is_held: Bool) -> Bool {

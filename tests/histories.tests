@@ -80,6 +80,13 @@ fn check_people(world: Population, customs: Customs) {
     children =
       world.people().filter(other => model.parents_of(other).any(link => link.0 == person.id))
     expect person.children.sorted() == children.map(child => child.id)
+    if person.adoption is some(adoption) {
+      for id in [adoption.parents.mother, adoption.parents.father] {
+        expect person.born - world.person(id).born >= customs.adoption.least_age_gap
+        expect adoption.year - world.person(id).born >= customs.adult_age
+      }
+    }
+
     parents = person.parents else continue
     for (id, sex, ages) in [
       (parents.mother, Sex.female, customs.mothers),
@@ -88,17 +95,6 @@ fn check_people(world: Population, customs: Customs) {
       parent = world.person(id)
       expect parent.sex == sex and ages.youngest <= person.born - parent.born <= ages.oldest
       expect person.born <= (parent.died else world.year())
-    }
-
-    adoption = person.adoption else continue
-    expect adoption.year - person.born < customs.adult_age
-    for id in [parents.mother, parents.father] {
-      expect world.person(id).died is some(year) and year <= adoption.year
-    }
-
-    for id in [adoption.parents.mother, adoption.parents.father] {
-      expect person.born - world.person(id).born >= customs.adoption.least_age_gap
-      expect adoption.year - world.person(id).born >= customs.adult_age
     }
   }
 }
@@ -227,6 +223,18 @@ fn check_events(before: Population, world: Population, events: [Event]) {
   expect Set.of(mothers).size == mothers.size
 }
 
+// Chance adopts only orphans who are minors, and who have had no partner, child or adoption.
+fn check_adoptions(before: Population, world: Population, customs: Customs, events: [Event]) {
+  for event in events {
+    :adopted(id) = event else continue
+    parents = world.person(id).parents else panic("chance adopted someone with no known parents")
+    expect world.person(id).adoption?.year == world.year()
+    expect model.is_dependent(world, customs, id)
+    expect before.people().get(Int(id))?.adoption is none
+    for parent in [parents.mother, parents.father] { expect world.person(parent).died is not none }
+  }
+}
+
 fn check_held_back(before: Population, world: Population, events: [Event]) {
   check_holds_last(before, world)
   for event in events {
@@ -329,6 +337,7 @@ fn live_and_check(
     before = copy world
     happened = world.advance(draw)
     check_events(before, world, happened)
+    check_adoptions(before, world, customs, happened)
     check_held_back(before, world, happened)
     events.append(happened)
     check_households(world)
@@ -396,6 +405,21 @@ test "every rule holds when the user makes many changes within one year" (
   }
 
   _ = live_and_check(world, customs, 3, [], () => rng.next())
+}
+
+test "every rule holds when the user chooses many adoptions" (
+  choices: Choices,
+  laws: [Succession; 3],
+  picks: [(u8, u8); 12],
+  seed: u32,
+) {
+  set_time_limit(120s)
+  customs = customs_from(choices)
+  adoptions = picks.map(((one, other)) => Change.adoption(one, other))
+  var world = found(customs, laws), rng = random.new(seed)
+  _ = run(edit world, 14, seed)
+  for change in adoptions { _ = changes.make(edit world, customs, change) }
+  _ = live_and_check(world, customs, 12, adoptions, () => rng.next())
 }
 
 test "every rule holds for numbers that are far from random" (
@@ -468,10 +492,10 @@ test "the changes that are checked are both accepted and refused, long after the
   customs = customs_from(Choices { ..usual, is_shy: true })
   var world = found(customs, List.filled(8, Succession {})), accepted = 0
   _ = run(edit world, 10)
-  kind = each(0..9)
+  kind = each(0..10)
   for number in u8(0)..32 {
     _ = run(edit world, 1, number)
-    kinds: [Change; 9] = [
+    kinds: [Change; 10] = [
       :child(:male, 0, number, number),
       :partnership(number, number),
       :title(number, none),
@@ -481,11 +505,31 @@ test "the changes that are checked are both accepted and refused, long after the
       :grant(number, number),
       :hold(number),
       :release(number),
+      :adoption(number, number),
     ]
     if changes.make(edit world, customs, kinds[kind]) { accepted += 1 }
   }
 
   expect 4 <= accepted < 32
+}
+
+test "the adoptions that are checked are of children and of adults, and meet every refusal" {
+  customs = customs_from(usual)
+  var world = found(customs, []), outcomes = Set<Text>()
+  for number in u8(0)..200 {
+    if number % 8 == 0 { _ = run(edit world, 1, number) }
+    (couple, id) = changes.pick_adoption(world, number / 3, number) else continue
+    reason = model.adoption_refusal(world, customs, world.partnership(couple), world.person(id))
+    outcomes.add(
+      reason?.name else if model.is_dependent(world, customs, id) { "child" } else { "adult" }
+    )
+    _ = changes.make(edit world, customs, :adoption(number / 3, number))
+  }
+
+  expect outcomes.keys().sorted() == [
+    "adult", "already_adopted", "already_ended", "child", "dead", "makes_partners_kin", "own_child",
+    "wrong_age",
+  ]
 }
 
 test "the same numbers give the same history, and others give another" {

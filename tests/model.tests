@@ -1,7 +1,7 @@
 // Slow, plain versions of the rules. They read only people's parents, dates and partnerships, and
 // call none of the package's logic.
 import families {
-  Customs, Parents, PartnerCustoms, Partnership, Person, PersonId, Population, Rates, Sex,
+  Customs, Parents, PartnerCustoms, Partnership, Person, PersonId, Population, Rates, Refusal, Sex,
   Succession,
 }
 
@@ -101,6 +101,61 @@ pub fn is_dependent(world: Population, customs: Customs, id: PersonId) -> Bool {
   world.year() - person.born < customs.adult_age
     and person.partnerships.is_empty()
     and person.children.is_empty()
+}
+
+// What `lines_up` would give if `adopted` were the child of `parents` too.
+fn lines_if_adopted(
+  world: Population,
+  id: PersonId,
+  adopted: PersonId,
+  parents: Parents,
+) -> List<(PersonId, Int)> {
+  lines = lines_up(world, id, true)
+  above = lines_up(world, parents.mother, true) + lines_up(world, parents.father, true)
+  through = lines.filter(line => line.0 == adopted)
+  lines + through.flat_map(line => above.map(((elder, length)) => (elder, line.1 + 1 + length)))
+}
+
+// Whether any partners, past or present, would be forbidden kin after this adoption.
+fn makes_partners_kin(
+  world: Population,
+  customs: PartnerCustoms,
+  id: PersonId,
+  parents: Parents,
+) -> Bool {
+  world.partnerships().any(couple => {
+    hers = lines_if_adopted(world, couple.woman, id, parents)
+    his = lines_if_adopted(world, couple.man, id, parents)
+    hers.any(line => line.0 == couple.man)
+      or his.any(line => line.0 == couple.woman)
+      or (customs.ties is :birth_and_adoption
+        and hers.any(a => his.any(b => a.0 == b.0 and a.1 + b.1 <= customs.forbidden_degree)))
+  })
+}
+
+// Why the user can't have this couple adopt this person, if they can't.
+pub fn adoption_refusal(
+  world: Population,
+  customs: Customs,
+  couple: Partnership,
+  person: Person,
+) -> Refusal? {
+  adopters = [couple.woman, couple.man]
+  if couple.ended is not none { return :already_ended }
+  if person.died is not none { return :dead }
+  if person.adoption is not none { return :already_adopted }
+  if parents_of(person).any(link => adopters.has(link.0)) { return :own_child }
+  for born in adopters.map(id => world.person(id).born) {
+    if world.year() - born < customs.adult_age { return :wrong_age }
+    if person.born - born < max(customs.adoption.least_age_gap, 1) { return :wrong_age }
+  }
+
+  parents = Parents { mother: couple.woman, father: couple.man }
+  if makes_partners_kin(world, customs.partners, person.id, parents) {
+    :makes_partners_kin
+  } else {
+    none
+  }
 }
 
 // The parents, siblings, grandparents, aunts and uncles who could take a child in.

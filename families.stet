@@ -326,7 +326,30 @@ fn record_named_deaths(edit register: Register, dead: [PersonId]) {
 // Has a couple adopt someone now, who needn't be an orphan or a minor. A minor who has had no
 // partner or child takes their surname and moves in with them. No title changes hands.
 pub fn Population.adopt(edit self, id: PartnershipId, person: PersonId) fails Refusal uses nothing {
+  spec adopters = (old self).partnership(id)
+  spec new_parents = Parents { mother: adopters.woman, father: adopters.man }
+
   claim if fails { identical(self, old self) }
+  claim succeeds
+    == (adopters.ended is none and (old @register).allows_adoption(person, new_parents))
+  claim if succeeds {
+    @person(person).adoption == Adoption { parents: new_parents, year: @year() }
+  }
+
+  claim past.loses_no_kinship(old @register.tree, @register.tree, :birth) by {
+    past.keeps_kinship(old @register.tree, @register.tree, @register.year, :birth)
+  }
+
+  claim past.loses_no_claim(old @register.tree, @register.tree) by {
+    past.keeps_claims(old @register.tree, @register.tree, @register.year)
+  }
+
+  claim @people().size == (old self).people().size and @partnerships() == (old self).partnerships()
+  claim every at, other in (old self).people() {
+    @people()[at].died == other.died
+      and (at == Int(person)
+        or (@people()[at].adoption == other.adoption and @people()[at].name == other.name))
+  }
 
   couple = @partnership(id)
   if couple.ended is not none { fail :already_ended }

@@ -1,5 +1,5 @@
 // Laws that follow from the package's claims. Users can't import this file.
-import ./families { Event, Population }
+import ./families { Event, Population, TitleId }
 import ./core/customs { Succession }
 import ./core/ranking { comes_before, is_eligible }
 import ./core/register { Register }
@@ -64,6 +64,21 @@ pub proof fn the_heir_is_first_in_the_declared_order(
     heir = found else return
     the_order_has_no_ties(register.tree, law, first, heir, order[at])
   }
+}
+
+// Whoever was in a title's line before an adoption is in it afterward.
+pub fn an_adoption_keeps_every_heir(
+  edit population: Population,
+  couple: PartnershipId,
+  person: PersonId,
+  title: TitleId,
+) -> Bool {
+  claim result
+
+  before = population.line_of_succession(title)
+  population.adopt(couple, person) catch _ {}
+  after = population.line_of_succession(title)
+  before.all(heir => after.has(heir))
 }
 
 // The claims of a function that takes a closure are proved where something calls it. Nothing is

@@ -115,15 +115,26 @@ pub fn is_descendant(tree: Tree, younger: PersonId, elder: PersonId) -> Bool {
 }
 
 // Returns the person and their descendants, by birth or by adoption.
-pub fn descendants(tree: Tree, start: PersonId) -> Set<PersonId> {
+pub fn descendants(tree: Tree, start: PersonId) -> List<PersonId> {
+  claim result.has(start)
+  claim every parent in result {
+    tree.has(parent) and every child in tree.people[parent].children { result.has(child) }
+  }
+
   var found = Set<PersonId>(), waiting: List<PersonId> = [start]
   while waiting.pop() is some(next) {
+    invariant found.has(start) or waiting.has(start)
+    invariant every parent in found {
+      tree.has(parent)
+        and every child in tree.people[parent].children { found.has(child) or waiting.has(child) }
+    }
+
     if found.has(next) { continue }
     found.add(next)
     waiting.extend(tree.people[next].children)
   }
 
-  found
+  found.keys()
 }
 
 // Marks everyone who is kin of this degree or closer. It only speeds up a search for a partner, and

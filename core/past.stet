@@ -1,7 +1,12 @@
 // What no later call may change. `year` is the year that it was before the call.
+import ./customs { Succession }
 import ./households { Household }
+import ./kinship { are_within }
+import ./succession { has_claim, is_claimant }
 import ./titles { Title }
-import ./tree { Partnership, Person, Tree }
+import ./tree { Partnership, Person, PersonId, Ties, Tree }
+
+part proofs/past
 
 pub spec fn keeps_tree(before: Tree, after: Tree, year: Int) -> Bool {
   before.people.size <= after.people.size
@@ -32,6 +37,28 @@ pub spec fn keeps_partnership(before: Partnership, after: Partnership, year: Int
     and after.began == before.began
     and (after.ended == before.ended
       or (before.ended is none and (after.ended?.year else year) >= year))
+}
+
+// Any two people are still kin of the degree that they were, or of a closer one.
+pub spec fn loses_no_kinship(before: Tree, after: Tree, ties: Ties) -> Bool {
+  every a: PersonId {
+    every b: PersonId {
+      every degree: Size {
+        if are_within(before, a, b, degree, ties) { are_within(after, a, b, degree, ties) }
+      }
+    }
+  }
+}
+
+// Whoever had a claim from any root, under any order of succession, still has it.
+pub spec fn loses_no_claim(before: Tree, after: Tree) -> Bool {
+  every law: Succession {
+    every first: PersonId {
+      every id: PersonId {
+        if is_claimant(before, law, first, id) { is_claimant(after, law, first, id) }
+      }
+    }
+  }
 }
 
 // A title keeps its name, its rule, its past holders and its bars, and gains no holder who was

@@ -203,6 +203,28 @@ pub spec fn Register.may_take_partner(self, id: PersonId, sex: Sex, ages: Ages) 
     }
 }
 
+// Whether these two may adopt this person now.
+pub spec fn Register.allows_adoption(self, id: PersonId, parents: Parents) -> Bool {
+  if not @tree.is_living(id) { return false }
+  person = @tree.people[id]
+  adopted = Person { ..person, adoption: Adoption { parents, year: @year } }
+  person.adoption is none
+    and @may_adopt(parents.mother, :female, person)
+    and @may_adopt(parents.father, :male, person)
+    and has_no_forbidden_kin(
+      Tree { ..@tree, people: @tree.people.with_item_at(Int(id), adopted) },
+      @customs.partners,
+    )
+}
+
+pub spec fn Register.may_adopt(self, id: PersonId, sex: Sex, person: Person) -> Bool {
+  @tree.is_living(id)
+    and @tree.people[id].sex == sex
+    and @year - @tree.people[id].born >= @customs.adult_age
+    and person.born - @tree.people[id].born >= max(@customs.adoption.least_age_gap, 1)
+    and not person.is_child_of(id, :birth)
+}
+
 pub fn Register.new(take customs: Customs, year: Int) -> Register { Register { customs, year } }
 
 pub fn Register.person(self, id: PersonId) -> read Person { @tree.people[id] }
@@ -262,7 +284,7 @@ pub fn Register.add_person(
     @tree.people[couple.father].children.push(id)
   }
 
-  proof kinship_is_kept(old @tree, @tree, none, @customs.partners)
+  proof kinship_is_kept(old @tree, @tree, [], @customs.partners)
   id
 }
 
@@ -270,7 +292,7 @@ pub fn Register.add_person(
 pub fn Register.set_surnames(edit self, id: PersonId, take surname: Text, take own_surname: Text) {
   @tree.people[id].name.surname = surname
   @tree.people[id].name.own_surname = own_surname
-  proof kinship_is_kept(old @tree, @tree, none, @customs.partners)
+  proof kinship_is_kept(old @tree, @tree, [], @customs.partners)
 }
 
 pub fn Register.record_death(edit self, id: PersonId) {
@@ -281,7 +303,7 @@ pub fn Register.record_death(edit self, id: PersonId) {
   }
 
   @tree.people[id].died = @year
-  proof kinship_is_kept(old @tree, @tree, none, @customs.partners)
+  proof kinship_is_kept(old @tree, @tree, [], @customs.partners)
 }
 
 // Whether chance may adopt them: a living minor who has lost both parents, and has no other family.
@@ -307,6 +329,7 @@ pub fn Register.adoption_refusal(self, id: PersonId, parents: Parents) -> Refusa
 
 pub fn Register.adopt(edit self, id: PersonId, parents: Parents) fails Refusal {
   claim if fails { identical(self, old self) }
+  claim succeeds == (old self).allows_adoption(id, parents)
   claim if succeeds {
     @tree.people[id].adoption == Adoption { parents, year: @year }
   }
@@ -321,9 +344,12 @@ pub fn Register.adopt(edit self, id: PersonId, parents: Parents) fails Refusal {
     fail :makes_partners_kin
   }
 
+  spec judged = @tree
+  proof kinship_is_kept(old @tree, judged, family, @customs.partners)
+  prove has_no_forbidden_kin(judged, @customs.partners)
   @tree.people[parents.mother].children.push(id)
   @tree.people[parents.father].children.push(id)
-  proof kinship_is_kept(old @tree, @tree, id, @customs.partners)
+  proof kinship_is_kept(judged, @tree, [], @customs.partners)
 }
 
 // An adoption by chance, which is only ever of an orphan.
@@ -333,8 +359,14 @@ pub fn Register.adopt_orphan(edit self, id: PersonId, parents: Parents) fails Re
 }
 
 // Whether any of these people has, or once had, a partner who is forbidden kin.
-fn has_too_close_partner(tree: Tree, customs: PartnerCustoms, people: Set<PersonId>) -> Bool {
+fn has_too_close_partner(tree: Tree, customs: PartnerCustoms, people: [PersonId]) -> Bool {
   proved require tree.is_ordered()
+  claim result == any id in people {
+    tree.has(id) and any own in tree.people[id].partnerships {
+      tree.partnerships.get(Int(own)) is some(couple)
+        and are_forbidden_kin(tree, customs, couple.woman, couple.man)
+    }
+  }
 
   for id in people {
     for own in tree.people[id].partnerships {
@@ -392,8 +424,8 @@ pub fn Register.unite(edit self, woman: PersonId, man: PersonId) -> PartnershipI
   @tree.partnerships.push(Partnership { woman, man, began: @year })
   @tree.people[woman].partnerships.push(id)
   @tree.people[man].partnerships.push(id)
-  proof couple_is_kept(old @tree, @tree, none, @customs.partners, woman, man)
-  proof kinship_is_kept(old @tree, @tree, none, @customs.partners)
+  proof couple_is_kept(old @tree, @tree, [], @customs.partners, woman, man)
+  proof kinship_is_kept(old @tree, @tree, [], @customs.partners)
   id
 }
 
@@ -401,5 +433,5 @@ pub fn Register.separate(edit self, id: PartnershipId) {
   require @tree.partnerships[id].ended is none
 
   @tree.partnerships[id].ended = Ending { year: @year, cause: :separation }
-  proof kinship_is_kept(old @tree, @tree, none, @customs.partners)
+  proof kinship_is_kept(old @tree, @tree, [], @customs.partners)
 }

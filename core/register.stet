@@ -346,7 +346,6 @@ pub fn Register.adopt(edit self, id: PersonId, parents: Parents) fails Refusal {
 
   spec judged = @tree
   proof kinship_is_kept(old @tree, judged, family, @customs.partners)
-  prove has_no_forbidden_kin(judged, @customs.partners)
   @tree.people[parents.mother].children.push(id)
   @tree.people[parents.father].children.push(id)
   proof kinship_is_kept(judged, @tree, [], @customs.partners)

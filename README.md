@@ -69,8 +69,9 @@ fails with a `Refusal` that says why, and changes nothing.
 
 | Call | What it does | Refused as |
 |-|-|-|
-| `kill(people)` | They die together, and none succeeds another. Households and titles pass on, and children whom this leaves with no adult move in with a relative. Adoptions wait for the next year. | `:dead`, if any of them is |
+| `kill(people)` | They die together, and none succeeds another. Households and titles pass on, and children whom this leaves with no adult move in with a relative. Adoptions by chance wait for the next year. | `:dead`, if any of them is |
 | `separate(partnership)` | Ends it as a separation by chance does, with the same surnames, homes, custody and wait. | `:already_ended` |
+| `adopt(partnership, person)` | That couple adopts them, orphan or not, at any age. A minor who has had no partner or child takes their surname and moves in. Anyone else keeps their name and home. They and their descendants join each line as its title's rule says, but no title changes hands. | `:already_ended`, `:dead`, `:already_adopted`, `:own_child`, `:wrong_age`, `:makes_partners_kin` |
 | `bar(title, person)` | They never again hold that title or stand in its line, but their descendants keep their places. Barring the holder is an abdication. | `:extinct`, `:dead` |
 | `grant(title, person)` | Gives it to anyone, and from then on its order ranks their descendants. It keeps its bars, and adds none. | `:extinct`, `:dead`, `:barred`, `:already_holder` |
 | `hold_back(person)`, `release(person)` | While they're held, chance neither matches nor separates them. Your own calls still work on them. | `:dead` |
@@ -79,6 +80,11 @@ fails with a `Refusal` that says why, and changes nothing.
 doesn't report those again. `held_back()` is the set of living people who are held. A title's
 `barred` is the set who are barred from it, each of its `tenures` says whether it `is_granted`, and
 its `root()` is the person whose descendants its order ranks.
+
+An adoption is `:wrong_age` unless both adopters are adults, and older than the person by the
+customs' `least_age_gap` and by at least a year. It `:makes_partners_kin` if any two partners, past
+or present, would become kin whom the customs forbid. So a king can adopt his son-in-law only under
+customs that allow it, such as `ties: :birth`. The next year doesn't report your adoptions.
 
 ## Customs
 
@@ -90,7 +96,7 @@ Every custom has a default, and core/customs.stet explains each one.
 | `partners` | Ages, the age gap, the forbidden degree of kinship, second partnerships, separations, and partners from outside. |
 | `naming` | Lists of names, naming after elders, and whether a surname is the father's, the mother's, both or a patronymic. |
 | `households` | Where a couple lives, when a household splits, and who keeps the children. |
-| `adoption` | How likely an orphan is to be adopted, and how much older the new parents are. |
+| `adoption` | How likely an orphan is to be adopted by chance, and how much older any adopters have to be. |
 | `succession` | Primogeniture, ultimogeniture or seniority, a preference for one sex, and the place of adopted heirs. A title may have its own. |
 
 An outsider's age is within the customs' ages and age gap. If the rates in force make death certain
@@ -118,6 +124,10 @@ together took 0.2 s. The other deciding calls took microseconds, but for an abdi
 what any vacancy does. A title is only found extinct by looking at all its root's descendants, so
 killing everyone who was left, after 500 titles had been founded, took 53 s.
 
+`adopt` checks each partnership of the person and their descendants. Among 3 million people, 900,000
+adoptions took 10 s in all. Where nobody had died for 300 years, adopting one of the eldest took up
+to 12 s.
+
 ## What's proved
 
 For any founders, rates, customs and random numbers, after any calls in any order:
@@ -131,6 +141,7 @@ For any founders, rates, customs and random numbers, after any calls in any orde
   true of the recorded years too, though one may end in the year that the next begins.
 - A person's `children` are just those who were born to them or adopted by them, and their
   `partnerships` just those that they've been in, each once.
+- Nobody is adopted twice.
 
 **Households**
 - Every living person is in exactly one household, which `household_of` returns, and the dead are in
@@ -157,10 +168,15 @@ For any founders, rates, customs and random numbers, after any calls in any orde
   holder is dead.
 - An accepted founder is recorded with the sex, year of birth and parents that you gave. An accepted
   partnership makes the two each other's `partner` from that year, and puts them in one household.
-- `kill`, `separate`, `bar`, `grant`, `hold_back` and `release` are refused just in the cases that
-  their table gives. Which reason they give is only tested.
+- `kill`, `separate`, `adopt`, `bar`, `grant`, `hold_back` and `release` are refused just in the
+  cases that their table gives. Which reason they give is only tested.
 - After `kill`, those you named are dead, and nobody else has died. `separate` records that one
   partnership as separated in this year, and changes no other.
+- `adopt` records that couple as the person's adopters, in this year. It adopts and renames nobody
+  else, and changes no partnership or title. The person's own surname, and who moves, are only
+  tested.
+- After `adopt`, any two people are as closely kin by birth as they were, and everyone who was in a
+  title's line still is. That `relation` still reports that kinship is only tested.
 - `bar` and `grant` change nothing but their title. A grant adds the one tenure, marked as granted.
 - `hold_back` and `release` change nothing but whether that person is held. Nothing else ends a hold
   but a death.
@@ -193,14 +209,17 @@ no random numbers but yours.
 ## What's only tested
 
 Whole histories are grown under generated customs, including extreme numbers and years, while
-founders, partnerships and titles are added, the rates change, and the user kills, separates, bars,
-grants and holds back. Those check the main rules above against plain models, and also that:
+founders, partnerships and titles are added, the rates change, and the user kills, separates,
+adopts, bars, grants and holds back. Those check the main rules above against plain models, and also
+that:
 - Partners go on living together.
 - Whoever is listed as taking over a household during `advance` still heads it at the year's end,
   unless they died, or are an adult who began or ended a partnership. So a child who was left
   behind, and got a new home in that year, isn't listed.
 - The ages, age gaps and waiting times for adoptions, and for the partnerships that `advance` makes,
   are kept.
+- Chance adopts only orphaned minors who have had no partner or child.
+- `adopt` moves a minor who has had no partner or child in with the couple, and moves nobody else.
 - A year's events are just what changed in it, in the order of its stages, and `advance` gives no
   woman two children in a year.
 - `kill` and `bar` return just what they caused, in a year's order. `kill` lists none of its dead as

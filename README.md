@@ -134,7 +134,7 @@ For any founders, rates, customs and random numbers, after any calls in any orde
 
 **Families**
 - Nobody is their own ancestor, by birth or by adoption.
-- Every child's mother and father were alive, and of the allowed ages, in the year of the birth.
+- Every child's birth parents were alive, and of the allowed ages, in the year of the birth.
 - No partners are kin of a forbidden degree, and neither is the other's ancestor. That stays true
   through later births and adoptions.
 - Nobody is in two partnerships at once, and no partnership goes on after a partner's death. That's
@@ -149,16 +149,20 @@ For any founders, rates, customs and random numbers, after any calls in any orde
 - A household is headed by one of its members until it ends, and then it has no members.
 
 **Titles**
-- The declared order has everyone with a claim, each once, and nobody else. It ranks them as the
-  title's succession says, which core/ranking.stet spells out.
-- A claim descends from the person to whom the title was last granted, or else its first holder.
+- A title's claimants are its root, and those of the root's descendants whom its succession allows.
+  The root is the person to whom it was last granted, or else its first holder.
+- The declared order has each claimant once, and nobody else. It ranks them as the title's
+  succession says, which core/ranking.stet spells out.
+- Under seniority, `:after_birth_heirs` and `:first(sex)` rank all the claimants. Under the other
+  two orders they only rank the children of one parent, so the heir's adopted child still comes
+  before all of the heir's brothers and sisters.
 - After every call, each title that isn't extinct has a living holder who isn't barred from it.
 - After a year, a `kill` or a `bar`, a title whose holder has died or been barred has gone to the
   living, unbarred claimant who comes before all the others, or is recorded as extinct if there's
-  none. Other titles are unchanged, but for the new bar. No call but those and `grant` changes a
-  title.
+  none. Nothing else about the titles changes, except that `bar` records its bar.
+- No call but those three and `grant` changes an existing title.
 - `line_of_succession` is every living claimant but the title's present holder and the barred, in
-  that order. An extinct title has no line.
+  the declared order. An extinct title has no line.
 - A bar is never lifted, and nobody who is barred becomes the title's holder again.
 - A new title follows the customs' succession, unless it's given its own.
 
@@ -175,8 +179,9 @@ For any founders, rates, customs and random numbers, after any calls in any orde
 - `adopt` records that couple as the person's adopters, in this year. It adopts and renames nobody
   else, and changes no partnership or title. The person's own surname, and who moves, are only
   tested.
-- After `adopt`, any two people are as closely kin by birth as they were, and everyone who was in a
-  title's line still is. That `relation` still reports that kinship is only tested.
+- After `adopt`, any two people are as closely kin by birth as they were. That `relation` still
+  reports that kinship is only tested.
+- Everyone who was in a title's line before `adopt` is still in it, though perhaps further down.
 - `bar` and `grant` change nothing but their title. A grant adds the one tenure, marked as granted.
 - `hold_back` and `release` change nothing but whether that person is held. Nothing else ends a hold
   but a death.
@@ -189,7 +194,7 @@ For any founders, rates, customs and random numbers, after any calls in any orde
   in a partnership and when it began.
 - A death, an adoption or the end of a partnership is never changed once it's recorded.
 - A title keeps its past holders, and a household every head whom you could once read in its list.
-  Neither comes back once it's over.
+- An extinct title stays extinct, and a household that has ended stays ended.
 
 The compiler also checks that the calls which make or change a population use no clock, no files and
 no random numbers but yours.

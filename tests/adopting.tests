@@ -1,9 +1,9 @@
 // Adoptions that the user chooses.
 import families {
-  Adoption, Customs, Founder, Parents, PartnershipId, PersonId, Population, Refusal, Sex,
-  Succession, TitleId,
+  Adoption, Customs, Founder, HouseholdCustoms, Parents, PartnershipId, PersonId, Population,
+  Refusal, Sex, Succession, TitleId,
 }
-import ./helpers { add, holders, quiet, run, settled, still }
+import ./helpers { add, add_couple, holders, quiet, run, settled, still }
 
 // A king and queen with one daughter, and a family who are no kin to them.
 data Realm {
@@ -204,11 +204,83 @@ test "a child who loses both adopters goes back to a birth parent" {
   expect run(edit world, 1) == [] and world.person(realm.piers).name.surname == "Vale"
 }
 
-test "an adopted child who still lives with his birth mother moves with her" {
+test "an adopted child stays with his adopters when his birth mother moves out" {
   var (world, realm) = start_realm()
-  kit = add(edit world, "Kit", :male, 1198, Parents { mother: realm.nell, father: realm.tom })
+  Realm { hugh, nell, tom, .. } = realm
+  kit = add_named(edit world, "Kit Ash", :male, 1198, Parents { mother: nell, father: tom })
   world.adopt(realm.royals, kit)
-  ivo = add_named(edit world, "Ivo Pike", :male, 1176)
-  _ = world.add_partnership(realm.nell, ivo)
-  expect head_of(world, kit) == ivo
+  will = add_named(edit world, "Will Ash", :male, 1176)
+  _ = world.add_partnership(nell, will)
+  expect head_of(world, nell) == will and head_of(world, kit) == hugh
+  expect "{world.person(kit).name}" == "Kit Vale" and world.describe(nell, kit) == "son"
+}
+
+test "an adopted child who is left alone goes to his other adopter, for as long as one lives" {
+  var (world, realm) = start_realm()
+  Realm { hugh, ada, nell, joan, piers, royals, .. } = realm
+  world.adopt(royals, piers)
+  world.separate(royals)
+  expect world.household_of(ada)?.members == [ada, piers]
+  _ = world.kill([ada])
+  expect head_of(world, piers) == hugh
+  _ = world.kill([hugh, nell])
+  expect head_of(world, piers) == joan
+}
+
+// Hugh and Ada adopt Piers. In the next year, Hugh and Joan are partners, and both are widowed.
+fn unite_adopter_and_birth_mother(households: HouseholdCustoms) -> (Population, Realm) {
+  var customs = Customs { ..quiet, households }
+  customs.partners.largest_age_gap = 30
+  var (world, realm) = start_realm(customs)
+  world.adopt(realm.royals, realm.piers)
+  _ = world.kill([realm.ada, realm.tom])
+  _ = run(edit world, 1)
+  _ = world.add_partnership(realm.hugh, realm.joan)
+  (world, realm)
+}
+
+test "a birth mother who leaves the adopter doesn't take the child, though she has custody" {
+  var (world, realm) = unite_adopter_and_birth_mother(HouseholdCustoms {})
+  Realm { hugh, nell, joan, piers, una, .. } = realm
+  expect head_of(world, joan) == hugh and head_of(world, una) == hugh
+  world.separate(world.person(joan).partnerships[1])
+  expect world.household_of(joan)?.members == [joan, una]
+  expect world.household_of(hugh)?.members == [hugh, nell, piers]
+}
+
+test "an adopter who leaves the birth mother takes the child, though she has custody" {
+  var (world, realm) =
+    unite_adopter_and_birth_mother(HouseholdCustoms { residence: :wifes_household })
+  Realm { hugh, joan, piers, una, .. } = realm
+  expect head_of(world, hugh) == joan and head_of(world, piers) == joan
+  world.separate(world.person(joan).partnerships[1])
+  expect world.household_of(joan)?.members == [joan, una]
+  expect world.household_of(hugh)?.members == [hugh, piers]
+}
+
+test "an adopted minor doesn't bring a partner home as his birth mother's eldest" {
+  var customs = Customs { ..quiet, adult_age: 21 }
+  customs.households.residence = :eldest_stays
+  var (world, realm) = start_realm(customs)
+  ida = add_named(edit world, "Ida Pike", :female, 1160)
+  hal = add_named(edit world, "Hal Pike", :male, 1160)
+  ivo = add_named(edit world, "Ivo Pike", :male, 1181, Parents { mother: ida, father: hal })
+  adopters = add_couple(edit world, 1160)
+
+  // He has had a partner, so the adoption leaves him in his mother's household.
+  first = world.add_partnership(ivo, add_princess(edit world, realm))
+  world.adopt(world.person(adopters.mother).partnerships[0], ivo)
+  world.separate(first)
+  _ = run(edit world, 1)
+  expect head_of(world, ivo) == ida
+
+  is_orphaned = each(false, true)
+  if is_orphaned { _ = world.kill([adopters.mother, adopters.father]) }
+  _ = world.add_partnership(ivo, add_princess(edit world, realm))
+  expect head_of(world, ivo) == if is_orphaned { ida } else { ivo }
+}
+
+// Adds a younger daughter of Hugh and Ada, who heads no household and is nobody's eldest.
+fn add_princess(edit world: Population, realm: Realm) -> PersonId {
+  add(edit world, "Bess", :female, 1182, Parents { mother: realm.ada, father: realm.hugh })
 }

@@ -106,7 +106,7 @@ pub fn make(edit world: Population, customs: Customs, change: Change) -> Bool {
     }
     :separation(number) => {
       someone = pick(world, number, person => world.partner(person.id) is not none)
-      separate(edit world, before.person(someone).partnerships.last() else return false)
+      separate(edit world, customs, before.person(someone).partnerships.last() else return false)
     }
     :deaths(numbers) => {
       // The deaths that matter most are those of holders and parents, so partners die together.
@@ -188,6 +188,7 @@ fn add_founder(
 }
 
 fn add_partnership(edit world: Population, customs: Customs, a: PersonId, b: PersonId) -> Bool {
+  before = copy world
   is_allowed = model.may_be_partners(world, customs.partners, a, b)
   id = world.add_partnership(a, b) catch _ {
     expect not is_allowed
@@ -195,7 +196,26 @@ fn add_partnership(edit world: Population, customs: Customs, a: PersonId, b: Per
   }
 
   expect is_allowed and world.partner(a) == b and world.partnership(id).began == world.year()
+  check_followers(before, world, customs, [a, b], _ => true)
   true
+}
+
+// Nobody moves but these people, and those of their young children at home whom they keep.
+fn check_followers(
+  before: Population,
+  world: Population,
+  customs: Customs,
+  movers: [PersonId],
+  is_kept: fn(PersonId) -> Bool,
+) {
+  for id in world.living().filter(id => not movers.has(id)) {
+    home = before.household_of(id) else panic("the living have a home")
+    follows = model.is_dependent(world, customs, id)
+      and model.custodians(world, id).any(parent => movers.has(parent) and home.members.has(parent))
+      and is_kept(id)
+    expect world.household_of(id)?.id
+      == if follows { world.household_of(movers[0])?.id } else { some(home.id) }
+  }
 }
 
 fn add_title(edit world: Population, customs: Customs, holder: PersonId, law: Succession?) -> Bool {
@@ -210,7 +230,8 @@ fn add_title(edit world: Population, customs: Customs, holder: PersonId, law: Su
   true
 }
 
-fn separate(edit world: Population, id: PartnershipId) -> Bool {
+fn separate(edit world: Population, customs: Customs, id: PartnershipId) -> Bool {
+  before = copy world
   couple = copy world.partnership(id)
   world.separate(id) catch refusal {
     expect couple.ended is not none and refusal == :already_ended
@@ -223,6 +244,18 @@ fn separate(edit world: Population, id: PartnershipId) -> Bool {
   for partner in [couple.woman, couple.man] {
     expect world.person(partner).name.surname == world.person(partner).name.own_surname
   }
+
+  home = before.household_of(couple.woman) else panic("a couple has a home")
+  [stayer, leaver] = home.members.filter(member => member == couple.woman or member == couple.man)
+    else panic("a couple lives together")
+  has_custody = world.person(leaver).sex == customs.households.custody
+  check_followers(
+    before,
+    world,
+    customs,
+    [leaver],
+    child => has_custody or not model.custodians(world, child).has(stayer),
+  )
 
   true
 }

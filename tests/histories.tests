@@ -235,6 +235,23 @@ fn check_adoptions(before: Population, world: Population, customs: Customs, even
   }
 }
 
+// An adopted child who moves during a year ends it with an adopter, for as long as one lives. The
+// exception is one who may have moved with the other adopter, who then died.
+fn check_adopted_children(before: Population, world: Population, customs: Customs) {
+  for id in before.living() {
+    home = world.household_of(id) else continue
+    if home.id == before.household_of(id)?.id or not model.is_dependent(world, customs, id) {
+      continue
+    }
+
+    if model.living_adopters(world, id).is_empty() { continue }
+    expect model.adopters_of(world.person(id)).any(
+      adopter => home.members.has(adopter)
+        or (world.person(adopter).died is not none and changed_partners(world, adopter))
+    )
+  }
+}
+
 fn check_held_back(before: Population, world: Population, events: [Event]) {
   check_holds_last(before, world)
   for event in events {
@@ -338,6 +355,7 @@ fn live_and_check(
     happened = world.advance(draw)
     check_events(before, world, happened)
     check_adoptions(before, world, customs, happened)
+    check_adopted_children(before, world, customs)
     check_held_back(before, world, happened)
     events.append(happened)
     check_households(world)
@@ -420,6 +438,40 @@ test "every rule holds when the user chooses many adoptions" (
   _ = run(edit world, 14, seed)
   for change in adoptions { _ = changes.make(edit world, customs, change) }
   _ = live_and_check(world, customs, 12, adoptions, () => rng.next())
+}
+
+test "every rule holds when children are adopted away from living parents" (
+  choices: Choices,
+  picks: [(u8, u8); 8],
+  seed: u32,
+) {
+  set_time_limit(120s)
+  var customs = customs_from(Choices { ..choices, is_shy: true }), rng = random.new(seed)
+  customs.partners.years_between = 0
+  customs.partners.most_in_a_life = none
+  var world = found(customs, [])
+  _ = run(edit world, 3, seed)
+
+  // Half the children go to a couple at random. Then the grown-ups part, pair off and die.
+  couples = world.living().filter_map(id => world.person(id).partnerships.last())
+  for child in world.living().filter(id => model.is_dependent(world, customs, id)) {
+    if rng.below(2) == 0 {
+      world.adopt(couples[rng.below(couples.size)], child) catch _ {}
+    }
+  }
+
+  for (one, other) in picks {
+    upheavals: [Change; 3] = [:separation(one), :partnership(one, other), :partnership(other, one)]
+    for change in upheavals { _ = changes.make(edit world, customs, change) }
+  }
+
+  _ = live_and_check(
+    world,
+    customs,
+    4,
+    picks.map(pick => Change.deaths([pick.0])),
+    () => rng.next(),
+  )
 }
 
 test "every rule holds for numbers that are far from random" (

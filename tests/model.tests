@@ -158,8 +158,25 @@ pub fn adoption_refusal(
   }
 }
 
-// The parents, siblings, grandparents, aunts and uncles who could take a child in.
+pub fn adopters_of(person: Person) -> List<PersonId> {
+  parents_of(person).filter(link => link.1).map(link => link.0)
+}
+
+pub fn living_adopters(world: Population, id: PersonId) -> List<PersonId> {
+  adopters_of(world.person(id)).filter(adopter => world.person(adopter).died is none)
+}
+
+// The parents who count in deciding where a minor lives.
+pub fn custodians(world: Population, child: PersonId) -> List<PersonId> {
+  adopters = living_adopters(world, child)
+  if adopters.is_empty() { parents_of(world.person(child)).map(link => link.0) } else { adopters }
+}
+
+// Who could take a child in: an adopter, or with none alive, the parents, siblings, grandparents,
+// aunts and uncles.
 pub fn guardians(world: Population, customs: Customs, child: PersonId) -> List<PersonId> {
+  adopters = living_adopters(world, child)
+  if not adopters.is_empty() { return adopters }
   elders = lines_up(world, child, true).filter(line => 1 <= line.1 <= 2).map(line => line.0)
   world.living().filter(
     id => not is_dependent(world, customs, id)

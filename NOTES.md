@@ -28,6 +28,8 @@
 14. No year begins or separates a partnership of someone who is held back.
 15. Nobody is adopted twice.
 16. An adoption takes away no kinship by birth, and takes nobody out of a line of succession.
+17. While either adopter lives, an adopted minor never changes home to follow or join a birth
+    parent.
 
 ## Other rules that a user would notice
 - A year goes in this order: births, separations, new partnerships, deaths, adoptions, new homes
@@ -57,8 +59,9 @@
 - If an adoption could be refused for several reasons, it gives the first of these: the partnership
   has ended, the person is dead, they were adopted before, they were born to an adopter, an adopter
   is too young, it would make partners kin.
-- A living birth parent still counts as a parent after an adoption. They take in a child who is left
-  with no adult before an adoptive parent does, and a child who lives with them may move with them.
+- While either adopter lives, a minor's birth parents don't count as parents in deciding where the
+  minor lives: at a new partnership, even the minor's own, at a separation, or with no adult at home.
+  One who shares their home is still an adult there. Once both adopters have died, they count again.
 - Children left with no adult at home move in with a parent, sibling, grandparent, aunt or uncle, in
   that order. With none of those, they stay, and the eldest heads the household.
 - A household passes to its head's widow or widower, then to their eldest adult child at home, and

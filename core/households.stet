@@ -224,11 +224,9 @@ fn Households.home_with_room(self, register: Register, id: PersonId) -> Househol
 
 fn Households.home_as_eldest(self, register: Register, id: PersonId) -> HouseholdId? {
   home = try @home_with_room(register, id)
-  if eldest(register, @children_at(register, try @all[home].head(), home)) == id {
-    home
-  } else {
-    none
-  }
+  head = try @all[home].head()
+  if not register.custodians(id).has(head) { return none }
+  if eldest(register, @children_at(register, head, home)) == id { home } else { none }
 }
 
 // The partner who came later starts a household, and takes the children that they're to keep.
@@ -247,7 +245,7 @@ pub fn Households.split_couple(
   leaver = couple.partner_of(stayer)
   has_custody = register.person(leaver).sex == register.customs.households.custody
   children = @dependents(register, leaver)
-    .filter(id => has_custody or not register.person(stayer).children.has(id))
+    .filter(id => has_custody or not register.custodians(id).has(stayer))
   @found(register, [leaver] + children, passing)
 }
 
@@ -256,7 +254,8 @@ fn Households.dependents(self, register: Register, parent: PersonId) -> List<Per
   claim every id in result { @houses(id) }
 
   home = @home(parent) else return []
-  @children_at(register, parent, home).filter(id => register.is_dependent(id))
+  @children_at(register, parent, home)
+    .filter(id => register.is_dependent(id) and register.custodians(id).has(parent))
 }
 
 fn Households.children_at(

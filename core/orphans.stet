@@ -6,7 +6,7 @@ import ./tree { Parents, PersonId }
 // Returns the living relatives who could take a child in: parents, then siblings, grandparents, and
 // aunts and uncles, by birth or by adoption.
 pub fn guardians(register: Register, child: PersonId) -> List<PersonId> {
-  parents = parents_of(register, [child])
+  parents = register.custodians(child)
   grandparents = parents_of(register, parents)
   relatives =
     parents + children_of(register, parents) + grandparents + children_of(register, grandparents)

@@ -242,6 +242,18 @@ pub fn Register.can_be_guardian(self, id: PersonId) -> Bool {
   @person(id).is_alive() and not @is_dependent(id)
 }
 
+// Returns the parents who count in deciding where this person lives. While either adopter is alive,
+// a minor's birth parents don't.
+pub fn Register.custodians(self, id: PersonId) -> List<PersonId> {
+  person = @person(id)
+  if not @is_adult(id) and person.adoption?.parents is some(couple) {
+    adopters: List<PersonId> = [couple.mother, couple.father]
+    if adopters.any(adopter => @person(adopter).is_alive()) { return adopters }
+  }
+
+  person.all_parents(:birth_and_adoption)
+}
+
 pub fn Register.begin_year(edit self) { @year += 1 }
 
 fn Register.couple_refusal(self, woman: PersonId, man: PersonId) -> Refusal? {

@@ -1,4 +1,4 @@
-// Adoptions that the user chooses.
+// Adoptions that the user chooses, and what chance does in the same realm.
 import families {
   Adoption, Customs, Founder, HouseholdCustoms, Parents, PartnershipId, PersonId, Population,
   Refusal, Sex, Succession, TitleId,
@@ -283,4 +283,45 @@ test "an adopted minor doesn't bring a partner home as his birth mother's eldest
 // Adds a younger daughter of Hugh and Ada, who heads no household and is nobody's eldest.
 fn add_princess(edit world: Population, realm: Realm) -> PersonId {
   add(edit world, "Bess", :female, 1182, Parents { mother: realm.ada, father: realm.hugh })
+}
+
+// Nell and her new partner Will have a son. Returns Will and the boy.
+fn add_grandson(edit world: Population, realm: Realm) -> (PersonId, PersonId) {
+  will = add_named(edit world, "Will Ash", :male, 1176)
+  _ = world.add_partnership(realm.nell, will)
+  (
+    will,
+    add_named(edit world, "Wat Ash", :male, 1196, Parents { mother: realm.nell, father: will }),
+  )
+}
+
+test "chance gives an orphan to strangers only once his widowed grandmother has died" (seed: u32) {
+  var (world, realm) = start_realm(certain_adoption())
+  Realm { hugh, ada, nell, tom, joan, crown, .. } = realm
+  (will, wat) = add_grandson(edit world, realm)
+  _ = world.kill([hugh, nell, will])
+  expect world.title(crown).holder() == wat and head_of(world, wat) == ada
+  expect run(edit world, 1, seed) == []
+  expect "{world.person(wat).name}" == "Wat Ash" and head_of(world, wat) == ada
+
+  _ = world.kill([ada])
+  expect run(edit world, 1, seed) == [:adopted(wat)]
+  expect world.person(wat).adoption?.parents == Parents { mother: joan, father: tom }
+}
+
+test "chance still gives an orphan to his grandparents" (seed: u32) {
+  var (world, realm) = start_realm(certain_adoption())
+  (will, wat) = add_grandson(edit world, realm)
+  _ = world.kill([realm.nell, will])
+  expect run(edit world, 1, seed) == [:adopted(wat)]
+  expect world.person(wat).adoption == by_royals(realm, 1201)
+  expect "{world.person(wat).name}" == "Wat Vale"
+}
+
+test "the user may give an orphan to strangers, though his grandmother lives" {
+  var (world, realm) = start_realm()
+  (will, wat) = add_grandson(edit world, realm)
+  _ = world.kill([realm.hugh, realm.nell, will])
+  world.adopt(world.person(realm.tom).partnerships[0], wat)
+  expect "{world.person(wat).name}" == "Wat Rook" and head_of(world, wat) == realm.joan
 }

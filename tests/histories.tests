@@ -21,6 +21,7 @@ data Choices {
   is_shy: Bool,
   // Whether people take partners and have children before they come of age.
   comes_of_age_late: Bool,
+  is_adoption_certain: Bool,
   residence: Residence,
   crowded_at: Small?,
   custody: Sex,
@@ -55,7 +56,10 @@ fn customs_from(choices: Choices) -> Customs {
       crowded_at: choices.crowded_at,
       custody: choices.custody,
     },
-    adoption: AdoptionCustoms { chance: 0.6, least_age_gap: 3 },
+    adoption: AdoptionCustoms {
+      chance: if choices.is_adoption_certain { 1.0 } else { 0.6 },
+      least_age_gap: 3,
+    },
     succession: choices.succession,
   }
 }
@@ -223,7 +227,8 @@ fn check_events(before: Population, world: Population, events: [Event]) {
   expect Set.of(mothers).size == mothers.size
 }
 
-// Chance adopts only orphans who are minors, and who have had no partner, child or adoption.
+// Chance adopts only orphans who are minors, and who have had no partner, child or adoption. It
+// gives none to strangers while a relative could take them in.
 fn check_adoptions(before: Population, world: Population, customs: Customs, events: [Event]) {
   for event in events {
     :adopted(id) = event else continue
@@ -232,6 +237,18 @@ fn check_adoptions(before: Population, world: Population, customs: Customs, even
     expect model.is_dependent(world, customs, id)
     expect before.people().get(Int(id))?.adoption is none
     for parent in [parents.mother, parents.father] { expect world.person(parent).died is not none }
+    expect model.adopters_by_chance(world, customs, parents, world.person(id).born)
+      .any(couple => couple == world.person(id).adoption?.parents)
+  }
+
+  // Where adoption is certain, an orphan is only left if no couple may have them.
+  if customs.adoption.chance < 1.0 { return }
+  for id in world.living().filter(id => model.is_dependent(world, customs, id)) {
+    child = world.person(id)
+    parents = child.parents else continue
+    if model.parents_of(child).all(link => not link.1 and world.person(link.0).died is not none) {
+      expect model.adopters_by_chance(world, customs, parents, child.born) == []
+    }
   }
 }
 
@@ -513,6 +530,7 @@ const usual = Choices {
   is_open: true,
   is_shy: false,
   comes_of_age_late: false,
+  is_adoption_certain: false,
   residence: :eldest_stays,
   crowded_at: 6,
   custody: :female,

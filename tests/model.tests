@@ -176,12 +176,35 @@ pub fn custodians(world: Population, child: PersonId) -> List<PersonId> {
 // aunts and uncles.
 pub fn guardians(world: Population, customs: Customs, child: PersonId) -> List<PersonId> {
   adopters = living_adopters(world, child)
-  if not adopters.is_empty() { return adopters }
-  elders = lines_up(world, child, true).filter(line => 1 <= line.1 <= 2).map(line => line.0)
+  if adopters.is_empty() { grown_kin(world, customs, custodians(world, child)) } else { adopters }
+}
+
+// Those of these parents, of their parents, and of the children of either, who could take a child
+// in.
+fn grown_kin(world: Population, customs: Customs, parents: [PersonId]) -> List<PersonId> {
+  elders = parents + parents.flat_map(id => parents_of(world.person(id))).map(link => link.0)
   world.living().filter(
     id => not is_dependent(world, customs, id)
       and (elders.has(id) or parents_of(world.person(id)).any(link => elders.has(link.0)))
   )
+}
+
+// The couples to whom chance may give an orphan of these parents, who was born in that year.
+pub fn adopters_by_chance(
+  world: Population,
+  customs: Customs,
+  parents: Parents,
+  born: Int,
+) -> List<Parents> {
+  kin = grown_kin(world, customs, [parents.mother, parents.father])
+  latest_birth = min(world.year() - customs.adult_age, born - max(customs.adoption.least_age_gap, 1))
+  world.partnerships()
+    .filter(
+      couple => couple.ended is none
+        and max(world.person(couple.woman).born, world.person(couple.man).born) <= latest_birth
+        and (kin.is_empty() or kin.has(couple.woman) or kin.has(couple.man))
+    )
+    .map(couple => Parents { mother: couple.woman, father: couple.man })
 }
 
 // Nobody lives to an age if death is certain in the year before it, and in every later year.

@@ -30,6 +30,7 @@
 16. An adoption takes away no kinship by birth, and takes nobody out of a line of succession.
 17. While either adopter lives, an adopted minor never changes home to follow or join a birth
     parent.
+18. Chance never gives an orphan to strangers while a relative could take them in.
 
 ## Other rules that a user would notice
 - A year goes in this order: births, separations, new partnerships, deaths, adoptions, new homes
@@ -53,6 +54,8 @@
 - A child isn't given a living sibling's name while the list has another.
 - Chance adopts only a minor whose birth parents are known and have both died, and who has had no
   partner or child. Adopters are an adult couple, and the child takes their surname and home.
+- While a relative lives who could take an orphan in, by the rule for children left alone, chance
+  gives them only to such a relative's couple, nearest first. The user's adoptions aren't limited.
 - Adopters are at least a year older than the person, even if the customs ask for no gap.
 - An adoption that the user chooses is refused if it would make forbidden kin of any two partners,
   past or present. Rule 3 requires that. It can be a partnership of the person or of a descendant.

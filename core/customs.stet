@@ -36,7 +36,8 @@ pub fn PartnerCustoms.ages(self, sex: Sex) -> Ages {
 }
 
 pub data AdoptionCustoms {
-  // The chance in each year that an orphan is offered to the couples who may adopt, kin first.
+  // The chance in each year that an orphan is offered to the couples who may adopt. While a
+  // relative could take the child in, those are only the couples of such relatives.
   chance: Chance = 0.5,
   // Each adoptive parent is at least this many years older than the child.
   least_age_gap: Size = 18,

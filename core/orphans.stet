@@ -36,16 +36,18 @@ pub fn couples_by_age(register: Register, living: [PersonId]) -> List<Parents> {
   couples
 }
 
-// Chooses the nearest relative whose couple may adopt this child, or else any couple that may.
+// Chooses the nearest relative whose couple may adopt this child. Only a child with no relative to
+// take them in goes to any other couple.
 pub fn choose_parents(
   register: Register,
   child: PersonId,
   by_age: [Parents],
   draw: fn() -> u64,
 ) -> Parents? {
-  related = guardians(register, child).filter_map(id => couple_with(register, id))
-  if related.first_where(couple => register.adoption_refusal(child, couple) is none) is some(kin) {
-    return kin
+  relatives = guardians(register, child)
+  if not relatives.is_empty() {
+    related = relatives.filter_map(id => couple_with(register, id))
+    return related.first_where(couple => register.adoption_refusal(child, couple) is none)
   }
 
   // A couple is only refused for being too young, so those who may adopt come first.

@@ -197,7 +197,8 @@ pub fn adopters_by_chance(
   born: Int,
 ) -> List<Parents> {
   kin = grown_kin(world, customs, [parents.mother, parents.father])
-  latest_birth = min(world.year() - customs.adult_age, born - max(customs.adoption.least_age_gap, 1))
+  latest_birth =
+    min(world.year() - customs.adult_age, born - max(customs.adoption.least_age_gap, 1))
   world.partnerships()
     .filter(
       couple => couple.ended is none

@@ -24,6 +24,11 @@ pub fn time(job: fn()) -> Duration {
   Clock.monotonic() - start
 }
 
+// A short job is timed several times, since another process may interrupt it.
+pub fn best_time(job: fn()) -> Duration {
+  List.filled_by(5, _ => time(job)).min() else panic("it was timed")
+}
+
 // Prints the two times, and returns whether the job kept to its limit.
 pub fn is_within(job: Str, taken: Duration, limit: Duration) -> Bool {
   verdict = if taken <= limit { "ok" } else { "TOO SLOW" }

@@ -36,8 +36,9 @@ pub type Relation = same_person | related(Connection) | unrelated
 // one that crosses the fewest separations.
 pub fn relation(register: Register, a: PersonId, b: PersonId) -> Relation {
   if a == b { return :same_person }
-  by_birth = nearest_by(register, a, b, :birth, Size.largest())
-  kin = nearer_by_adoption(register, a, b, by_birth, Size.largest()) else by_birth
+  by_birth = nearest_by_birth(register, a, b)
+  reach = by_birth?.degree() else Size.largest()
+  kin = nearer_by_adoption(register, a, b, by_birth, reach) else by_birth
   if shortest_path(register, a, b, kin?.degree() else Int.max_value()) is some(path) {
     return :related(Connection { links: links_along(register, a, path), also_by_birth: by_birth })
   }
@@ -45,6 +46,19 @@ pub fn relation(register: Register, a: PersonId, b: PersonId) -> Relation {
   nearest = kin else return :unrelated
   also_by_birth = if nearest.is_adoptive { by_birth } else { none }
   :related(Connection { links: [Link { tie: :kin(nearest), to: b }], also_by_birth })
+}
+
+// This looks nearby first, so that close kin never cost a search of a long history.
+fn nearest_by_birth(register: Register, a: PersonId, b: PersonId) -> Kinship? {
+  for generations in [1, 2, 4] {
+    found = nearest_by(register, a, b, :birth, generations) else continue
+
+    // A kinship that's as near may go farther up on one side, but no farther than this degree.
+    if found.degree() <= generations { return found }
+    return nearest_by(register, a, b, :birth, found.degree())
+  }
+
+  nearest_by(register, a, b, :birth, Size.largest())
 }
 
 fn nearer_by_adoption(

@@ -56,3 +56,23 @@ test "a grandmother who adopts is both a mother and a grandmother" {
     also_by_birth: kin(2, 0, elders.mother),
   })
 }
+
+test "a great-aunt who is also a first cousin is found, though the cousin's line is shallower" {
+  var register = Register(Customs {}, 80)
+  eldest = strangers(edit register, 0)
+  elders = Parents {
+    mother: child(edit register, eldest, :female, 20),
+    father: founder(edit register, :male, 20),
+  }
+
+  great_aunt = child(edit register, elders, :female, 40)
+  grandfather = child(edit register, elders, :male, 40)
+  grandparents = Parents { mother: founder(edit register, :female, 40), father: grandfather }
+  parents = Parents {
+    mother: child(edit register, eldest, :female, 45),
+    father: child(edit register, grandparents, :male, 60),
+  }
+
+  me = child(edit register, parents, :male, 80)
+  expect relation(register, me, great_aunt) == only(kin(3, 1, elders.mother), great_aunt)
+}

@@ -18,7 +18,7 @@ pub fn add_couple(edit world: Population, his_birth: i32, her_birth: i32) -> Par
   Parents { mother, father }
 }
 
-pub fn time(job: fn()) -> Duration {
+pub fn time<E>(job: fn() fails E) -> Duration fails E {
   start = Clock.monotonic()
   job()
   Clock.monotonic() - start

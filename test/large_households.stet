@@ -1,5 +1,6 @@
-// Checks that a household's size doesn't slow down deaths.
-import families { Customs, HouseholdCustoms, Population, Rates }
+// Checks that a household's size doesn't slow down years or deaths.
+import families { Customs, HouseholdCustoms, PartnerCustoms, Population, Rates }
+import random
 import ./timing { add, add_couple, is_within, time }
 
 const still = Rates { births: [], deaths: [] }
@@ -20,6 +21,83 @@ fn time_battle_of_sons() -> Duration {
   taken
 }
 
+// Four couples have 300,000 descendants, and with no limit four households hold nearly all of them.
+// Everyone would pair off or part at once, but they all end up held back, the last ones while
+// single.
+fn grow(crowded_at: Size?) -> Population {
+  customs = Customs {
+    households: HouseholdCustoms { residence: :husbands_household, crowded_at },
+    partners: PartnerCustoms {
+      seeking_chance: 1.0,
+      separation_chance: 1.0,
+      outsiders: :barred,
+      forbidden_degree: 2,
+    },
+  }
+
+  var world = Population(1200, Rates { births: [(18, 0.3)], deaths: [] }, customs)
+  var rng = random.new(1)
+  for _ in 0..4 { _ = add_couple(edit world, 1178, 1180) }
+  while world.living().size < 200_000 {
+    for id in copy world.living() {
+      if world.partner(id) is not none { world.hold_back(id) }
+    }
+
+    _ = world.advance(() => rng.next())
+  }
+
+  for _ in 0..12 {
+    for id in copy world.living() { world.hold_back(id) }
+    _ = world.advance(() => rng.next())
+  }
+
+  world
+}
+
+// Every way in which many people leave their households at once.
+type Upheaval = matches | partings | plague | plague_of_adults | battle | battle_of_adults
+
+fn undergo(edit world: Population, upheaval: Upheaval) {
+  var rng = random.new(2)
+  everyone = copy world.living()
+  match upheaval {
+    :matches => for id in everyone {
+      if world.partner(id) is none { world.release(id) }
+    }
+    :partings => for id in everyone {
+      if world.partner(id) is not none { world.release(id) }
+    }
+    :plague => world.set_rates(Rates { ..still, deaths: [(0, 0.5)] })
+    :plague_of_adults => world.set_rates(Rates { ..still, deaths: [(16, 1.0)] })
+    :battle => _ = world.kill(everyone.filter(id => Int(id) % 2 == 0))
+    :battle_of_adults =>
+      _ = world.kill(everyone.filter(id => world.year() - world.person(id).born >= 16))
+  }
+
+  if upheaval is not :battle | :battle_of_adults { _ = world.advance(() => rng.next()) }
+}
+
+// This takes the best of three, since another process may interrupt one.
+fn time_upheaval(start: Population, upheaval: Upheaval) -> Duration {
+  var times = List<Duration>()
+  for _ in 0..3 {
+    var world = copy start
+    times.push(time(() => undergo(edit world, upheaval)))
+  }
+
+  times.min() else panic("it was timed")
+}
+
 fn main() -> u8 {
-  if is_within("a battle in one household", time_battle_of_sons(), 1s) { 0 } else { 1 }
+  var verdicts: List<Bool> = [is_within("a battle of sons", time_battle_of_sons(), 1s)]
+  crowded = grow(12)
+  unlimited = grow(none)
+  if unlimited.people() != crowded.people() { panic("the two histories differ") }
+  if not unlimited.households().any(home => home.members.size > 50_000) { panic("none is large") }
+  for upheaval in Upheaval.all {
+    limit = time_upheaval(crowded, upheaval) * 2
+    verdicts.push(is_within(upheaval.name, time_upheaval(unlimited, upheaval), limit))
+  }
+
+  if verdicts.has(false) { 1 } else { 0 }
 }

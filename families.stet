@@ -101,6 +101,7 @@ pub type Population {
   // The living have a household, and the dead have none.
   claim every id: PersonId { @households.houses(id) == @register.tree.is_living(id) }
   claim @households.has_heads_except([])
+  claim @households.is_tidy()
   claim every at, title in @titles { Int(title.id) == at }
   claim every title in @titles {
     title.holder() is not some(id) or (@register.tree.is_living(id) and not title.barred.has(id))
@@ -190,6 +191,7 @@ fn Population.add_resident(
     @households.found(@register, [id])
   }
 
+  @households.tidy()
   id
 }
 
@@ -207,7 +209,9 @@ pub fn Population.add_partnership(edit self, a: PersonId, b: PersonId) -> Partne
       and @households.home(a) == @households.home(b)
   }
 
-  start_couple(edit @register, edit @households, a, b, :keep)
+  id = start_couple(edit @register, edit @households, a, b, :keep)
+  @households.tidy()
+  id
 }
 
 // This takes no Population, since one of the two may be an outsider who has no home until now.
@@ -223,6 +227,15 @@ fn start_couple(
       and register.tree.partnerships == old register.tree.partnerships + [couple]
       and couple.joins(a, b)
   }
+
+  claim past.keeps_tree(old register.tree, register.tree, register.year)
+  claim households.keeps_past(old homes, homes, register.year, passing)
+  claim every id: PersonId {
+    register.tree.is_living(id) == (old register).tree.is_living(id)
+  }
+
+  claim if succeeds { households.takes_in(old homes, homes, [a, b]) }
+  claim if (old homes).has_heads_except([]) { homes.has_heads_except([]) }
 
   (woman, man) = if register.person(a).sex is :female { (a, b) } else { (b, a) }
   id = register.unite(woman, man)
@@ -245,6 +258,7 @@ pub fn Population.separate(edit self, id: PartnershipId) fails Refusal uses noth
 
   if @partnership(id).ended is not none { fail :already_ended }
   end_couple(edit @register, edit @households, id, :keep)
+  @households.tidy()
 }
 
 fn end_couple(
@@ -255,6 +269,7 @@ fn end_couple(
 ) {
   claim past.keeps_tree(old register.tree, register.tree, register.year)
   claim households.keeps_past(old homes, homes, register.year, passing)
+  claim if (old homes).has_heads_except([]) { homes.has_heads_except([]) }
   claim every person: PersonId {
     register.tree.is_living(person) == (old register).tree.is_living(person)
       and (if (old homes).houses(person) { homes.houses(person) })
@@ -301,6 +316,7 @@ pub fn Population.kill(edit self, people: [PersonId]) -> List<Event> fails Refus
   bereaved = @households.housemates(guardians).filter(id => @register.person(id).is_alive())
   sheltered = shelter_children(@register, @households, bereaved)
   @households.regroup(@register, dead, sheltered, :keep)
+  @households.tidy()
 
   var events = dead.map(id => Event.died(id))
   pass_titles(edit @titles, @register, edit events)
@@ -358,6 +374,7 @@ pub fn Population.adopt(edit self, id: PartnershipId, person: PersonId) fails Re
   if @register.is_dependent(person) {
     naming.take_adoptive_surname(edit @register, person, parents)
     @households.move_in_with(@register, person, parents.mother)
+    @households.tidy()
   }
 }
 

@@ -28,18 +28,44 @@ pub fn Household.head(self) -> PersonId? {
 // list.
 pub type PassingHeads = keep | drop
 
-pub type Households { pub readonly all: List<Household>, homes: Map<PersonId, HouseholdId> }
-  // Whoever has a home is listed there once, and nowhere else.
-  claim every id, home in @homes {
-    Int(home) < @all.size and @all[home].members.count_of(id) == 1
+// Of two members of a household, the one who came first has the lower `arrival`.
+type Place { home: HouseholdId, arrival: Int }
+
+// Taking a name out of a list of members costs as much as the whole list. So those who leave stay
+// listed until `tidy` takes them out together, which has to be done before the lists are read.
+pub type Households {
+  pub readonly all: List<Household> = [],
+  places: Map<PersonId, Place> = Map(),
+  arrivals: Int = 0,
+  // Those who have left each household, and are still in its list.
+  departed: Map<HouseholdId, Set<PersonId>> = Map(),
+}
+  // Whoever has a home is listed there once, and elsewhere only as departed.
+  claim every id, place in @places {
+    Int(place.home) < @all.size
+      and @all[place.home].members.count_of(id) == 1
+      and not has_departed(@departed, place.home, id)
   }
   claim every at, household in @all {
-    Int(household.id) == at and every id in household.members { @homes.get(id) == household.id }
+    Int(household.id) == at and every id in household.members {
+      @places.get(id)?.home == household.id or has_departed(@departed, household.id, id)
+    }
   }
+  claim every home, _ in @departed { Int(home) < @all.size }
   claim every household in @all { household.ended_in is none or household.members.is_empty() }
   claim every pub method {
     if (old self).has_heads_except([]) { @has_heads_except([]) }
   }
+
+spec fn has_departed(
+  departed: Map<HouseholdId, Set<PersonId>>,
+  home: HouseholdId,
+  id: PersonId,
+) -> Bool {
+  departed.get(home) is some(gone) and gone.has(id)
+}
+
+pub spec fn Households.is_tidy(self) -> Bool { @departed.is_empty() }
 
 pub spec fn Households.has_no_heads_after(self, year: Int) -> Bool {
   every household in @all {
@@ -65,33 +91,52 @@ pub spec fn Households.has_heads_except(self, unsettled: [HouseholdId]) -> Bool 
 }
 
 spec fn Households.has_head(self, household: Household) -> Bool {
-  household.ended_in is not none or @homes.get(last_head(household)) == household.id
+  household.ended_in is not none or @home(last_head(household)) == household.id
 }
 
 spec fn last_head(household: Household) -> PersonId {
   household.heads[household.heads.size - 1].holder
 }
 
-pub spec fn Households.houses(self, id: PersonId) -> Bool { @homes.has(id) }
+pub spec fn Households.houses(self, id: PersonId) -> Bool { @places.has(id) }
 
 // Those who had a home still have one, and so do the newcomers, and nobody else does.
 pub spec fn takes_in(before: Households, after: Households, newcomers: [PersonId]) -> Bool {
   every id: PersonId { after.houses(id) == (before.houses(id) or newcomers.has(id)) }
 }
 
-pub fn Households.new() -> Households { Households { all: [], homes: Map() } }
+pub fn Households.new() -> Households { Households {} }
 
 // Returns none for the dead, and for a newcomer who hasn't been housed yet.
-pub fn Households.home(self, id: PersonId) -> HouseholdId? { @homes.get(id) }
+pub fn Households.home(self, id: PersonId) -> HouseholdId? { @places.get(id)?.home }
 
-// Whether this person's household has someone who can look after a child.
-pub fn Households.has_guardian(self, register: Register, id: PersonId) -> Bool {
-  @home(id) is some(home) and @all[home].members.any(member => register.can_be_guardian(member))
+// Returns the children among these people who have nobody at home to look after them.
+pub fn Households.left_alone(self, register: Register, people: [PersonId]) -> List<PersonId> {
+  proved require @is_tidy()
+  claim every id in result { people.has(id) }
+
+  var has_guardian = Map<HouseholdId, Bool>(), alone = List<PersonId>()
+  for id in people {
+    if not register.is_dependent(id) { continue }
+    home = @home(id) else panic("the living have a home")
+    members = @all[home].members
+
+    // The first member usually settles it. Otherwise the list is gone through once for them all.
+    is_looked_after = register.can_be_guardian(members[0])
+      or has_guardian.get_or_insert_by(
+        home,
+        () => members.any(other => register.can_be_guardian(other)),
+      )
+    if not is_looked_after { alone.push(id) }
+  }
+
+  alone
 }
 
 // Returns the members of these people's households, each once and in the order they were added to
 // the population.
 pub fn Households.housemates(self, people: [PersonId]) -> List<PersonId> {
+  proved require @is_tidy()
   claim every id in result { @houses(id) }
 
   homes = Set.of(people.filter_map(id => @home(id)))
@@ -107,7 +152,7 @@ pub fn Households.found(
 ) {
   require people.size > 0
   claim takes_in(old self, self, people)
-  claim every id in people { @homes.get(id) == @homes.get(people[0]) }
+  claim every id in people { @home(id) == @home(people[0]) }
   claim keeps_past(old self, self, register.year, passing)
 
   id = HouseholdId(@all.size)
@@ -165,12 +210,12 @@ pub fn Households.house_couple(
   passing: PassingHeads,
 ) {
   claim takes_in(old self, self, [woman, man])
-  claim @homes.get(woman) == @homes.get(man)
+  claim @home(woman) == @home(man)
   claim keeps_past(old self, self, register.year, passing)
 
   // Whatever the customs, no head has to leave home for a partner who already lives there.
-  claim if (old @homes).get(woman) is some(shared) and (old @homes).get(man) == shared {
-    if [woman, man].has(last_head((old self).all[shared])) { @homes.get(woman) == shared }
+  claim if (old self).home(woman) is some(shared) and (old self).home(man) == shared {
+    if [woman, man].has(last_head((old self).all[shared])) { @home(woman) == shared }
   }
 
   (first, second) = match register.customs.households.residence {
@@ -219,14 +264,17 @@ fn Households.headed_by(self, id: PersonId) -> HouseholdId? {
 fn Households.home_with_room(self, register: Register, id: PersonId) -> HouseholdId? {
   home = try @home(id)
   limit = register.customs.households.crowded_at else return home
-  if @all[home].members.size < limit { home } else { none }
+  size = @all[home].members.size - (@departed.get(home)?.size else 0)
+  if size < limit { home } else { none }
 }
 
 fn Households.home_as_eldest(self, register: Register, id: PersonId) -> HouseholdId? {
   home = try @home_with_room(register, id)
   head = try @all[home].head()
   if not register.custodians(id).has(head) { return none }
-  if eldest(register, @children_at(register, head, home)) == id { home } else { none }
+  is_eldest = register.person(head).children
+    .all(child => @home(child) != home or is_elder(register, id, child))
+  if is_eldest { home } else { none }
 }
 
 // The partner who came later starts a household, and takes the children that they're to keep.
@@ -239,9 +287,8 @@ pub fn Households.split_couple(
   claim takes_in(old self, self, [couple.woman, couple.man])
   claim keeps_past(old self, self, register.year, passing)
 
-  home = @home(couple.woman) else panic("a couple has a home")
-  first = @all[home].members.first_where(id => id == couple.woman or id == couple.man)
-  stayer = first else panic("a couple lives at their home")
+  came_first = @places[couple.woman].arrival < @places[couple.man].arrival
+  stayer = if came_first { couple.woman } else { couple.man }
   leaver = couple.partner_of(stayer)
   has_custody = register.person(leaver).sex == register.customs.households.custody
   children = @dependents(register, leaver)
@@ -277,10 +324,10 @@ fn Households.move(
   proved require Int(home) < @all.size and @all[home].ended_in is none
   spec head = last_head((old self).all[home])
   spec was_headed =
-    (old self).has_heads_except([home]) and ((old @homes).get(head) == home or people.has(head))
+    (old self).has_heads_except([home]) and ((old self).home(head) == home or people.has(head))
 
   claim takes_in(old self, self, people)
-  claim every id in people { @homes.get(id) == home }
+  claim every id in people { @home(id) == home }
   claim if was_headed { @has_heads_except([]) }
   claim keeps_past(old self, self, register.year, passing)
 
@@ -288,9 +335,9 @@ fn Households.move(
   for at, id in people {
     invariant takes_in(old self, self, people[..at])
     invariant keeps_past(old self, self, register.year, :keep)
-    invariant every moved in people[..at] { @homes.get(moved) == home }
+    invariant every moved in people[..at] { @home(moved) == home }
     invariant if was_headed {
-      @has_heads_except(left + [home]) and (@homes.get(head) == home or people[at..].has(head))
+      @has_heads_except(left + [home]) and (@home(head) == home or people[at..].has(head))
     }
 
     if @enter(id, home) is some(old_home) { left.push(old_home) }
@@ -321,8 +368,12 @@ fn Households.enter(edit self, id: PersonId, home: HouseholdId) -> HouseholdId? 
 
   if @home(id) == home { return none }
   left = @leave(id)
+
+  // Someone who comes back goes to the end of the list.
+  if @departed.get(home) is some(gone) and gone.has(id) { @strike_off(home) }
   @all[home].members.push(id)
-  @homes[id] = home
+  @places[id] = Place { home, arrival: @arrivals }
+  @arrivals += 1
   left
 }
 
@@ -330,9 +381,28 @@ fn Households.enter(edit self, id: PersonId, home: HouseholdId) -> HouseholdId? 
 fn Households.leave(edit self, id: PersonId) -> HouseholdId? {
   claim every other: PersonId { @houses(other) == ((old self).houses(other) and other != id) }
 
-  home = try @homes.swap_remove(id)
-  @all[home].members.retain(member => member != id)
+  home = (try @places.swap_remove(id)).home
+  @departed.get_or_insert(home, Set()).add(id)
   home
+}
+
+// Brings every list of members up to date.
+pub fn Households.tidy(edit self) {
+  claim @is_tidy()
+
+  while not @departed.is_empty() { @strike_off(@departed.key_at(@departed.size - 1)) }
+}
+
+// Takes those who have left this household out of its list.
+fn Households.strike_off(edit self, home: HouseholdId) {
+  gone = @departed.swap_remove(home) else return
+
+  // Most of the user's calls move one person, and comparing is quicker than hashing.
+  if gone.keys() is [only] {
+    @all[home].members.retain(id => id != only)
+  } else {
+    @all[home].members.retain(id => not gone.has(id))
+  }
 }
 
 // If a household has lost its head, it passes to their widow or widower, their eldest adult child
@@ -344,6 +414,7 @@ fn Households.settle(edit self, register: Register, home: HouseholdId, passing: 
 
   head = @all[home].head() else return
   if @home(head) == home { return }
+  @strike_off(home)
   if passing is :drop and @was_passing(register, @all[home]) { _ = @all[home].heads.pop() }
   adult_children = @children_at(register, head, home).filter(id => register.is_adult(id))
   next = @bereaved_at(register, head, home)

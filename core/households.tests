@@ -25,11 +25,18 @@ fn Village.child(edit self, parents: Parents, sex: Sex, born: Int) -> PersonId {
 fn Village.marry(edit self, woman: PersonId, man: PersonId) {
   _ = @register.unite(woman, man)
   @households.house_couple(@register, woman, man, :keep)
+  @households.tidy()
+}
+
+fn Village.split_first_couple(edit self) {
+  @households.split_couple(@register, @register.tree.partnerships[0], :keep)
+  @households.tidy()
 }
 
 fn Village.bury(edit self, dead: [PersonId]) {
   for id in dead { @register.record_death(id) }
   @households.regroup(@register, dead, [], :keep)
+  @households.tidy()
 }
 
 fn Village.household(self, id: PersonId) -> Household {
@@ -92,7 +99,7 @@ test "after a separation, the children live with the parent who has custody" {
   var village = Village(HouseholdCustoms { custody })
   parents = village.couple()
   young = village.child(parents, :male, 45)
-  village.households.split_couple(village.register, village.register.tree.partnerships[0], :keep)
+  village.split_first_couple()
   expect Int(village.household(parents.father).id) == 0
   expect village.household(young).head()
     == if custody is :female { parents.mother } else { parents.father }
@@ -104,7 +111,7 @@ test "a parent without custody still leaves with the children who are theirs alo
   shared = village.child(couple, :male, 45)
   hers =
     village.child(Parents { ..couple, father: founder(edit village.register, :male, 5) }, :male, 40)
-  village.households.split_couple(village.register, village.register.tree.partnerships[0], :keep)
+  village.split_first_couple()
   expect village.household(couple.father).members == [couple.father, shared]
   expect village.household(couple.mother).members == [couple.mother, hers]
 }
@@ -163,4 +170,58 @@ test "a head who takes a partner from their own crowded household keeps it" {
   }
 
   expect village.households.all == [before]
+}
+
+// Each picks one of four women, or one of four men.
+type Pick = Int where 0 <= it <= 3
+
+type Move =
+  | she_lodges(Pick, Pick)
+  | he_lodges(Pick, Pick)
+  | pairing(Pick, Pick)
+  | parting(Pick, Pick)
+
+fn Village.make(edit self, people: [Parents], move: Move) {
+  match move {
+    :she_lodges(her, him) =>
+      @households.move_in_with(@register, people[her].mother, people[him].father)
+    :he_lodges(him, host) =>
+      @households.move_in_with(@register, people[him].father, people[host].father)
+    :pairing(her, him) =>
+      @households.house_couple(@register, people[her].mother, people[him].father, :keep)
+    :parting(her, him) => {
+      couple = Partnership { woman: people[her].mother, man: people[him].father, began: 50 }
+      @households.house_couple(@register, couple.woman, couple.man, :keep)
+      @households.split_couple(@register, couple, :keep)
+    }
+  }
+}
+
+test "tidying once at the end gives the same households as tidying after each move" (
+  moves: [Move; 24],
+  residence: Residence,
+  limit: Pick,
+) {
+  var eager = Village(HouseholdCustoms { residence, crowded_at: limit + 2 })
+  people = List.filled_by(4, _ => eager.couple())
+  var lazy = copy eager
+  for move in moves {
+    eager.make(people, move)
+    eager.households.tidy()
+    lazy.make(people, move)
+  }
+
+  lazy.households.tidy()
+  expect lazy.households.all == eager.households.all
+}
+
+test "someone who leaves and comes back before the list is tidied is listed once, and last" {
+  var village = Village(HouseholdCustoms {})
+  hosts = village.couple()
+  son = village.child(hosts, :male, 25)
+  neighbors = village.couple()
+  village.households.move_in_with(village.register, hosts.mother, neighbors.father)
+  village.households.move_in_with(village.register, hosts.mother, son)
+  village.households.tidy()
+  expect village.household(son).members == [hosts.father, son, hosts.mother]
 }

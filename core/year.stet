@@ -36,23 +36,26 @@ fn Population.separate_couples(edit self, edit events: List<Event>, draw: fn() -
   claim spares(@held_back, (old self).partnerships(), @partnerships())
 
   for woman in @living {
+    invariant @households.has_heads_except([])
     invariant past.keeps_tree(old @register.tree, @register.tree, @register.year)
     invariant every id: PersonId {
       @register.tree.is_living(id) == (old @register).tree.is_living(id)
         and @households.houses(id) == (old @households).houses(id)
     }
 
-    invariant spares(@held_back, (old self).partnerships(), @partnerships())
+    invariant spares(@held_back, old @register.tree.partnerships, @register.tree.partnerships)
 
-    if @person(woman).sex is not :female { continue }
+    if @register.person(woman).sex is not :female { continue }
     id = @register.tree.current_partnership(woman) else continue
     if not dice.happens(@register.customs.partners.separation_chance, draw) { continue }
-    couple = @partnership(id)
+    couple = @register.tree.partnerships[id]
     if @held_back.has(couple.woman) or @held_back.has(couple.man) { continue }
 
     end_couple(edit @register, edit @households, id, :drop)
     events.push(:separated(id))
   }
+
+  @households.tidy()
 }
 
 fn Population.form_couples(edit self, edit events: List<Event>, draw: fn() -> u64) {
@@ -65,7 +68,16 @@ fn Population.form_couples(edit self, edit events: List<Event>, draw: fn() -> u6
   // Otherwise the eldest would always have the first choice.
   dice.shuffle(edit seekers, draw)
   for seeker in seekers {
-    invariant spares(@held_back, (old self).partnerships(), @partnerships())
+    invariant past.keeps_tree(old @register.tree, @register.tree, @register.year)
+    invariant households.keeps_past(old @households, @households, @register.year, :drop)
+    invariant @households.has_heads_except([])
+    invariant every id: PersonId {
+      @households.houses(id) == @register.tree.is_living(id)
+        and @living.count_of(id) == if @register.tree.is_living(id) { 1 } else { 0 }
+    }
+
+    invariant every id in @held_back { @register.tree.is_living(id) }
+    invariant spares(@held_back, old @register.tree.partnerships, @register.tree.partnerships)
     invariant every id: PersonId {
       if singles.has(id) { not @held_back.has(id) }
     }
@@ -74,43 +86,44 @@ fn Population.form_couples(edit self, edit events: List<Event>, draw: fn() -> u6
     if not @register.is_free(seeker) { continue }
     outsiders = @register.customs.partners.outsiders
     looks_outside = outsiders is :welcome(chance) and dice.happens(chance, draw)
-    if not looks_outside and singles.take_match(@register, seeker, draw) is some(partner) {
-      prove not @held_back.has(partner)
-      id = start_couple(edit @register, edit @households, seeker, partner, :drop) catch _ {
-        panic("the match was allowed")
-      }
-
-      events.push(:partnered(id))
-    } else if outsiders is :welcome(_) {
-      @admit_outsider(seeker, edit events, draw)
+    var found = if looks_outside { none } else { singles.take_match(@register, seeker, draw) }
+    if found is none and outsiders is :welcome(_) {
+      outsider = add_outsider(edit @register, @rates, seeker, draw) else continue
+      @living.push(outsider)
+      events.push(:arrived(outsider))
+      found = outsider
     }
+
+    partner = found else continue
+    prove not @held_back.has(partner)
+    id = start_couple(edit @register, edit @households, seeker, partner, :drop) catch _ {
+      panic("the match was allowed")
+    }
+
+    events.push(:partnered(id))
   }
+
+  @households.tidy()
 }
 
-// Adds a stranger as the seeker's partner, if there's an age that the customs and rates allow.
-fn Population.admit_outsider(
-  edit self,
+// Adds a stranger to be the seeker's partner, if there's an age that the customs and rates allow.
+fn add_outsider(
+  edit register: Register,
+  rates: Rates,
   seeker: PersonId,
-  edit events: List<Event>,
   draw: fn() -> u64,
-) {
-  proved require not @held_back.has(seeker)
-  claim spares(@held_back, (old self).partnerships(), @partnerships())
-
-  sex = @person(seeker).sex.opposite()
-  age = matchmaking.outsider_age(@register, @rates, seeker, draw) else return
-  name = naming.name_outsider(@register.customs.naming, sex, draw)
-  outsider = @register.add_person(name, sex, @register.year - age, none) catch _ {
-    panic("no age is negative")
+) -> PersonId? {
+  claim past.keeps_tree(old register.tree, register.tree, register.year)
+  claim register.tree.partnerships == old register.tree.partnerships
+  claim result is not some(id) or not (old register).tree.has(id)
+  claim every id: PersonId {
+    register.tree.is_living(id) == ((old register).tree.is_living(id) or result == id)
   }
 
-  prove not @held_back.has(outsider)
-  @living.push(outsider)
-  id = start_couple(edit @register, edit @households, seeker, outsider, :drop) catch _ {
-    panic("the match was allowed")
-  }
-
-  events.extend([:arrived(outsider), :partnered(id)])
+  sex = register.person(seeker).sex.opposite()
+  age = try matchmaking.outsider_age(register, rates, seeker, draw)
+  name = naming.name_outsider(register.customs.naming, sex, draw)
+  register.add_person(name, sex, register.year - age, none) catch _ { panic("no age is negative") }
 }
 
 // Records the deaths, finds new homes for the children who need them, and passes on the titles.
@@ -126,6 +139,7 @@ fn Population.bury_and_succeed(edit self, edit events: List<Event>, draw: fn() -
   adopted = adopt_orphans(edit @register, @living, edit events, draw)
   sheltered = shelter_children(@register, @households, @living)
   @households.regroup(@register, dead, adopted + sheltered, :drop)
+  @households.tidy()
   pass_titles(edit @titles, @register, edit events)
 }
 
@@ -193,13 +207,11 @@ fn adopt_orphans(
 // Children who are left with no adult at home are to live with a relative, if they have one. For
 // one who has just been adopted, that's the new mother, so the two moves agree.
 fn shelter_children(register: Register, homes: Households, living: [PersonId]) -> List<Ward> {
+  proved require homes.is_tidy()
   claim every ward in result { living.has(ward.child) }
 
-  alone = living.filter(id => register.is_dependent(id) and not homes.has_guardian(register, id))
-  alone.filter_map(child => Ward {
-    child,
-    guardian: try orphans.guardians(register, child).first(),
-  })
+  homes.left_alone(register, living)
+    .filter_map(child => Ward { child, guardian: try orphans.guardians(register, child).first() })
 }
 
 fn pass_titles(edit all: [Title], register: Register, edit events: List<Event>) {

@@ -325,3 +325,17 @@ test "the user may give an orphan to strangers, though his grandmother lives" {
   world.adopt(world.person(realm.tom).partnerships[0], wat)
   expect "{world.person(wat).name}" == "Wat Rook" and head_of(world, wat) == realm.joan
 }
+
+test "a grandchild is called adopted only if their own adoption is on a shortest way down" {
+  var (world, realm) = start_realm()
+  Realm { hugh, nell, tom, piers, una, .. } = realm
+  al = add_named(edit world, "Al Yew", :male, 1160)
+  yews = world.add_partnership(al, add_named(edit world, "Bo Yew", :female, 1161))
+  ashes = world.add_partnership(nell, add_named(edit world, "Will Ash", :male, 1176))
+  world.adopt(realm.royals, tom)
+  world.adopt(yews, piers)
+  world.adopt(ashes, una)
+  expect world.describe(al, piers) == "adopted son"
+  expect world.describe(hugh, piers) == "adoptive grandson"
+  expect world.describe(hugh, una) == "adopted granddaughter"
+}

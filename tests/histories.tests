@@ -293,7 +293,7 @@ fn check_phrase(world: Population, phrase: Str, id: PersonId) {
   if phrase.contains("widow") { expect person.died is none }
 }
 
-fn check_description(world: Population, description: Str, links: [Link], b: PersonId) {
+fn check_description(world: Population, description: Str, a: PersonId, links: [Link], b: PersonId) {
   (nearest, by_birth) = description.cut_text(", and ")
   if by_birth is some(phrase) { check_phrase(world, phrase, b) }
 
@@ -301,6 +301,15 @@ fn check_description(world: Population, description: Str, links: [Link], b: Pers
   phrases = nearest.split_text("'s ").list()
   expect phrases.size == links.size or phrases.size == 1
   for at, link in links.last_items(phrases.size) { check_phrase(world, phrases[at], link.to) }
+
+  // A descendant is adopted just when their own adoption is on a shortest way down to them.
+  for at, link in links {
+    :kin(kinship) = link.tie else continue
+    if not kinship.is_adoptive { continue }
+    from = if at == 0 { a } else { links[at - 1].to }
+    is_adopted = kinship.up == 0 and model.is_adopted_under(world, link.to, from, kinship.down)
+    expect phrases[at].starts_with(if is_adopted { "adopted " } else { "adoptive " })
+  }
 }
 
 fn check_relation(world: Population, a: PersonId, b: PersonId, best: (Int, Int)?) {
@@ -309,7 +318,7 @@ fn check_relation(world: Population, a: PersonId, b: PersonId, best: (Int, Int)?
   expect (relation is :same_person) == (a == b) and (relation is :unrelated) == (distance is none)
   expect not world.describe(a, b).is_empty()
   :related(connection) = relation else return
-  check_description(world, world.describe(a, b), connection.links, b)
+  check_description(world, world.describe(a, b), a, connection.links, b)
   var from = a, length = 0, separations = 0
   for link in connection.links {
     match link.tie {

@@ -44,6 +44,12 @@ pub fn degree(world: Population, a: PersonId, b: PersonId, with_adoption: Bool) 
   degrees.min()
 }
 
+// Whether this person's own adoption is on a line of this length up to the elder.
+pub fn is_adopted_under(world: Population, id: PersonId, elder: PersonId, length: Int) -> Bool {
+  adopters_of(world.person(id))
+    .any(adopter => lines_up(world, adopter, true).has((elder, length - 1)))
+}
+
 // The couples who are the parents of an ancestor at this distance.
 pub fn couples_above(
   world: Population,

@@ -87,8 +87,8 @@
   latest partnership.
 - `describe` uses no in-law or step word across a separation, and no step word for a child who
   wasn't alive during the partnership.
-- It calls a descendant "adopted" only if they were adopted themselves. All other kinship through
-  an adoption is "adoptive".
+- It calls a descendant through an adoption "adopted" just when their own adoption lies on a shortest
+  way down to them. All other kinship through an adoption is "adoptive".
 - `kill` reports the deaths in the order that the people were added, and then the titles in theirs.
   Those who die together never succeed one another, as holder or as head.
 - `kill` moves only the children of a household in which it took the last adult. Those who had none

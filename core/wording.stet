@@ -1,4 +1,5 @@
 // Puts a relation into English.
+import ./kinship { Search, ancestors }
 import ./register { Register }
 import ./relation { Kinship, Link, relation }
 import ./tree { Partnership, PartnershipId, Person, PersonId, Sex }
@@ -22,7 +23,7 @@ fn spell_out(register: Register, start: PersonId, links: [Link]) -> Text {
   for link in links {
     relative = register.person(link.to)
     words.push(match link.tie {
-      :kin(kinship) => kin_word(kinship, relative)
+      :kin(kinship) => adoption_prefix(register, kinship, relative) + kin_word(kinship, relative)
       :partner(id) => partner_word(register.tree.partnerships[id], register.person(from), relative)
     })
 
@@ -86,6 +87,19 @@ fn lived_during(register: Register, id: PersonId, partnership: PartnershipId) ->
     and couple.began <= (person.died else register.year)
 }
 
+// A descendant is "adopted" just when their own adoption lies on a shortest way down to them.
+fn adoption_prefix(register: Register, kinship: Kinship, relative: Person) -> Str {
+  if not kinship.is_adoptive { return "" }
+  if kinship.up == 0 and relative.adoption?.parents is some(adopters) {
+    for start in [adopters.mother, adopters.father] {
+      search = Search { start, ties: :birth_and_adoption, most_generations: kinship.down - 1 }
+      if ancestors(register.tree, search).has(kinship.common_ancestor) { return "adopted " }
+    }
+  }
+
+  "adoptive "
+}
+
 fn kin_word(kinship: Kinship, relative: Person) -> Text {
   sex = relative.sex
   word = match (kinship.up, kinship.down) {
@@ -97,16 +111,8 @@ fn kin_word(kinship: Kinship, relative: Person) -> Text {
     (up, down) => "{ordinal(min(up, down) - 1)} cousin{removal((up - down).abs())}"
   }
 
-  adoption = if not kinship.is_adoptive {
-    ""
-  } else if kinship.up == 0 and relative.adoption is not none {
-    "adopted "
-  } else {
-    "adoptive "
-  }
-
   half = if not kinship.is_half { "" } else if word.has(' ') { "half " } else { "half-" }
-  "{adoption}{half}{word}"
+  "{half}{word}"
 }
 
 fn lineal(generations: Int, word: Str) -> Text {

@@ -105,6 +105,11 @@ pub spec fn takes_in(before: Households, after: Households, newcomers: [PersonId
   every id: PersonId { after.houses(id) == (before.houses(id) or newcomers.has(id)) }
 }
 
+// Everyone else is where they were.
+spec fn moves_only(before: Households, after: Households, people: [PersonId]) -> Bool {
+  every id: PersonId { people.has(id) or after.home(id) == before.home(id) }
+}
+
 pub fn Households.new() -> Households { Households {} }
 
 // Returns none for the dead, and for a newcomer who hasn't been housed yet.
@@ -153,6 +158,7 @@ pub fn Households.found(
   require people.size > 0
   claim takes_in(old self, self, people)
   claim every id in people { @home(id) == @home(people[0]) }
+  claim moves_only(old self, self, people)
   claim keeps_past(old self, self, register.year, passing)
 
   id = HouseholdId(@all.size)
@@ -212,6 +218,11 @@ pub fn Households.house_couple(
   claim takes_in(old self, self, [woman, man])
   claim @home(woman) == @home(man)
   claim keeps_past(old self, self, register.year, passing)
+
+  claim every id: PersonId {
+    @home(id) == (old self).home(id)
+      or [woman, man].any(partner => id == partner or register.may_move_with(id, partner))
+  }
 
   // Whatever the customs, no head has to leave home for a partner who already lives there.
   claim if (old self).home(woman) is some(shared) and (old self).home(man) == shared {
@@ -286,6 +297,13 @@ pub fn Households.split_couple(
 ) {
   claim takes_in(old self, self, [couple.woman, couple.man])
   claim keeps_past(old self, self, register.year, passing)
+  claim every id: PersonId {
+    @home(id) == (old self).home(id)
+      or [couple.woman, couple.man].any(
+        partner => @home(id) == @home(partner)
+          and (id == partner or register.may_move_with(id, partner))
+      )
+  }
 
   came_first = @places[couple.woman].arrival < @places[couple.man].arrival
   stayer = if came_first { couple.woman } else { couple.man }
@@ -298,7 +316,7 @@ pub fn Households.split_couple(
 
 // Returns the children who move when this parent does.
 fn Households.dependents(self, register: Register, parent: PersonId) -> List<PersonId> {
-  claim every id in result { @houses(id) }
+  claim every id in result { @houses(id) and register.may_move_with(id, parent) }
 
   home = @home(parent) else return []
   @children_at(register, parent, home)
@@ -328,12 +346,14 @@ fn Households.move(
 
   claim takes_in(old self, self, people)
   claim every id in people { @home(id) == home }
+  claim moves_only(old self, self, people)
   claim if was_headed { @has_heads_except([]) }
   claim keeps_past(old self, self, register.year, passing)
 
   var left = List<HouseholdId>()
   for at, id in people {
     invariant takes_in(old self, self, people[..at])
+    invariant moves_only(old self, self, people)
     invariant keeps_past(old self, self, register.year, :keep)
     invariant every moved in people[..at] { @home(moved) == home }
     invariant if was_headed {

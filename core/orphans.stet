@@ -1,23 +1,65 @@
 // Finds homes for children who have lost theirs.
 import ./dice { one_of }
 import ./register { Register }
-import ./tree { Parents, PersonId }
+import ./tree { Parents, PersonId, Tree }
+
+spec fn could_take_in(register: Register, id: PersonId, child: PersonId) -> Bool {
+  register.tree.has(id) and register.can_be_guardian(id) and any parent: PersonId {
+    is_child(register.tree, child, parent) and is_near(register.tree, id, parent)
+  }
+}
+
+// Whether this is the parent, or their child, parent or sibling.
+spec fn is_near(tree: Tree, id: PersonId, parent: PersonId) -> Bool {
+  id == parent
+    or is_child(tree, id, parent)
+    or is_child(tree, parent, id)
+    or any elder: PersonId { is_child(tree, parent, elder) and is_child(tree, id, elder) }
+}
+
+spec fn is_child(tree: Tree, id: PersonId, parent: PersonId) -> Bool {
+  tree.has(id) and tree.people[id].is_child_of(parent, :birth_and_adoption)
+}
 
 // Returns the living relatives who could take a child in: parents, then siblings, grandparents, and
 // aunts and uncles, by birth or by adoption.
 pub fn guardians(register: Register, child: PersonId) -> List<PersonId> {
+  claim if result.first() is some(guardian) { register.may_move_with(child, guardian) }
+  claim if register.person(child).adoption is none {
+    every id: PersonId { result.has(id) == could_take_in(register, id, child) }
+  }
+
   parents = register.custodians(child)
-  grandparents = parents_of(register, parents)
-  relatives =
-    parents + children_of(register, parents) + grandparents + children_of(register, grandparents)
+  relatives = kin_through(register, parents)
+
+  // A living parent can always be a guardian, and the parents come first.
+  prove every parent in parents { register.person(parent).children.has(child) }
   relatives.filter(id => register.can_be_guardian(id))
 }
 
+fn kin_through(register: Register, parents: [PersonId]) -> List<PersonId> {
+  claim parents.is_prefix_of(result)
+  claim every id: PersonId {
+    result.has(id) == any parent in parents { is_near(register.tree, id, parent) }
+  }
+
+  grandparents = parents_of(register, parents)
+  parents + children_of(register, parents) + grandparents + children_of(register, grandparents)
+}
+
 fn parents_of(register: Register, people: [PersonId]) -> List<PersonId> {
+  claim every parent: PersonId {
+    result.has(parent) == any id in people { is_child(register.tree, id, parent) }
+  }
+
   people.flat_map(id => register.person(id).all_parents(:birth_and_adoption))
 }
 
 fn children_of(register: Register, people: [PersonId]) -> List<PersonId> {
+  claim every id: PersonId {
+    result.has(id) == any parent in people { is_child(register.tree, id, parent) }
+  }
+
   people.flat_map(id => register.person(id).children)
 }
 
@@ -44,6 +86,15 @@ pub fn choose_parents(
   by_age: [Parents],
   draw: fn() -> u64,
 ) -> Parents? {
+  claim if result is some(couple) and register.person(child).adoption is none {
+    every relative: PersonId {
+      if could_take_in(register, relative, child) {
+        could_take_in(register, couple.mother, child)
+          or could_take_in(register, couple.father, child)
+      }
+    }
+  }
+
   relatives = guardians(register, child)
   if not relatives.is_empty() {
     related = relatives.filter_map(id => couple_with(register, id))

@@ -225,6 +225,17 @@ pub spec fn Register.may_adopt(self, id: PersonId, sex: Sex, person: Person) -> 
     and not person.is_child_of(id, :birth)
 }
 
+// A minor who has a living adopter may only follow or join one of their adopters.
+pub spec fn Register.may_move_with(self, id: PersonId, other: PersonId) -> Bool {
+  if not @tree.has(id) { return true }
+  person = @tree.people[id]
+  adopters = person.adoption?.parents else return true
+  @year - person.born >= @customs.adult_age
+    or not (@tree.is_living(adopters.mother) or @tree.is_living(adopters.father))
+    or other == adopters.mother
+    or other == adopters.father
+}
+
 pub fn Register.new(take customs: Customs, year: Int) -> Register { Register { customs, year } }
 
 pub fn Register.person(self, id: PersonId) -> read Person { @tree.people[id] }
@@ -245,6 +256,8 @@ pub fn Register.can_be_guardian(self, id: PersonId) -> Bool {
 // Returns the parents who count in deciding where this person lives. While either adopter is alive,
 // a minor's birth parents don't.
 pub fn Register.custodians(self, id: PersonId) -> List<PersonId> {
+  claim every parent in result { @may_move_with(id, parent) }
+
   person = @person(id)
   if not @is_adult(id) and person.adoption?.parents is some(couple) {
     adopters: List<PersonId> = [couple.mother, couple.father]

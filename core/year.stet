@@ -209,6 +209,7 @@ fn adopt_orphans(
 fn shelter_children(register: Register, homes: Households, living: [PersonId]) -> List<Ward> {
   proved require homes.is_tidy()
   claim every ward in result { living.has(ward.child) }
+  claim every ward in result { register.may_move_with(ward.child, ward.guardian) }
 
   homes.left_alone(register, living)
     .filter_map(child => Ward { child, guardian: try orphans.guardians(register, child).first() })

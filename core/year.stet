@@ -36,14 +36,7 @@ fn Population.separate_couples(edit self, edit events: List<Event>, draw: fn() -
   claim spares(@held_back, (old self).partnerships(), @partnerships())
 
   for woman in @living {
-    invariant @households.has_heads_except([])
     invariant past.keeps_tree(old @register.tree, @register.tree, @register.year)
-    invariant every id: PersonId {
-      @register.tree.is_living(id) == (old @register).tree.is_living(id)
-        and @households.houses(id) == (old @households).houses(id)
-    }
-
-    invariant spares(@held_back, old @register.tree.partnerships, @register.tree.partnerships)
 
     if @register.person(woman).sex is not :female { continue }
     id = @register.tree.current_partnership(woman) else continue
@@ -68,15 +61,12 @@ fn Population.form_couples(edit self, edit events: List<Event>, draw: fn() -> u6
   // Otherwise the eldest would always have the first choice.
   dice.shuffle(edit seekers, draw)
   for seeker in seekers {
-    invariant past.keeps_tree(old @register.tree, @register.tree, @register.year)
     invariant households.keeps_past(old @households, @households, @register.year, :drop)
-    invariant @households.has_heads_except([])
     invariant every id: PersonId {
       @households.houses(id) == @register.tree.is_living(id)
         and @living.count_of(id) == if @register.tree.is_living(id) { 1 } else { 0 }
     }
 
-    invariant every id in @held_back { @register.tree.is_living(id) }
     invariant spares(@held_back, old @register.tree.partnerships, @register.tree.partnerships)
     invariant every id: PersonId {
       if singles.has(id) { not @held_back.has(id) }

@@ -4,7 +4,11 @@ import ./register { Register }
 import ./tree { Parents, PersonId, Tree }
 
 spec fn could_take_in(register: Register, id: PersonId, child: PersonId) -> Bool {
-  register.tree.has(id) and register.can_be_guardian(id) and any parent: PersonId {
+  if not register.tree.is_living(id) { return false }
+  person = register.tree.people[id]
+  is_grown = register.year - person.born >= register.customs.adult_age
+    or person.partnerships.size + person.children.size > 0
+  is_grown and any parent: PersonId {
     is_child(register.tree, child, parent) and is_near(register.tree, id, parent)
   }
 }

@@ -1,9 +1,7 @@
 # Notes
 
 ## Open questions
-- Should a partnership that has ended stand in the way of an adoption? Rule 3 has always covered
-  every recorded partnership, so for now it does. Under the default customs, a king can't adopt his
-  daughter's husband, and can't adopt her widower or her former husband either.
+None.
 
 ## Rules that must always hold
 1. Nobody is their own ancestor, by birth or by adoption.
@@ -63,8 +61,9 @@
   has ended, the person is dead, they were adopted before, they were born to an adopter, an adopter
   is too young, it would make partners kin.
 - While either adopter lives, a minor's birth parents don't count as parents in deciding where the
-  minor lives: at a new partnership, even the minor's own, at a separation, or with no adult at home.
-  One who shares their home is still an adult there. Once both adopters have died, they count again.
+  minor lives: at a new partnership, even the minor's own, at a separation, or with no adult at
+  home. One who shares their home is still an adult there. Once both adopters have died, the birth
+  parents count again.
 - Children left with no adult at home move in with a parent, sibling, grandparent, aunt or uncle, in
   that order. With none of those, they stay, and the eldest heads the household.
 - A household passes to its head's widow or widower, then to their eldest adult child at home, and
@@ -82,13 +81,13 @@
   Being adopted counts against an heir before their sex does.
 - A holder is never displaced by a later birth, a minor may hold a title, and one person may hold
   several. An extinct title stays extinct, even if someone who was barred has a child later.
-- Of equally short ways between two people, kinship by birth comes first, and then by adoption. A
-  partnership that a death ended is no separation, and a couple who reunited are judged by their
-  latest partnership.
+- Of equally short ways between two people, kinship by birth comes first, then kinship by adoption,
+  and then a way through partnerships. A partnership that a death ended is no separation, and a
+  couple who reunited are judged by their latest partnership.
 - `describe` uses no in-law or step word across a separation, and no step word for a child who
   wasn't alive during the partnership.
-- It calls a descendant through an adoption "adopted" just when their own adoption lies on a shortest
-  way down to them. All other kinship through an adoption is "adoptive".
+- It calls a descendant through an adoption "adopted" just when their own adoption lies on a
+  shortest way down to them. All other kinship through an adoption is "adoptive".
 - `kill` reports the deaths in the order that the people were added, and then the titles in theirs.
   Those who die together never succeed one another, as holder or as head.
 - `kill` moves only the children of a household in which it took the last adult. Those who had none

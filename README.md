@@ -86,6 +86,10 @@ customs' `least_age_gap` and by at least a year. It `:makes_partners_kin` if any
 or present, would become kin whom the customs forbid. So a king can adopt his son-in-law only under
 customs that allow it, such as `ties: :birth`. The next year doesn't report your adoptions.
 
+While either adopter lives, a minor's birth parents don't count as parents in deciding where that
+minor lives. Chance gives no orphan to strangers while a sibling, grandparent, aunt or uncle could
+take them in, though such a relative's couple may adopt them. That doesn't limit your own adoptions.
+
 ## Customs
 
 Every custom has a default, and core/customs.stet explains each one.
@@ -105,6 +109,14 @@ if that leaves no age, none comes. **Where the rates have no such age, only the 
 so customs with no limit bring outsiders who are millions of years old. To rule that out, end the
 deaths with a band such as `(100, 1.0)`. The rates don't limit a founder's age.
 
+## Limits
+
+- Nothing caps how many orphans one couple adopts by chance, which shows after a great plague.
+- A minor who has had a partner or a child counts as the adult at home.
+- Step words go by whole years.
+- Of two equally near kinships, or equally short ways through partnerships with as many separations,
+  the one given may be the half or adoptive one.
+
 ## Size
 
 Nothing caps the population, so rates with more births than deaths grow it without end. A year's
@@ -117,6 +129,13 @@ took about a second for two people picked at random. Three customs cost more:
   `line_of_succession` does for any title, and its old holders make vacancies frequent. With 300,000
   people, 20 such titles took 90 s in place of 5 s.
 - Each birth looks through the list of given names. With 5,000 for each sex, as many people took 15 s.
+
+`describe` and `relation` take microseconds for kin by birth as far as first cousins, however long
+the history is. For two people with no close kinship by birth, even partners, they go through all
+the ancestors of both.
+
+Years and deaths take about as long in households of any size. A call that moves someone out of one
+goes through its members once, which took under a millisecond with 700,000.
 
 Each `kill` goes through the living once, so name a battle's dead in one call. With 3 million
 people, of whom 520,000 were alive, one death took 3 ms (9 ms with everyone held back), and 260,000
@@ -147,6 +166,15 @@ For any founders, rates, customs and random numbers, after any calls in any orde
 - Every living person is in exactly one household, which `household_of` returns, and the dead are in
   none. `living()` lists just the living, each once.
 - A household is headed by one of its members until it ends, and then it has no members.
+
+**Adopted children and orphans**
+
+These two are proved of the steps that decide. That the calls move and adopt nobody in any other
+way is only tested.
+- While either adopter lives, a minor who is moved by someone else's new partnership or separation
+  moves with an adopter, and a minor who is left with no adult is sent to nobody but an adopter.
+- While an orphan has a living sibling, grandparent, aunt or uncle who could take them in, any
+  couple that chance picks to adopt them includes such a relative.
 
 **Titles**
 - A title's claimants are its root, and those of the root's descendants whom its succession allows.
@@ -223,7 +251,10 @@ that:
   behind, and got a new home in that year, isn't listed.
 - The ages, age gaps and waiting times for adoptions, and for the partnerships that `advance` makes,
   are kept.
-- Chance adopts only orphaned minors who have had no partner or child.
+- Chance adopts only orphaned minors who have had no partner or child. Where it's certain, it leaves
+  none whom some couple may adopt.
+- `add_partnership` and `separate` move just the young children who belong with a partner who
+  moves.
 - `adopt` moves a minor who has had no partner or child in with the couple, and moves nobody else.
 - A year's events are just what changed in it, in the order of its stages, and `advance` gives no
   woman two children in a year.
@@ -231,7 +262,9 @@ that:
   a new head, and moves just the children whom it left with no adult and who have a relative.
 - `relation` finds a shortest way between two people, and no equally short one crosses fewer
   separations. It also finds their nearest kinship by birth, and tells half kin from full.
-- What `describe` says of each person's sex, adoption and death agrees with their record.
+- What `describe` says of each person's sex, adoption and death agrees with their record. A
+  descendant through an adoption is "adopted" just when their own adoption lies on a shortest way
+  down to them.
 
 Under generated death rates, outsiders come at just the ages that the customs and rates allow.
 
@@ -242,3 +275,5 @@ Examples test that the same numbers give the same history, and that `kill` and `
 same people, homes and titles as chance would. They also cover names, where people live,
 who heads a household, who takes a child in, which rates and customs are refused, and the English of
 `describe`. test/readme.sh runs the example at the top of this page, and compares what it prints.
+The other scripts in test/ time close kin after 100 and 1,000 years, and years and deaths in small
+and huge households.

@@ -1,5 +1,5 @@
-// What the scripts that check speed have in common. Each compares two times from the same run, so
-// that it passes on a slow machine too.
+// What the scripts that check speed have in common. Most of their limits are other times from the
+// same run, so that they pass on a slow machine too.
 import families { Founder, Parents, PersonId, Population, Rates, Sex }
 
 pub const demo_rates = Rates {

@@ -52,12 +52,12 @@ fn time_close_kin(world: Population, ask: fn(PersonId, PersonId)) -> Duration {
     pairs.extend(found.last_items(10))
   }
 
-  best_time(() => {
+  best_time(5, () => time(() => {
     for (a, b) in pairs {
       ask(a, b)
       ask(b, a)
     }
-  })
+  }))
 }
 
 fn time_words(world: Population) -> Duration {

@@ -1,7 +1,7 @@
 // Checks that a household's size doesn't slow down years or deaths.
 import families { Customs, HouseholdCustoms, PartnerCustoms, Population, Rates }
 import random
-import ./timing { add, add_couple, is_within, time }
+import ./timing { add, add_couple, best_time, is_within, time }
 
 const still = Rates { births: [], deaths: [] }
 
@@ -77,15 +77,11 @@ fn undergo(edit world: Population, upheaval: Upheaval) {
   if upheaval is not :battle | :battle_of_adults { _ = world.advance(() => rng.next()) }
 }
 
-// This takes the best of three, since another process may interrupt one.
 fn time_upheaval(start: Population, upheaval: Upheaval) -> Duration {
-  var times = List<Duration>()
-  for _ in 0..3 {
+  best_time(3, () => {
     var world = copy start
-    times.push(time(() => undergo(edit world, upheaval)))
-  }
-
-  times.min() else panic("it was timed")
+    time(() => undergo(edit world, upheaval))
+  })
 }
 
 fn main() -> u8 {

@@ -24,9 +24,9 @@ pub fn time<E>(job: fn() fails E) -> Duration fails E {
   Clock.monotonic() - start
 }
 
-// A short job is timed several times, since another process may interrupt it.
-pub fn best_time(job: fn()) -> Duration {
-  List.filled_by(5, _ => time(job)).min() else panic("it was timed")
+// Returns the least of several timings, since another process may interrupt one.
+pub fn best_time<E>(tries: Size, time_once: fn() -> Duration fails E) -> Duration fails E {
+  List.filled_by(tries, _ => time_once()).min() else panic("it was timed")
 }
 
 // Prints the two times, and returns whether the job kept to its limit.

@@ -1,68 +1,15 @@
 // Adoptions that the user chooses, and what chance does in the same realm.
 import families {
-  Adoption, Customs, Founder, HouseholdCustoms, Parents, PartnershipId, PersonId, Population,
-  Refusal, Sex, Succession, TitleId,
+  Adoption, Customs, HouseholdCustoms, Parents, PartnershipId, PersonId, Population, Refusal,
+  Succession,
 }
-import ./helpers { add, add_couple, holders, quiet, run, settled, still }
-
-// A king and queen with one daughter, and a family who are no kin to them.
-data Realm {
-  hugh: PersonId,
-  ada: PersonId,
-  nell: PersonId,
-  tom: PersonId,
-  joan: PersonId,
-  piers: PersonId,
-  una: PersonId,
-  royals: PartnershipId,
-  crown: TitleId,
-  earldom: TitleId,
-  barony: TitleId,
-  manor: TitleId,
-}
-
-fn add_named(
-  edit world: Population,
-  name: Str,
-  sex: Sex,
-  born: i32,
-  parents: Parents? = none,
-) -> PersonId {
-  (given_name, surname) = name.cut(' ')
-  world.add_founder(Founder { given_name, surname: surname else "", sex, born, parents })
-}
-
-// Starts in 1200. The Rooks live in Joan's household, and the Vales in Hugh's.
-fn start_realm(customs: Customs = quiet) -> (Population, Realm) {
-  var world = Population(1200, still, customs)
-  hugh = add(edit world, "Hugh", :male, 1150)
-  ada = add_named(edit world, "Ada Moor", :female, 1155)
-  royals = world.add_partnership(hugh, ada)
-  nell = add(edit world, "Nell", :female, 1178, Parents { mother: ada, father: hugh })
-  tom = add_named(edit world, "Tom Rook", :male, 1173)
-  joan = add_named(edit world, "Joan Fenn", :female, 1172)
-  _ = world.add_partnership(tom, joan)
-  rooks = Parents { mother: joan, father: tom }
-  piers = add_named(edit world, "Piers Rook", :male, 1194, rooks)
-  una = add_named(edit world, "Una Rook", :female, 1196, rooks)
-  crown = world.add_title("The Crown", hugh, Succession { adopted: :equal })
-  earldom = world.add_title("The Earldom", hugh, Succession { adopted: :after_birth_heirs })
-  barony = world.add_title("The Barony", hugh, Succession { adopted: :excluded })
-  manor = world.add_title("The Manor", tom)
-  (world, Realm { hugh, ada, nell, tom, joan, piers, una, royals, crown, earldom, barony, manor })
-}
-
-fn certain_adoption() -> Customs {
-  var customs = settled
-  customs.adoption.chance = 1.0
-  customs
+import ./helpers {
+  Realm, add, add_couple, certain_adoption, head_of, holders, quiet, run, start_realm,
 }
 
 fn by_royals(realm: Realm, year: Int) -> Adoption {
   Adoption { parents: Parents { mother: realm.ada, father: realm.hugh }, year }
 }
-
-fn head_of(world: Population, id: PersonId) -> PersonId? { world.household_of(id)?.head() }
 
 fn expect_refused(edit world: Population, couple: PartnershipId, id: PersonId, reason: Refusal) {
   before = copy world
@@ -128,7 +75,7 @@ test "an adoption displaces no holder, lifts no bar and revives no title" {
 test "an orphan who heads a household stays in its list, and his sister waits for chance" (
   seed: u32,
 ) {
-  var (world, realm) = start_realm(certain_adoption())
+  var (world, realm) = start_realm(certain_adoption)
   Realm { tom, joan, piers, una, .. } = realm
   _ = world.kill([tom, joan])
   expect head_of(world, una) == piers
@@ -140,8 +87,8 @@ test "an orphan who heads a household stays in its list, and his sister waits fo
 }
 
 test "a child with no known parents is adopted by choice, and never by chance" (seed: u32) {
-  var (world, realm) = start_realm(certain_adoption())
-  wat = add_named(edit world, "Wat Marsh", :male, 1190)
+  var (world, realm) = start_realm(certain_adoption)
+  wat = add(edit world, "Wat Marsh", :male, 1190)
   expect run(edit world, 1, seed) == []
   world.adopt(realm.royals, wat)
   expect world.person(wat).adoption == by_royals(realm, 1201)
@@ -155,7 +102,7 @@ test "a king can't adopt his daughter's husband, unless the customs count only k
   var customs = quiet
   customs.partners.ties = each(:birth, :birth_and_adoption)
   var (world, realm) = start_realm(customs)
-  ivo = add_named(edit world, "Ivo Pike", :male, 1176)
+  ivo = add(edit world, "Ivo Pike", :male, 1176)
   _ = world.add_partnership(realm.nell, ivo)
   if customs.partners.ties is :birth {
     world.adopt(realm.royals, ivo)
@@ -167,7 +114,7 @@ test "a king can't adopt his daughter's husband, unless the customs count only k
 
 test "an adopted man's new sister can't become his partner" {
   var (world, realm) = start_realm()
-  ivo = add_named(edit world, "Ivo Pike", :male, 1176)
+  ivo = add(edit world, "Ivo Pike", :male, 1176)
   world.adopt(realm.royals, ivo)
   expect world.add_partnership(realm.nell, ivo) fails :too_close
 }
@@ -188,7 +135,7 @@ test "a grandson who is adopted is still a grandson, and takes the better of his
 
 test "a minor who has had a partner keeps her name and home" {
   var (world, realm) = start_realm(Customs { ..quiet, adult_age: 21 })
-  ida = add_named(edit world, "Ida Pike", :female, 1181)
+  ida = add(edit world, "Ida Pike", :female, 1181)
   world.separate(world.add_partnership(ida, add(edit world, "Ivo", :male, 1181)))
   before = copy world
   world.adopt(realm.royals, ida)
@@ -197,7 +144,7 @@ test "a minor who has had a partner keeps her name and home" {
 }
 
 test "a child who loses both adopters goes back to a birth parent" {
-  var (world, realm) = start_realm(certain_adoption())
+  var (world, realm) = start_realm(certain_adoption)
   world.adopt(realm.royals, realm.piers)
   _ = world.kill([realm.hugh, realm.ada, realm.nell])
   expect head_of(world, realm.piers) == realm.joan
@@ -207,9 +154,9 @@ test "a child who loses both adopters goes back to a birth parent" {
 test "an adopted child stays with his adopters when his birth mother moves out" {
   var (world, realm) = start_realm()
   Realm { hugh, nell, tom, .. } = realm
-  kit = add_named(edit world, "Kit Ash", :male, 1198, Parents { mother: nell, father: tom })
+  kit = add(edit world, "Kit Ash", :male, 1198, Parents { mother: nell, father: tom })
   world.adopt(realm.royals, kit)
-  will = add_named(edit world, "Will Ash", :male, 1176)
+  will = add(edit world, "Will Ash", :male, 1176)
   _ = world.add_partnership(nell, will)
   expect head_of(world, nell) == will and head_of(world, kit) == hugh
   expect "{world.person(kit).name}" == "Kit Vale" and world.describe(nell, kit) == "son"
@@ -262,9 +209,9 @@ test "an adopted minor doesn't bring a partner home as his birth mother's eldest
   var customs = Customs { ..quiet, adult_age: 21 }
   customs.households.residence = :eldest_stays
   var (world, realm) = start_realm(customs)
-  ida = add_named(edit world, "Ida Pike", :female, 1160)
-  hal = add_named(edit world, "Hal Pike", :male, 1160)
-  ivo = add_named(edit world, "Ivo Pike", :male, 1181, Parents { mother: ida, father: hal })
+  ida = add(edit world, "Ida Pike", :female, 1160)
+  hal = add(edit world, "Hal Pike", :male, 1160)
+  ivo = add(edit world, "Ivo Pike", :male, 1181, Parents { mother: ida, father: hal })
   adopters = add_couple(edit world, 1160)
 
   // He has had a partner, so the adoption leaves him in his mother's household.
@@ -287,16 +234,13 @@ fn add_princess(edit world: Population, realm: Realm) -> PersonId {
 
 // Nell and her new partner Will have a son. Returns Will and the boy.
 fn add_grandson(edit world: Population, realm: Realm) -> (PersonId, PersonId) {
-  will = add_named(edit world, "Will Ash", :male, 1176)
+  will = add(edit world, "Will Ash", :male, 1176)
   _ = world.add_partnership(realm.nell, will)
-  (
-    will,
-    add_named(edit world, "Wat Ash", :male, 1196, Parents { mother: realm.nell, father: will }),
-  )
+  (will, add(edit world, "Wat Ash", :male, 1196, Parents { mother: realm.nell, father: will }))
 }
 
 test "chance gives an orphan to strangers only once his widowed grandmother has died" (seed: u32) {
-  var (world, realm) = start_realm(certain_adoption())
+  var (world, realm) = start_realm(certain_adoption)
   Realm { hugh, ada, nell, tom, joan, crown, .. } = realm
   (will, wat) = add_grandson(edit world, realm)
   _ = world.kill([hugh, nell, will])
@@ -310,7 +254,7 @@ test "chance gives an orphan to strangers only once his widowed grandmother has 
 }
 
 test "chance still gives an orphan to his grandparents" (seed: u32) {
-  var (world, realm) = start_realm(certain_adoption())
+  var (world, realm) = start_realm(certain_adoption)
   (will, wat) = add_grandson(edit world, realm)
   _ = world.kill([realm.nell, will])
   expect run(edit world, 1, seed) == [:adopted(wat)]
@@ -329,9 +273,9 @@ test "the user may give an orphan to strangers, though his grandmother lives" {
 test "a grandchild is called adopted only if their own adoption is on a shortest way down" {
   var (world, realm) = start_realm()
   Realm { hugh, nell, tom, piers, una, .. } = realm
-  al = add_named(edit world, "Al Yew", :male, 1160)
-  yews = world.add_partnership(al, add_named(edit world, "Bo Yew", :female, 1161))
-  ashes = world.add_partnership(nell, add_named(edit world, "Will Ash", :male, 1176))
+  al = add(edit world, "Al Yew", :male, 1160)
+  yews = world.add_partnership(al, add(edit world, "Bo Yew", :female, 1161))
+  ashes = world.add_partnership(nell, add(edit world, "Will Ash", :male, 1176))
   world.adopt(realm.royals, tom)
   world.adopt(yews, piers)
   world.adopt(ashes, una)

@@ -1,16 +1,10 @@
 // Who is recorded as a household's head when a child is left behind in it.
-import families {
-  AdoptionCustoms, Ages, Customs, Household, Parents, PartnerCustoms, PersonId, Population, Rates,
-}
-import ./helpers { add, add_couple, eager, run, still }
+import families { AdoptionCustoms, Ages, Customs, Parents, PartnerCustoms, Population, Rates }
+import ./helpers { add, add_couple, eager, holders, run, still }
 
 fn start(certain_death: Size, partners: PartnerCustoms) -> Population {
   customs = Customs { partners, adoption: AdoptionCustoms { chance: 0.0 } }
   Population(1200, Rates { ..still, deaths: [(certain_death, 1.0)] }, customs)
-}
-
-fn heads(household: Household) -> List<(PersonId, Int)> {
-  household.heads.map(tenure => (tenure.holder, tenure.since))
 }
 
 test "a child who follows her sister to a new home in the same year never heads the old" (
@@ -25,7 +19,7 @@ test "a child who follows her sister to a new home in the same year never heads 
   _ = run(edit world, 1, seed)
   expect world.household_of(tom)?.members == [tom, ann, bess]
   expect world.households()[0].ended_in == 1202
-  expect heads(world.households()[0]) == [(parents.mother, 1200), (ann, 1201)]
+  expect holders(world.households()[0].heads) == [(parents.mother, 1200), (ann, 1201)]
 }
 
 test "a child who is left behind between years heads the home, and stays in its list" (seed: u32) {
@@ -37,11 +31,11 @@ test "a child who is left behind between years heads the home, and stays in its 
   tom = add(edit world, "Tom", :male, 1176)
   _ = world.add_partnership(ann, tom)
   expected = [(parents.mother, 1200), (ann, 1201), (bess, 1201)]
-  expect world.households()[0].head() == bess and heads(world.households()[0]) == expected
+  expect world.households()[0].head() == bess and holders(world.households()[0].heads) == expected
 
   _ = run(edit world, 1, seed)
   expect world.household_of(ann)?.members == [tom, ann, bess]
-  expect world.households()[0].ended_in == 1202 and heads(world.households()[0]) == expected
+  expect world.households()[0].ended_in == 1202 and holders(world.households()[0].heads) == expected
 }
 
 test "a child who is left behind, and whom nobody takes in, heads the home from that year" (
@@ -61,7 +55,7 @@ test "a child who is left behind, and whom nobody takes in, heads the home from 
   _ = run(edit world, 1, seed)
   expect world.household_of(tom)?.members == [tom, ann]
   expect world.households()[0].members == [bess]
-  expect heads(world.households()[0]) == [(una, 1200), (ann, 1201), (bess, 1202)]
+  expect holders(world.households()[0].heads) == [(una, 1200), (ann, 1201), (bess, 1202)]
 }
 
 // Ann heads the home from 1201, and lives there with her sister Bess.
@@ -80,7 +74,7 @@ test "a child who is left behind and dies at home was its head" (seed: u32) {
   _ = add(edit world, "Tom", :male, 1176)
   world.set_rates(Rates { ..still, deaths: [(10, 1.0), (11, 0.0)] })
   _ = run(edit world, 1, seed)
-  expect heads(world.households()[0])[2..] == [(bess, 1202)]
+  expect holders(world.households()[0].heads)[2..] == [(bess, 1202)]
 }
 
 test "of those who take over a home and marry out of it in one year, only adults are listed" {
@@ -98,7 +92,7 @@ test "of those who take over a home and marry out of it in one year, only adults
 
     // Bess takes over just when Ann is the first to leave.
     did_take_over = world.partnerships().last()?.woman == bess
-    expect heads(world.households()[0])[2..]
+    expect holders(world.households()[0].heads)[2..]
       == if did_take_over and is_listed { [(bess, 1202)] } else { [] }
     orders.add(did_take_over)
   }
@@ -115,5 +109,5 @@ test "a child who takes over a home and leaves it, both between years, stays in 
   }
 
   expect world.households()[0].ended_in == 1201
-  expect heads(world.households()[0])[1..] == [(ann, 1201), (bess, 1201)]
+  expect holders(world.households()[0].heads)[1..] == [(ann, 1201), (bess, 1201)]
 }

@@ -1,6 +1,6 @@
 // People whom the user holds back from chance matches.
-import families { AdoptionCustoms, Customs, PartnerCustoms, PersonId, Population, Rates }
-import ./helpers { Court, add, eager, quiet, run, start_court, still }
+import families { Customs, PartnerCustoms, PersonId, Population, Rates }
+import ./helpers { Court, certain_adoption, add, eager, quiet, run, start_court, still }
 
 // By 1201, Hugh and Ada have separated. Tom is the one man whom Nell could take.
 fn fickle_court(seed: Int) -> (Population, Court, PersonId) {
@@ -46,8 +46,7 @@ test "those who are held back have children and die as usual, and bring no outsi
 }
 
 test "those who are held back adopt, are adopted and inherit" {
-  var (world, court) =
-    start_court(still, Customs { ..quiet, adoption: AdoptionCustoms { chance: 1.0 } })
+  var (world, court) = start_court(still, certain_adoption)
   for id in copy world.living() { world.hold_back(id) }
   _ = world.kill([court.ivo, court.joan])
   expect run(edit world, 1) == [:adopted(court.piers)]

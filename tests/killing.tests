@@ -1,6 +1,8 @@
 // Deaths that the user decides.
-import families { AdoptionCustoms, Ages, Band, Customs, Parents, PersonId, Population, Rates }
-import ./helpers { Court, add, add_couple, holders, quiet, run, start_court, still }
+import families { Ages, Band, Customs, Parents, PersonId, Population, Rates }
+import ./helpers {
+  Court, certain_adoption, add, add_couple, holders, quiet, run, start_court, still,
+}
 
 test "a king and his heir who die together are succeeded at once, however they're named" (
   seed: u32,
@@ -25,8 +27,7 @@ test "an heir who dies by a later call than the king has held the title" {
 }
 
 test "an orphan moves in with a relative at once, and is adopted in the next year" (seed: u32) {
-  var (world, court) =
-    start_court(still, Customs { ..quiet, adoption: AdoptionCustoms { chance: 1.0 } })
+  var (world, court) = start_court(still, certain_adoption)
   home = world.household_of(court.joan)?.id else panic("no home")
   _ = world.kill([court.ivo, court.joan])
   expect world.household_of(court.piers)?.head() == court.hugh

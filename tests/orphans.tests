@@ -1,5 +1,5 @@
 import families {
-  AdoptionCustoms, Chance, Customs, Founder, Parents, PersonId, Population, Rates, Succession,
+  AdoptionCustoms, Chance, Customs, Parents, PersonId, Population, Rates, Succession,
 }
 import ./helpers { add, add_couple, run, settled, still }
 
@@ -11,15 +11,9 @@ fn before_the_fever(chance: Chance) -> Population {
 
 fn add_orphan_of(edit world: Population, grandparents: Parents?) -> PersonId {
   mother = add(edit world, "Ida", :female, 10, grandparents)
-  father = world.add_founder(Founder { given_name: "Ivo", surname: "Pike", sex: :male, born: 10 })
+  father = add(edit world, "Ivo Pike", :male, 10)
   _ = world.add_partnership(mother, father)
-  world.add_founder(Founder {
-    given_name: "Kit",
-    surname: "Pike",
-    sex: :male,
-    born: 35,
-    parents: Parents { mother, father },
-  })
+  add(edit world, "Kit Pike", :male, 35, Parents { mother, father })
 }
 
 test "an orphan is adopted by strangers who are old enough, and takes their name and home" (

@@ -1,14 +1,10 @@
-// Adoptions that the user chooses, and what chance does in the same realm.
+// Adoptions that the user chooses, and where adopted children live. Adoptions by chance are in
+// orphans.tests.
 import families {
-  Adoption, Customs, HouseholdCustoms, Parents, PartnershipId, PersonId, Population, Refusal,
-  Succession,
+  Customs, HouseholdCustoms, Parents, PartnershipId, PersonId, Population, Refusal, Succession,
 }
 import ./helpers {
-  Realm, add, add_couple, certain_adoption, head_of, holders, quiet, run, start_realm,
-}
-
-fn by_royals(realm: Realm, year: Int) -> Adoption {
-  Adoption { parents: Parents { mother: realm.ada, father: realm.hugh }, year }
+  Realm, add, add_couple, by_royals, certain_adoption, head_of, holders, quiet, run, start_realm,
 }
 
 fn expect_refused(edit world: Population, couple: PartnershipId, id: PersonId, reason: Refusal) {
@@ -230,56 +226,4 @@ test "an adopted minor doesn't bring a partner home as his birth mother's eldest
 // Adds a younger daughter of Hugh and Ada, who heads no household and is nobody's eldest.
 fn add_princess(edit world: Population, realm: Realm) -> PersonId {
   add(edit world, "Bess", :female, 1182, Parents { mother: realm.ada, father: realm.hugh })
-}
-
-// Nell and her new partner Will have a son. Returns Will and the boy.
-fn add_grandson(edit world: Population, realm: Realm) -> (PersonId, PersonId) {
-  will = add(edit world, "Will Ash", :male, 1176)
-  _ = world.add_partnership(realm.nell, will)
-  (will, add(edit world, "Wat Ash", :male, 1196, Parents { mother: realm.nell, father: will }))
-}
-
-test "chance gives an orphan to strangers only once his widowed grandmother has died" (seed: u32) {
-  var (world, realm) = start_realm(certain_adoption)
-  Realm { hugh, ada, nell, tom, joan, crown, .. } = realm
-  (will, wat) = add_grandson(edit world, realm)
-  _ = world.kill([hugh, nell, will])
-  expect world.title(crown).holder() == wat and head_of(world, wat) == ada
-  expect run(edit world, 1, seed) == []
-  expect "{world.person(wat).name}" == "Wat Ash" and head_of(world, wat) == ada
-
-  _ = world.kill([ada])
-  expect run(edit world, 1, seed) == [:adopted(wat)]
-  expect world.person(wat).adoption?.parents == Parents { mother: joan, father: tom }
-}
-
-test "chance still gives an orphan to his grandparents" (seed: u32) {
-  var (world, realm) = start_realm(certain_adoption)
-  (will, wat) = add_grandson(edit world, realm)
-  _ = world.kill([realm.nell, will])
-  expect run(edit world, 1, seed) == [:adopted(wat)]
-  expect world.person(wat).adoption == by_royals(realm, 1201)
-  expect "{world.person(wat).name}" == "Wat Vale"
-}
-
-test "the user may give an orphan to strangers, though his grandmother lives" {
-  var (world, realm) = start_realm()
-  (will, wat) = add_grandson(edit world, realm)
-  _ = world.kill([realm.hugh, realm.nell, will])
-  world.adopt(world.person(realm.tom).partnerships[0], wat)
-  expect "{world.person(wat).name}" == "Wat Rook" and head_of(world, wat) == realm.joan
-}
-
-test "a grandchild is called adopted only if their own adoption is on a shortest way down" {
-  var (world, realm) = start_realm()
-  Realm { hugh, nell, tom, piers, una, .. } = realm
-  al = add(edit world, "Al Yew", :male, 1160)
-  yews = world.add_partnership(al, add(edit world, "Bo Yew", :female, 1161))
-  ashes = world.add_partnership(nell, add(edit world, "Will Ash", :male, 1176))
-  world.adopt(realm.royals, tom)
-  world.adopt(yews, piers)
-  world.adopt(ashes, una)
-  expect world.describe(al, piers) == "adopted son"
-  expect world.describe(hugh, piers) == "adoptive grandson"
-  expect world.describe(hugh, una) == "adopted granddaughter"
 }

@@ -1,7 +1,7 @@
 // Short ways to start a population in a test.
 import families {
-  AdoptionCustoms, Customs, Event, Founder, Parents, PartnerCustoms, PartnershipId, PersonId,
-  Population, Rates, Sex, Succession, Tenure, TitleId,
+  Adoption, AdoptionCustoms, Customs, Event, Founder, Parents, PartnerCustoms, PartnershipId,
+  PersonId, Population, Rates, Sex, Succession, Tenure, TitleId,
 }
 import random
 
@@ -130,4 +130,8 @@ pub fn start_realm(customs: Customs = quiet) -> (Population, Realm) {
   barony = world.add_title("The Barony", hugh, Succession { adopted: :excluded })
   manor = world.add_title("The Manor", tom)
   (world, Realm { hugh, ada, nell, tom, joan, piers, una, royals, crown, earldom, barony, manor })
+}
+
+pub fn by_royals(realm: Realm, year: Int) -> Adoption {
+  Adoption { parents: Parents { mother: realm.ada, father: realm.hugh }, year }
 }

@@ -1,7 +1,10 @@
+// Who takes an orphan in, and who adopts them by chance.
 import families {
   AdoptionCustoms, Chance, Customs, Parents, PersonId, Population, Rates, Succession,
 }
-import ./helpers { add, add_couple, run, settled, still }
+import ./helpers {
+  Realm, add, add_couple, by_royals, certain_adoption, head_of, run, settled, start_realm, still,
+}
 
 // In the year 41, everyone who was born in 10 dies.
 fn before_the_fever(chance: Chance) -> Population {
@@ -102,4 +105,42 @@ test "orphans who have lived alone, and leave in one year, don't succeed each ot
   _ = run(edit world, 1)
   expect world.households()[0].heads.map(tenure => tenure.holder) == [parents.mother, orphan]
   expect world.households()[0].ended_in == 42
+}
+
+// Nell and her new partner Will have a son. Returns Will and the boy.
+fn add_grandson(edit world: Population, realm: Realm) -> (PersonId, PersonId) {
+  will = add(edit world, "Will Ash", :male, 1176)
+  _ = world.add_partnership(realm.nell, will)
+  (will, add(edit world, "Wat Ash", :male, 1196, Parents { mother: realm.nell, father: will }))
+}
+
+test "chance gives an orphan to strangers only once his widowed grandmother has died" (seed: u32) {
+  var (world, realm) = start_realm(certain_adoption)
+  Realm { hugh, ada, nell, tom, joan, crown, .. } = realm
+  (will, wat) = add_grandson(edit world, realm)
+  _ = world.kill([hugh, nell, will])
+  expect world.title(crown).holder() == wat and head_of(world, wat) == ada
+  expect run(edit world, 1, seed) == []
+  expect "{world.person(wat).name}" == "Wat Ash" and head_of(world, wat) == ada
+
+  _ = world.kill([ada])
+  expect run(edit world, 1, seed) == [:adopted(wat)]
+  expect world.person(wat).adoption?.parents == Parents { mother: joan, father: tom }
+}
+
+test "chance still gives an orphan to his grandparents" (seed: u32) {
+  var (world, realm) = start_realm(certain_adoption)
+  (will, wat) = add_grandson(edit world, realm)
+  _ = world.kill([realm.nell, will])
+  expect run(edit world, 1, seed) == [:adopted(wat)]
+  expect world.person(wat).adoption == by_royals(realm, 1201)
+  expect "{world.person(wat).name}" == "Wat Vale"
+}
+
+test "the user may give an orphan to strangers, though his grandmother lives" {
+  var (world, realm) = start_realm()
+  (will, wat) = add_grandson(edit world, realm)
+  _ = world.kill([realm.hugh, realm.nell, will])
+  world.adopt(world.person(realm.tom).partnerships[0], wat)
+  expect "{world.person(wat).name}" == "Wat Rook" and head_of(world, wat) == realm.joan
 }

@@ -1,6 +1,6 @@
-// Which of several ways between two people is given.
+// Which of several ways between two people is given, and in what words.
 import families { Customs, PartnerCustoms, Population }
-import ./helpers { add, add_couple, run, still }
+import ./helpers { Realm, add, add_couple, run, start_realm, still }
 
 // Nobody seeks a partner, and every couple separates in the next year.
 const fickle = Customs { partners: PartnerCustoms { seeking_chance: 0.0, separation_chance: 1.0 } }
@@ -39,4 +39,18 @@ test "a couple who reunited are judged by their latest partnership" {
   latest = world.add_partnership(tom, cora)
   expect world.describe(ann, tom) == "brother-in-law" and world.describe(tom, cora) == "wife"
   expect world.relation(ann, tom) is :related(way) and way.links[1].tie == :partner(latest)
+}
+
+test "a grandchild is called adopted only if their own adoption is on a shortest way down" {
+  var (world, realm) = start_realm()
+  Realm { hugh, nell, tom, piers, una, .. } = realm
+  al = add(edit world, "Al Yew", :male, 1160)
+  yews = world.add_partnership(al, add(edit world, "Bo Yew", :female, 1161))
+  ashes = world.add_partnership(nell, add(edit world, "Will Ash", :male, 1176))
+  world.adopt(realm.royals, tom)
+  world.adopt(yews, piers)
+  world.adopt(ashes, una)
+  expect world.describe(al, piers) == "adopted son"
+  expect world.describe(hugh, piers) == "adoptive grandson"
+  expect world.describe(hugh, una) == "adopted granddaughter"
 }

@@ -1,7 +1,8 @@
 // Adoptions that the user chooses, and where adopted children live. Adoptions by chance are in
 // orphans.tests.
 import families {
-  Customs, HouseholdCustoms, Parents, PartnershipId, PersonId, Population, Refusal, Succession,
+  ChildSurname, Customs, HouseholdCustoms, Parents, PartnershipId, PersonId, Population, Refusal,
+  Succession, Suffixes,
 }
 import ./helpers {
   Realm, add, add_couple, by_royals, certain_adoption, head_of, holders, quiet, run, start_realm,
@@ -27,6 +28,17 @@ test "a child whose parents are alive takes the adopters' name and home, and kee
   expect world.line_of_succession(realm.crown) == [nell, piers]
   expect world.line_of_succession(realm.manor) == [piers, una]
   expect run(edit world, 1) == []
+}
+
+test "an adopted child takes the surname that the customs would give the adopters' own" {
+  patronymic = ChildSurname.patronymic(Suffixes { daughter: "dottir", son: "son" })
+  (child_surname, name) = each((patronymic, "Una Hughdottir"), (ChildSurname.both, "Una Vale-Moor"))
+  var customs = quiet
+  customs.naming.child_surname = child_surname
+  var (world, realm) = start_realm(customs)
+  world.adopt(realm.royals, realm.una)
+  expect "{world.person(realm.una).name}" == name
+  expect world.person(realm.una).name.birth_surname == "Rook"
 }
 
 test "a grown man keeps his name and home, and brings his children into each line that allows it" {
@@ -145,6 +157,20 @@ test "a child who loses both adopters goes back to a birth parent" {
   _ = world.kill([realm.hugh, realm.ada, realm.nell])
   expect head_of(world, realm.piers) == realm.joan
   expect run(edit world, 1) == [] and world.person(realm.piers).name.surname == "Vale"
+}
+
+test "a child who loses all four parents goes to his adoptive sister, and his own stays alone" {
+  var (world, realm) = start_realm()
+  Realm { hugh, ada, nell, tom, joan, piers, una, .. } = realm
+  joans_home = world.household_of(joan)?.id
+  will = add(edit world, "Will Ash", :male, 1176)
+  _ = world.add_partnership(will, nell)
+  world.adopt(realm.royals, piers)
+  _ = world.kill([hugh, ada, tom, joan])
+  expect world.household_of(will)?.members == [will, nell, piers]
+  home = world.household_of(una) else panic("no household")
+  expect home.id == joans_home and home.members == [una]
+  expect holders(home.heads) == [(joan, 1200), (una, 1200)]
 }
 
 test "an adopted child stays with his adopters when his birth mother moves out" {

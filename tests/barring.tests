@@ -1,6 +1,6 @@
 // Bars and abdications.
-import families { Rates, Succession }
-import ./helpers { Court, holders, run, start_court, still }
+import families { Parents, Population, Rates, Succession }
+import ./helpers { Court, add, add_rooks, add_royals, holders, quiet, run, start_court, still }
 
 test "a barred heir's son keeps his place, and a barred king abdicates that title alone" {
   var (world, court) = start_court()
@@ -27,6 +27,25 @@ test "a barred heir is passed over when the holder dies in a later year" (seed: 
   expect world.grant(court.crown, court.ivo) fails :barred
   expect run(edit world, 1, seed) == [:died(court.hugh), :inherited(court.crown, court.piers)]
   expect world.line_of_succession(court.crown) == [court.nell, court.wat]
+}
+
+test "under ultimogeniture with women first, a title passes a barred sister and a dead one" {
+  var world = Population(1200, still, quiet)
+  royals = add_royals(edit world)
+  hugh = royals.father
+  nell = add(edit world, "Nell", :female, 1178, royals)
+  tom = add_rooks(edit world).father
+  ivo = add(edit world, "Ivo", :male, 1175, royals)
+  bess = add(edit world, "Bess", :female, 1182, royals)
+  wat = add(edit world, "Wat", :male, 1190, royals)
+  kit = add(edit world, "Kit Ash", :male, 1198, Parents { mother: nell, father: tom })
+  law = Succession { order: :youngest_line, sex: :first(:female) }
+  duchy = world.add_title("The Duchy", hugh, law)
+  expect world.line_of_succession(duchy) == [bess, nell, kit, wat, ivo]
+
+  _ = world.bar(duchy, bess)
+  expect world.kill([hugh, nell]) == [:died(hugh), :died(nell), :inherited(duchy, kit)]
+  expect world.line_of_succession(duchy) == [wat, ivo]
 }
 
 test "a senior who abdicates is never chosen again, though he's the eldest" {

@@ -1,7 +1,7 @@
 // Deaths that the user decides.
 import families { Ages, Band, Customs, Parents, PersonId, Population, Rates }
 import ./helpers {
-  Court, certain_adoption, add, add_couple, holders, quiet, run, start_court, still,
+  Court, add, add_couple, certain_adoption, holders, quiet, run, start_court, still,
 }
 
 test "a king and his heir who die together are succeeded at once, however they're named" (

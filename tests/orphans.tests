@@ -128,6 +128,18 @@ test "chance gives an orphan to strangers only once his widowed grandmother has 
   expect world.person(wat).adoption?.parents == Parents { mother: joan, father: tom }
 }
 
+test "chance leaves an orphan with a sister who is too young to adopt him" (seed: u32) {
+  var (world, realm) = start_realm(certain_adoption)
+  Realm { hugh, ada, nell, .. } = realm
+  will = add(edit world, "Will Ash", :male, 1176)
+  _ = world.add_partnership(will, nell)
+  wat = add(edit world, "Wat", :male, 1194, Parents { mother: ada, father: hugh })
+  _ = world.kill([hugh, ada])
+  expect world.household_of(wat)?.members == [will, nell, wat]
+  expect run(edit world, 1, seed) == []
+  expect "{world.person(wat).name}" == "Wat Vale" and world.person(wat).adoption is none
+}
+
 test "chance still gives an orphan to his grandparents" (seed: u32) {
   var (world, realm) = start_realm(certain_adoption)
   (will, wat) = add_grandson(edit world, realm)

@@ -1,5 +1,5 @@
 // Which of several ways between two people is given, and in what words.
-import families { Customs, PartnerCustoms, Population }
+import families { Customs, Parents, PartnerCustoms, PersonId, Population }
 import ./helpers { Realm, add, add_couple, run, start_realm, still }
 
 // Nobody seeks a partner, and every couple separates in the next year.
@@ -53,4 +53,19 @@ test "a grandchild is called adopted only if their own adoption is on a shortest
   expect world.describe(al, piers) == "adopted son"
   expect world.describe(hugh, piers) == "adoptive grandson"
   expect world.describe(hugh, una) == "adopted granddaughter"
+}
+
+test "a direct line is found beyond the generations that are searched first" {
+  var (world, _) = start_realm()
+  var line: List<PersonId> = [add(edit world, "Eve", :female, 1090)]
+  for born in [1110, 1130, 1150, 1170, 1190] {
+    father = add(edit world, "Hal", :male, i32(born - 20))
+    parents = Parents { mother: line[line.size - 1], father }
+    line.push(add(edit world, "Ida", :female, i32(born), parents))
+  }
+
+  (eve, eldest, youngest) = (line[0], line[1], line[5])
+  expect world.describe(youngest, eve) == "third great-grandmother"
+  expect world.describe(eve, youngest) == "third great-granddaughter"
+  expect world.describe(youngest, eldest) == "great-great-grandmother"
 }

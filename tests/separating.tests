@@ -2,7 +2,7 @@
 import families {
   Ages, Customs, HouseholdCustoms, NamingCustoms, Parents, PartnerCustoms, Population, Rates, Sex,
 }
-import ./helpers { add, add_couple, holders, quiet, run, start_court, still }
+import ./helpers { Realm, add, add_couple, holders, quiet, run, start_court, start_realm, still }
 
 test "a couple whom the user separates part at once, and wait a year to reunite" (seed: u32) {
   naming = NamingCustoms { partner_surname: :wife_takes_his }
@@ -22,6 +22,23 @@ test "a couple whom the user separates part at once, and wait a year to reunite"
   expect world.add_partnership(court.joan, court.ivo) fails :not_free
   expect run(edit world, 1, seed) == []
   expect world.add_partnership(court.joan, court.ivo) succeeds
+}
+
+test "a man who came back to his wife's household is the one who leaves it again" (seed: u32) {
+  var (world, realm) = start_realm()
+  Realm { tom, joan, piers, una, .. } = realm
+  world.separate(world.person(tom).partnerships[0])
+  first_home = world.household_of(tom)?.id else panic("no household")
+  _ = run(edit world, 1, seed)
+  reunion = world.add_partnership(tom, joan)
+  expect world.household_of(joan)?.members == [joan, piers, una, tom]
+
+  world.separate(reunion)
+  his = world.household_of(tom) else panic("no household")
+  expect his.id != first_home and his.name == "Rook" and his.members == [tom]
+  expect world.households()[Int(first_home)].ended_in == 1201
+  hers = world.household_of(joan) else panic("no household")
+  expect hers.members == [joan, piers, una] and holders(hers.heads) == [(joan, 1200)]
 }
 
 test "a partnership that a death has ended can't be separated" {

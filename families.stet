@@ -10,7 +10,7 @@ pub module
 
 import ./core/customs
 import ./core/dice
-import ./core/households { Households, PassingHeads, Ward }
+import ./core/households { Households, Ward }
 import ./core/matchmaking { Singles }
 import ./core/naming
 import ./core/orphans
@@ -191,7 +191,6 @@ fn Population.add_resident(
     @households.found(@register, [id])
   }
 
-  @households.tidy()
   id
 }
 
@@ -209,9 +208,7 @@ pub fn Population.add_partnership(edit self, a: PersonId, b: PersonId) -> Partne
       and @households.home(a) == @households.home(b)
   }
 
-  id = start_couple(edit @register, edit @households, a, b, :keep)
-  @households.tidy()
-  id
+  start_couple(edit @register, edit @households, a, b)
 }
 
 // This takes no Population, since one of the two may be an outsider who has no home until now.
@@ -220,7 +217,6 @@ fn start_couple(
   edit homes: Households,
   a: PersonId,
   b: PersonId,
-  passing: PassingHeads,
 ) -> PartnershipId fails Refusal {
   claim if succeeds {
     register.tree.partnerships.last() is some(couple)
@@ -229,7 +225,7 @@ fn start_couple(
   }
 
   claim past.keeps_tree(old register.tree, register.tree, register.year)
-  claim households.keeps_past(old homes, homes, register.year, passing)
+  claim households.keeps_past(old homes, homes, register.year)
   claim every id: PersonId {
     register.tree.is_living(id) == (old register).tree.is_living(id)
   }
@@ -240,7 +236,7 @@ fn start_couple(
   (woman, man) = if register.person(a).sex is :female { (a, b) } else { (b, a) }
   id = register.unite(woman, man)
   naming.share_surname(edit register, woman, man)
-  homes.house_couple(register, woman, man, passing)
+  homes.house_couple(register, woman, man)
   id
 }
 
@@ -257,18 +253,12 @@ pub fn Population.separate(edit self, id: PartnershipId) fails Refusal uses noth
   }
 
   if @partnership(id).ended is not none { fail :already_ended }
-  end_couple(edit @register, edit @households, id, :keep)
-  @households.tidy()
+  end_couple(edit @register, edit @households, id)
 }
 
-fn end_couple(
-  edit register: Register,
-  edit homes: Households,
-  id: PartnershipId,
-  passing: PassingHeads,
-) {
+fn end_couple(edit register: Register, edit homes: Households, id: PartnershipId) {
   claim past.keeps_tree(old register.tree, register.tree, register.year)
-  claim households.keeps_past(old homes, homes, register.year, passing)
+  claim households.keeps_past(old homes, homes, register.year)
   claim if (old homes).has_heads_except([]) { homes.has_heads_except([]) }
   claim every person: PersonId {
     register.tree.is_living(person) == (old register).tree.is_living(person)
@@ -286,7 +276,7 @@ fn end_couple(
   register.separate(id)
   naming.resume_own_surname(edit register, couple.woman)
   naming.resume_own_surname(edit register, couple.man)
-  homes.split_couple(register, couple, passing)
+  homes.split_couple(register, couple)
 }
 
 // Has these people die now, together, so that none of them succeeds another. Their order makes no
@@ -315,8 +305,7 @@ pub fn Population.kill(edit self, people: [PersonId]) -> List<Event> fails Refus
   guardians = dead.filter(id => not @register.is_dependent(id))
   bereaved = @households.housemates(guardians).filter(id => @register.person(id).is_alive())
   sheltered = shelter_children(@register, @households, bereaved)
-  @households.regroup(@register, dead, sheltered, :keep)
-  @households.tidy()
+  @households.regroup(@register, dead, sheltered)
 
   var events = dead.map(id => Event.died(id))
   pass_titles(edit @titles, @register, edit events)
@@ -374,7 +363,6 @@ pub fn Population.adopt(edit self, id: PartnershipId, person: PersonId) fails Re
   if @register.is_dependent(person) {
     naming.take_adoptive_surname(edit @register, person, parents)
     @households.move_in_with(@register, person, parents.mother)
-    @households.tidy()
   }
 }
 

@@ -22,23 +22,19 @@ pub fn Household.head(self) -> PersonId? {
   if @ended_in is none { @heads[@heads.size - 1].holder } else { none }
 }
 
-// A passing head is a minor who takes over a household, and moves out of it in the same year. They
-// head it in the meantime, which may decide where they live with a partner. Within `advance`,
-// they're then dropped from its list. Between years they're kept, since the user may have read the
-// list.
-pub type PassingHeads = keep | drop
-
-// Of two members of a household, the one who came first has the lower `arrival`.
+// Of two members of a household, the one who came first has the lower `arrival`. That's their order
+// in `members` too, but searching a huge household's list at each separation would be slow.
 type Place { home: HouseholdId, arrival: Int }
 
-// Taking a name out of a list of members costs as much as the whole list. So those who leave stay
-// listed until `tidy` takes them out together, which has to be done before the lists are read.
+// The user may read the households after any change, unless it's made `during_stage` of a year.
 pub type Households {
   pub readonly all: List<Household> = [],
   places: Map<PersonId, Place> = Map(),
   arrivals: Int = 0,
-  // Those who have left each household, and are still in its list.
+  // Taking a name out of a list of members costs as much as the whole list. So those who leave are
+  // noted here, and stay listed until the change or the stage ends.
   departed: Map<HouseholdId, Set<PersonId>> = Map(),
+  is_mid_stage: Bool = false,
 }
   // Whoever has a home is listed there once, and elsewhere only as departed.
   claim every id, place in @places {
@@ -56,6 +52,9 @@ pub type Households {
   claim every pub method {
     if (old self).has_heads_except([]) { @has_heads_except([]) }
   }
+  claim every pub method {
+    if (old self).is_tidy() { @is_tidy() }
+  }
 
 spec fn has_departed(
   departed: Map<HouseholdId, Set<PersonId>>,
@@ -65,7 +64,8 @@ spec fn has_departed(
   departed.get(home) is some(gone) and gone.has(id)
 }
 
-pub spec fn Households.is_tidy(self) -> Bool { @departed.is_empty() }
+// No stage is under way, and the lists of members are up to date.
+pub spec fn Households.is_tidy(self) -> Bool { not @is_mid_stage and @departed.is_empty() }
 
 pub spec fn Households.has_no_heads_after(self, year: Int) -> Bool {
   every household in @all {
@@ -74,14 +74,9 @@ pub spec fn Households.has_no_heads_after(self, year: Int) -> Bool {
 }
 
 // What a change in this year keeps of the past. It dates no head in a later year.
-pub spec fn keeps_past(
-  before: Households,
-  after: Households,
-  year: Int,
-  passing: PassingHeads,
-) -> Bool {
+pub spec fn keeps_past(before: Households, after: Households, year: Int) -> Bool {
   past.keeps_households_before(before.all, after.all, year)
-    and (passing is :drop or past.keeps_households(before.all, after.all))
+    and (before.is_mid_stage or past.keeps_households(before.all, after.all))
     and (not before.has_no_heads_after(year) or after.has_no_heads_after(year))
 }
 
@@ -111,6 +106,15 @@ spec fn moves_only(before: Households, after: Households, people: [PersonId]) ->
 }
 
 pub fn Households.new() -> Households { Households {} }
+
+// Makes the many changes of one stage of a year. Nobody can read the households in between, so the
+// lists of members are brought up to date only once, and passing heads aren't recorded.
+pub fn Households.during_stage(edit self, make_changes: fn(edit Households)) {
+  @is_mid_stage = true
+  make_changes(edit self)
+  @is_mid_stage = false
+  @tidy()
+}
 
 // Returns none for the dead, and for a newcomer who hasn't been housed yet.
 pub fn Households.home(self, id: PersonId) -> HouseholdId? { @places.get(id)?.home }
@@ -149,29 +153,24 @@ pub fn Households.housemates(self, people: [PersonId]) -> List<PersonId> {
 }
 
 // Starts a household that's headed by the first of these people.
-pub fn Households.found(
-  edit self,
-  register: Register,
-  people: [PersonId],
-  passing: PassingHeads = :keep,
-) {
+pub fn Households.found(edit self, register: Register, people: [PersonId]) {
   require people.size > 0
   claim takes_in(old self, self, people)
   claim every id in people { @home(id) == @home(people[0]) }
   claim moves_only(old self, self, people)
-  claim keeps_past(old self, self, register.year, passing)
+  claim keeps_past(old self, self, register.year)
 
   id = HouseholdId(@all.size)
   heads: List<Tenure> = [Tenure { holder: people[0], since: register.year }]
   @all.push(Household { id, name: register.person(people[0]).name.surname, members: [], heads })
-  @move(register, people, id, passing)
+  @move(register, people, id)
 }
 
 pub fn Households.move_in_with(edit self, register: Register, id: PersonId, host: PersonId) {
   claim takes_in(old self, self, [id])
-  claim keeps_past(old self, self, register.year, :keep)
+  claim keeps_past(old self, self, register.year)
 
-  @move(register, [id], @home(host) else panic("a host has a home"), :keep)
+  @move(register, [id], @home(host) else panic("a host has a home"))
 }
 
 // A child who is to move into a guardian's household.
@@ -179,16 +178,10 @@ pub data Ward { child: PersonId, guardian: PersonId }
 
 // Takes out the dead, and moves the wards to their new homes. They all go before any household gets
 // a new head, so that none of them succeeds another.
-pub fn Households.regroup(
-  edit self,
-  register: Register,
-  dead: [PersonId],
-  wards: [Ward],
-  passing: PassingHeads,
-) {
+pub fn Households.regroup(edit self, register: Register, dead: [PersonId], wards: [Ward]) {
   proved require every ward in wards { @houses(ward.child) and not dead.has(ward.child) }
   claim every id: PersonId { @houses(id) == ((old self).houses(id) and not dead.has(id)) }
-  claim keeps_past(old self, self, register.year, passing)
+  claim keeps_past(old self, self, register.year)
 
   var left = List<HouseholdId>()
   for id in dead {
@@ -205,19 +198,13 @@ pub fn Households.regroup(
     if @enter(ward.child, home) is some(old_home) { left.push(old_home) }
   }
 
-  @settle_all(register, left, passing)
+  @settle_all(register, left)
 }
 
-pub fn Households.house_couple(
-  edit self,
-  register: Register,
-  woman: PersonId,
-  man: PersonId,
-  passing: PassingHeads,
-) {
+pub fn Households.house_couple(edit self, register: Register, woman: PersonId, man: PersonId) {
   claim takes_in(old self, self, [woman, man])
   claim @home(woman) == @home(man)
-  claim keeps_past(old self, self, register.year, passing)
+  claim keeps_past(old self, self, register.year)
 
   claim every id: PersonId {
     @home(id) == (old self).home(id)
@@ -241,9 +228,9 @@ pub fn Households.house_couple(
 
   family = [first, second] + @dependents(register, first) + @dependents(register, second)
   if @home_for_couple(register, first, second) is some(home) {
-    @move(register, family, home, passing)
+    @move(register, family, home)
   } else {
-    @found(register, family, passing)
+    @found(register, family)
   }
 }
 
@@ -289,14 +276,9 @@ fn Households.home_as_eldest(self, register: Register, id: PersonId) -> Househol
 }
 
 // The partner who came later starts a household, and takes the children that they're to keep.
-pub fn Households.split_couple(
-  edit self,
-  register: Register,
-  couple: Partnership,
-  passing: PassingHeads,
-) {
+pub fn Households.split_couple(edit self, register: Register, couple: Partnership) {
   claim takes_in(old self, self, [couple.woman, couple.man])
-  claim keeps_past(old self, self, register.year, passing)
+  claim keeps_past(old self, self, register.year)
   claim every id: PersonId {
     @home(id) == (old self).home(id)
       or [couple.woman, couple.man].any(
@@ -311,7 +293,7 @@ pub fn Households.split_couple(
   has_custody = register.person(leaver).sex == register.customs.households.custody
   children = @dependents(register, leaver)
     .filter(id => has_custody or not register.custodians(id).has(stayer))
-  @found(register, [leaver] + children, passing)
+  @found(register, [leaver] + children)
 }
 
 // Returns the children who move when this parent does.
@@ -332,13 +314,7 @@ fn Households.children_at(
   register.person(parent).children.filter(id => @home(id) == home)
 }
 
-fn Households.move(
-  edit self,
-  register: Register,
-  people: [PersonId],
-  home: HouseholdId,
-  passing: PassingHeads,
-) {
+fn Households.move(edit self, register: Register, people: [PersonId], home: HouseholdId) {
   proved require Int(home) < @all.size and @all[home].ended_in is none
   spec head = last_head((old self).all[home])
   spec was_headed =
@@ -348,13 +324,13 @@ fn Households.move(
   claim every id in people { @home(id) == home }
   claim moves_only(old self, self, people)
   claim if was_headed { @has_heads_except([]) }
-  claim keeps_past(old self, self, register.year, passing)
+  claim keeps_past(old self, self, register.year)
 
   var left = List<HouseholdId>()
   for at, id in people {
     invariant takes_in(old self, self, people[..at])
     invariant moves_only(old self, self, people)
-    invariant keeps_past(old self, self, register.year, :keep)
+    invariant keeps_past(old self, self, register.year)
     invariant every moved in people[..at] { @home(moved) == home }
     invariant if was_headed {
       @has_heads_except(left + [home]) and (@home(head) == home or people[at..].has(head))
@@ -363,23 +339,20 @@ fn Households.move(
     if @enter(id, home) is some(old_home) { left.push(old_home) }
   }
 
-  @settle_all(register, left, passing)
+  @settle_all(register, left)
 }
 
-fn Households.settle_all(
-  edit self,
-  register: Register,
-  left: [HouseholdId],
-  passing: PassingHeads,
-) {
+fn Households.settle_all(edit self, register: Register, left: [HouseholdId]) {
   claim if (old self).has_heads_except(left) { @has_heads_except([]) }
-  claim keeps_past(old self, self, register.year, passing)
+  claim keeps_past(old self, self, register.year)
 
   for at, home in left {
     invariant if (old self).has_heads_except(left) { @has_heads_except(left[at..]) }
 
-    @settle(register, home, passing)
+    @settle(register, home)
   }
+
+  if not @is_mid_stage { @tidy() }
 }
 
 // Makes this the person's home. Returns any household that they left, as `leave` does.
@@ -407,8 +380,8 @@ fn Households.leave(edit self, id: PersonId) -> HouseholdId? {
 }
 
 // Brings every list of members up to date.
-pub fn Households.tidy(edit self) {
-  claim @is_tidy()
+fn Households.tidy(edit self) {
+  claim @departed.is_empty()
 
   while not @departed.is_empty() { @strike_off(@departed.key_at(@departed.size - 1)) }
 }
@@ -427,15 +400,15 @@ fn Households.strike_off(edit self, home: HouseholdId) {
 
 // If a household has lost its head, it passes to their widow or widower, their eldest adult child
 // at home, or its eldest member. If it's empty, it ends.
-fn Households.settle(edit self, register: Register, home: HouseholdId, passing: PassingHeads) {
+fn Households.settle(edit self, register: Register, home: HouseholdId) {
   claim @has_head(@all[home])
-  claim keeps_past(old self, self, register.year, passing)
+  claim keeps_past(old self, self, register.year)
   claim every at, household in old @all { at == Int(home) or @all[at] == household }
 
   head = @all[home].head() else return
   if @home(head) == home { return }
   @strike_off(home)
-  if passing is :drop and @was_passing(register, @all[home]) { _ = @all[home].heads.pop() }
+  if @is_mid_stage and @was_passing(register, @all[home]) { _ = @all[home].heads.pop() }
   adult_children = @children_at(register, head, home).filter(id => register.is_adult(id))
   next = @bereaved_at(register, head, home)
     else eldest(register, adult_children)
@@ -447,7 +420,9 @@ fn Households.settle(edit self, register: Register, home: HouseholdId, passing: 
   }
 }
 
-// Whether the head who has just gone was a passing one, and neither died there nor founded it.
+// A passing head is a minor who takes over a household, and moves out of it in the same year. They
+// head it in the meantime, which may decide where they live with a partner. Within `advance`,
+// they're then dropped from its list. Between years they're kept, since the user may have read it.
 fn Households.was_passing(self, register: Register, household: Household) -> Bool {
   tenure = household.heads[household.heads.size - 1]
   household.heads.size > 1

@@ -24,19 +24,16 @@ fn Village.child(edit self, parents: Parents, sex: Sex, born: Int) -> PersonId {
 
 fn Village.marry(edit self, woman: PersonId, man: PersonId) {
   _ = @register.unite(woman, man)
-  @households.house_couple(@register, woman, man, :keep)
-  @households.tidy()
+  @households.house_couple(@register, woman, man)
 }
 
 fn Village.split_first_couple(edit self) {
-  @households.split_couple(@register, @register.tree.partnerships[0], :keep)
-  @households.tidy()
+  @households.split_couple(@register, @register.tree.partnerships[0])
 }
 
 fn Village.bury(edit self, dead: [PersonId]) {
   for id in dead { @register.record_death(id) }
-  @households.regroup(@register, dead, [], :keep)
-  @households.tidy()
+  @households.regroup(@register, dead, [])
 }
 
 fn Village.household(self, id: PersonId) -> Household {
@@ -181,47 +178,47 @@ type Move =
   | pairing(Pick, Pick)
   | parting(Pick, Pick)
 
-fn Village.make(edit self, people: [Parents], move: Move) {
+fn make(edit homes: Households, register: Register, people: [Parents], move: Move) {
   match move {
-    :she_lodges(her, him) =>
-      @households.move_in_with(@register, people[her].mother, people[him].father)
-    :he_lodges(him, host) =>
-      @households.move_in_with(@register, people[him].father, people[host].father)
-    :pairing(her, him) =>
-      @households.house_couple(@register, people[her].mother, people[him].father, :keep)
+    :she_lodges(her, him) => homes.move_in_with(register, people[her].mother, people[him].father)
+    :he_lodges(him, host) => homes.move_in_with(register, people[him].father, people[host].father)
+    :pairing(her, him) => homes.house_couple(register, people[her].mother, people[him].father)
     :parting(her, him) => {
       couple = Partnership { woman: people[her].mother, man: people[him].father, began: 50 }
-      @households.house_couple(@register, couple.woman, couple.man, :keep)
-      @households.split_couple(@register, couple, :keep)
+      homes.house_couple(register, couple.woman, couple.man)
+      homes.split_couple(register, couple)
     }
   }
 }
 
-test "tidying once at the end gives the same households as tidying after each move" (
+test "adults' moves give the same households in one stage as they do one at a time" (
   moves: [Move; 24],
   residence: Residence,
   limit: Pick,
 ) {
-  var eager = Village(HouseholdCustoms { residence, crowded_at: limit + 2 })
-  people = List.filled_by(4, _ => eager.couple())
-  var lazy = copy eager
+  var village = Village(HouseholdCustoms { residence, crowded_at: limit + 2 })
+  people = List.filled_by(4, _ => village.couple())
+  var staged = copy village.households
   for move in moves {
-    eager.make(people, move)
-    eager.households.tidy()
-    lazy.make(people, move)
+    make(edit village.households, village.register, people, move)
   }
 
-  lazy.households.tidy()
-  expect lazy.households.all == eager.households.all
+  staged.during_stage((edit homes) => {
+    for move in moves { make(edit homes, village.register, people, move) }
+  })
+
+  expect staged.all == village.households.all
 }
 
-test "someone who leaves and comes back before the list is tidied is listed once, and last" {
+test "someone who leaves and comes back within one stage is listed once, and last" {
   var village = Village(HouseholdCustoms {})
   hosts = village.couple()
   son = village.child(hosts, :male, 25)
   neighbors = village.couple()
-  village.households.move_in_with(village.register, hosts.mother, neighbors.father)
-  village.households.move_in_with(village.register, hosts.mother, son)
-  village.households.tidy()
+  village.households.during_stage((edit homes) => {
+    homes.move_in_with(village.register, hosts.mother, neighbors.father)
+    homes.move_in_with(village.register, hosts.mother, son)
+  })
+
   expect village.household(son).members == [hosts.father, son, hosts.mother]
 }

@@ -35,20 +35,20 @@ fn Population.give_birth(edit self, edit events: List<Event>, draw: fn() -> u64)
 fn Population.separate_couples(edit self, edit events: List<Event>, draw: fn() -> u64) {
   claim spares(@held_back, (old self).partnerships(), @partnerships())
 
-  for woman in @living {
-    invariant past.keeps_tree(old @register.tree, @register.tree, @register.year)
+  @households.during_stage((edit homes) => {
+    for woman in @living {
+      invariant past.keeps_tree(old @register.tree, @register.tree, @register.year)
 
-    if @register.person(woman).sex is not :female { continue }
-    id = @register.tree.current_partnership(woman) else continue
-    if not dice.happens(@register.customs.partners.separation_chance, draw) { continue }
-    couple = @register.tree.partnerships[id]
-    if @held_back.has(couple.woman) or @held_back.has(couple.man) { continue }
+      if @register.person(woman).sex is not :female { continue }
+      id = @register.tree.current_partnership(woman) else continue
+      if not dice.happens(@register.customs.partners.separation_chance, draw) { continue }
+      couple = @register.tree.partnerships[id]
+      if @held_back.has(couple.woman) or @held_back.has(couple.man) { continue }
 
-    end_couple(edit @register, edit @households, id, :drop)
-    events.push(:separated(id))
-  }
-
-  @households.tidy()
+      end_couple(edit @register, edit homes, id)
+      events.push(:separated(id))
+    }
+  })
 }
 
 fn Population.form_couples(edit self, edit events: List<Event>, draw: fn() -> u64) {
@@ -60,40 +60,40 @@ fn Population.form_couples(edit self, edit events: List<Event>, draw: fn() -> u6
 
   // Otherwise the eldest would always have the first choice.
   dice.shuffle(edit seekers, draw)
-  for seeker in seekers {
-    invariant households.keeps_past(old @households, @households, @register.year, :drop)
-    invariant every id: PersonId {
-      @households.houses(id) == @register.tree.is_living(id)
-        and @living.count_of(id) == if @register.tree.is_living(id) { 1 } else { 0 }
+  @households.during_stage((edit homes) => {
+    for seeker in seekers {
+      invariant households.keeps_past(old @households, homes, @register.year)
+      invariant every id: PersonId {
+        homes.houses(id) == @register.tree.is_living(id)
+          and @living.count_of(id) == if @register.tree.is_living(id) { 1 } else { 0 }
+      }
+
+      invariant spares(@held_back, old @register.tree.partnerships, @register.tree.partnerships)
+      invariant every id: PersonId {
+        if singles.has(id) { not @held_back.has(id) }
+      }
+
+      prove not @held_back.has(seeker)
+      if not @register.is_free(seeker) { continue }
+      outsiders = @register.customs.partners.outsiders
+      looks_outside = outsiders is :welcome(chance) and dice.happens(chance, draw)
+      var found = if looks_outside { none } else { singles.take_match(@register, seeker, draw) }
+      if found is none and outsiders is :welcome(_) {
+        outsider = add_outsider(edit @register, @rates, seeker, draw) else continue
+        @living.push(outsider)
+        events.push(:arrived(outsider))
+        found = outsider
+      }
+
+      partner = found else continue
+      prove not @held_back.has(partner)
+      id = start_couple(edit @register, edit homes, seeker, partner) catch _ {
+        panic("the match was allowed")
+      }
+
+      events.push(:partnered(id))
     }
-
-    invariant spares(@held_back, old @register.tree.partnerships, @register.tree.partnerships)
-    invariant every id: PersonId {
-      if singles.has(id) { not @held_back.has(id) }
-    }
-
-    prove not @held_back.has(seeker)
-    if not @register.is_free(seeker) { continue }
-    outsiders = @register.customs.partners.outsiders
-    looks_outside = outsiders is :welcome(chance) and dice.happens(chance, draw)
-    var found = if looks_outside { none } else { singles.take_match(@register, seeker, draw) }
-    if found is none and outsiders is :welcome(_) {
-      outsider = add_outsider(edit @register, @rates, seeker, draw) else continue
-      @living.push(outsider)
-      events.push(:arrived(outsider))
-      found = outsider
-    }
-
-    partner = found else continue
-    prove not @held_back.has(partner)
-    id = start_couple(edit @register, edit @households, seeker, partner, :drop) catch _ {
-      panic("the match was allowed")
-    }
-
-    events.push(:partnered(id))
-  }
-
-  @households.tidy()
+  })
 }
 
 // Adds a stranger to be the seeker's partner, if there's an age that the customs and rates allow.
@@ -128,8 +128,7 @@ fn Population.bury_and_succeed(edit self, edit events: List<Event>, draw: fn() -
   @held_back.retain(id => @register.person(id).is_alive())
   adopted = adopt_orphans(edit @register, @living, edit events, draw)
   sheltered = shelter_children(@register, @households, @living)
-  @households.regroup(@register, dead, adopted + sheltered, :drop)
-  @households.tidy()
+  @households.during_stage((edit homes) => homes.regroup(@register, dead, adopted + sheltered))
   pass_titles(edit @titles, @register, edit events)
 }
 

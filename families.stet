@@ -18,6 +18,7 @@ import ./core/past
 import ./core/rates
 import ./core/register { Register }
 import ./core/relation
+import ./core/residence
 import ./core/setup
 import ./core/titles
 import ./core/tree
@@ -236,7 +237,7 @@ fn start_couple(
   (woman, man) = if register.person(a).sex is :female { (a, b) } else { (b, a) }
   id = register.unite(woman, man)
   naming.share_surname(edit register, woman, man)
-  homes.house_couple(register, woman, man)
+  residence.house_couple(edit homes, register, woman, man)
   id
 }
 
@@ -276,7 +277,7 @@ fn end_couple(edit register: Register, edit homes: Households, id: PartnershipId
   register.separate(id)
   naming.resume_own_surname(edit register, couple.woman)
   naming.resume_own_surname(edit register, couple.man)
-  homes.split_couple(register, couple)
+  residence.split_couple(edit homes, register, couple)
 }
 
 // Has these people die now, together, so that none of them succeeds another. Their order makes no
@@ -304,7 +305,7 @@ pub fn Population.kill(edit self, people: [PersonId]) -> List<Event> fails Refus
   // Children who had no adult at home before these deaths wait for the next year.
   guardians = dead.filter(id => not @register.is_dependent(id))
   bereaved = @households.housemates(guardians).filter(id => @register.person(id).is_alive())
-  sheltered = shelter_children(@register, @households, bereaved)
+  sheltered = residence.shelter_children(@households, @register, bereaved)
   @households.regroup(@register, dead, sheltered)
 
   var events = dead.map(id => Event.died(id))

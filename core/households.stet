@@ -1,7 +1,9 @@
-// Who lives with whom, and who heads each household.
+// The households, and their lists of members and of heads. This only records moves. Who moves is
+// decided in residence.stet, and who takes over a household in heads.stet.
+import ./heads
 import ./past
 import ./register { Register }
-import ./tree { Partnership, PersonId, Tenure }
+import ./tree { PersonId, Tenure }
 
 pub type HouseholdId = index of Households.all
 
@@ -89,7 +91,7 @@ spec fn Households.has_head(self, household: Household) -> Bool {
   household.ended_in is not none or @home(last_head(household)) == household.id
 }
 
-spec fn last_head(household: Household) -> PersonId {
+pub spec fn last_head(household: Household) -> PersonId {
   household.heads[household.heads.size - 1].holder
 }
 
@@ -107,39 +109,25 @@ spec fn moves_only(before: Households, after: Households, people: [PersonId]) ->
 
 pub fn Households.new() -> Households { Households {} }
 
-// Makes the many changes of one stage of a year. Nobody can read the households in between, so the
-// lists of members are brought up to date only once, and passing heads aren't recorded.
-pub fn Households.during_stage(edit self, make_changes: fn(edit Households)) {
-  @is_mid_stage = true
-  make_changes(edit self)
-  @is_mid_stage = false
-  @tidy()
-}
-
 // Returns none for the dead, and for a newcomer who hasn't been housed yet.
 pub fn Households.home(self, id: PersonId) -> HouseholdId? { @places.get(id)?.home }
 
-// Returns the children among these people who have nobody at home to look after them.
-pub fn Households.left_alone(self, register: Register, people: [PersonId]) -> List<PersonId> {
-  proved require @is_tidy()
-  claim every id in result { people.has(id) }
+pub fn Households.member_count(self, home: HouseholdId) -> Int {
+  @all[home].members.size - (@departed.get(home)?.size else 0)
+}
 
-  var has_guardian = Map<HouseholdId, Bool>(), alone = List<PersonId>()
-  for id in people {
-    if not register.is_dependent(id) { continue }
-    home = @home(id) else panic("the living have a home")
-    members = @all[home].members
+// Of two people who live together, returns the one who came to the household first.
+pub fn Households.first_to_come(self, a: PersonId, b: PersonId) -> PersonId {
+  if @places[a].arrival < @places[b].arrival { a } else { b }
+}
 
-    // The first member usually settles it. Otherwise the list is gone through once for them all.
-    is_looked_after = register.can_be_guardian(members[0])
-      or has_guardian.get_or_insert_by(
-        home,
-        () => members.any(other => register.can_be_guardian(other)),
-      )
-    if not is_looked_after { alone.push(id) }
-  }
-
-  alone
+pub fn Households.children_at(
+  self,
+  register: Register,
+  parent: PersonId,
+  home: HouseholdId,
+) -> List<PersonId> {
+  register.person(parent).children.filter(id => @home(id) == home)
 }
 
 // Returns the members of these people's households, each once and in the order they were added to
@@ -150,6 +138,44 @@ pub fn Households.housemates(self, people: [PersonId]) -> List<PersonId> {
 
   homes = Set.of(people.filter_map(id => @home(id)))
   homes.keys().flat_map(home => @all[home].members).sorted()
+}
+
+// Makes the many changes of one stage of a year. Nobody can read the households in between, so the
+// lists of members are brought up to date only once, and passing heads aren't recorded.
+pub fn Households.during_stage(edit self, make_changes: fn(edit Households)) {
+  @is_mid_stage = true
+  make_changes(edit self)
+  @is_mid_stage = false
+  @tidy()
+}
+
+// Moves these people into a household, and finds new heads for those that they leave.
+pub fn Households.move(edit self, register: Register, people: [PersonId], home: HouseholdId) {
+  proved require Int(home) < @all.size and @all[home].ended_in is none
+  spec head = last_head((old self).all[home])
+  spec was_headed =
+    (old self).has_heads_except([home]) and ((old self).home(head) == home or people.has(head))
+
+  claim takes_in(old self, self, people)
+  claim every id in people { @home(id) == home }
+  claim moves_only(old self, self, people)
+  claim if was_headed { @has_heads_except([]) }
+  claim keeps_past(old self, self, register.year)
+
+  var left = List<HouseholdId>()
+  for at, id in people {
+    invariant takes_in(old self, self, people[..at])
+    invariant moves_only(old self, self, people)
+    invariant keeps_past(old self, self, register.year)
+    invariant every moved in people[..at] { @home(moved) == home }
+    invariant if was_headed {
+      @has_heads_except(left + [home]) and (@home(head) == home or people[at..].has(head))
+    }
+
+    if @enter(id, home) is some(old_home) { left.push(old_home) }
+  }
+
+  @settle_all(register, left)
 }
 
 // Starts a household that's headed by the first of these people.
@@ -201,147 +227,7 @@ pub fn Households.regroup(edit self, register: Register, dead: [PersonId], wards
   @settle_all(register, left)
 }
 
-pub fn Households.house_couple(edit self, register: Register, woman: PersonId, man: PersonId) {
-  claim takes_in(old self, self, [woman, man])
-  claim @home(woman) == @home(man)
-  claim keeps_past(old self, self, register.year)
-
-  claim every id: PersonId {
-    @home(id) == (old self).home(id)
-      or [woman, man].any(partner => id == partner or register.may_move_with(id, partner))
-  }
-
-  // Whatever the customs, no head has to leave home for a partner who already lives there.
-  claim if (old self).home(woman) is some(shared) and (old self).home(man) == shared {
-    if [woman, man].has(last_head((old self).all[shared])) { @home(woman) == shared }
-  }
-
-  (first, second) = match register.customs.households.residence {
-    :husbands_household => (man, woman)
-    :wifes_household => (woman, man)
-    :own_household | :eldest_stays => if is_elder(register, man, woman) {
-      (man, woman)
-    } else {
-      (woman, man)
-    }
-  }
-
-  family = [first, second] + @dependents(register, first) + @dependents(register, second)
-  if @home_for_couple(register, first, second) is some(home) {
-    @move(register, family, home)
-  } else {
-    @found(register, family)
-  }
-}
-
-// Returns none if they're to start a household.
-fn Households.home_for_couple(
-  self,
-  register: Register,
-  first: PersonId,
-  second: PersonId,
-) -> HouseholdId? {
-  headed = @headed_by(first) else @headed_by(second)
-  match register.customs.households.residence {
-    :own_household => headed
-    :eldest_stays =>
-      headed else @home_as_eldest(register, first) else @home_as_eldest(register, second)
-    :husbands_household | :wifes_household => if headed == @home(first) {
-      headed
-    } else {
-      @home_with_room(register, first)
-    }
-  }
-}
-
-fn Households.headed_by(self, id: PersonId) -> HouseholdId? {
-  home = try @home(id)
-  if @all[home].head() == id { home } else { none }
-}
-
-fn Households.home_with_room(self, register: Register, id: PersonId) -> HouseholdId? {
-  home = try @home(id)
-  limit = register.customs.households.crowded_at else return home
-  size = @all[home].members.size - (@departed.get(home)?.size else 0)
-  if size < limit { home } else { none }
-}
-
-fn Households.home_as_eldest(self, register: Register, id: PersonId) -> HouseholdId? {
-  home = try @home_with_room(register, id)
-  head = try @all[home].head()
-  if not register.custodians(id).has(head) { return none }
-  is_eldest = register.person(head).children
-    .all(child => @home(child) != home or is_elder(register, id, child))
-  if is_eldest { home } else { none }
-}
-
-// The partner who came later starts a household, and takes the children that they're to keep.
-pub fn Households.split_couple(edit self, register: Register, couple: Partnership) {
-  claim takes_in(old self, self, [couple.woman, couple.man])
-  claim keeps_past(old self, self, register.year)
-  claim every id: PersonId {
-    @home(id) == (old self).home(id)
-      or [couple.woman, couple.man].any(
-        partner => @home(id) == @home(partner)
-          and (id == partner or register.may_move_with(id, partner))
-      )
-  }
-
-  came_first = @places[couple.woman].arrival < @places[couple.man].arrival
-  stayer = if came_first { couple.woman } else { couple.man }
-  leaver = couple.partner_of(stayer)
-  has_custody = register.person(leaver).sex == register.customs.households.custody
-  children = @dependents(register, leaver)
-    .filter(id => has_custody or not register.custodians(id).has(stayer))
-  @found(register, [leaver] + children)
-}
-
-// Returns the children who move when this parent does.
-fn Households.dependents(self, register: Register, parent: PersonId) -> List<PersonId> {
-  claim every id in result { @houses(id) and register.may_move_with(id, parent) }
-
-  home = @home(parent) else return []
-  @children_at(register, parent, home)
-    .filter(id => register.is_dependent(id) and register.custodians(id).has(parent))
-}
-
-fn Households.children_at(
-  self,
-  register: Register,
-  parent: PersonId,
-  home: HouseholdId,
-) -> List<PersonId> {
-  register.person(parent).children.filter(id => @home(id) == home)
-}
-
-fn Households.move(edit self, register: Register, people: [PersonId], home: HouseholdId) {
-  proved require Int(home) < @all.size and @all[home].ended_in is none
-  spec head = last_head((old self).all[home])
-  spec was_headed =
-    (old self).has_heads_except([home]) and ((old self).home(head) == home or people.has(head))
-
-  claim takes_in(old self, self, people)
-  claim every id in people { @home(id) == home }
-  claim moves_only(old self, self, people)
-  claim if was_headed { @has_heads_except([]) }
-  claim keeps_past(old self, self, register.year)
-
-  var left = List<HouseholdId>()
-  for at, id in people {
-    invariant takes_in(old self, self, people[..at])
-    invariant moves_only(old self, self, people)
-    invariant keeps_past(old self, self, register.year)
-    invariant every moved in people[..at] { @home(moved) == home }
-    invariant if was_headed {
-      @has_heads_except(left + [home]) and (@home(head) == home or people[at..].has(head))
-    }
-
-    if @enter(id, home) is some(old_home) { left.push(old_home) }
-  }
-
-  @settle_all(register, left)
-}
-
+// Finishes a change, in which people left these households.
 fn Households.settle_all(edit self, register: Register, left: [HouseholdId]) {
   claim if (old self).has_heads_except(left) { @has_heads_except([]) }
   claim keeps_past(old self, self, register.year)
@@ -353,6 +239,23 @@ fn Households.settle_all(edit self, register: Register, left: [HouseholdId]) {
   }
 
   if not @is_mid_stage { @tidy() }
+}
+
+// Gives a household a new head if it has lost its own, or ends it if it's empty.
+fn Households.settle(edit self, register: Register, home: HouseholdId) {
+  claim @has_head(@all[home])
+  claim keeps_past(old self, self, register.year)
+  claim every at, household in old @all { at == Int(home) or @all[at] == household }
+
+  head = @all[home].head() else return
+  if @home(head) == home { return }
+  @strike_off(home)
+  if @is_mid_stage and heads.was_passing(register, self, home) { _ = @all[home].heads.pop() }
+  if heads.successor(register, self, home, head) is some(holder) {
+    @all[home].heads.push(Tenure { holder, since: register.year })
+  } else {
+    @all[home].ended_in = register.year
+  }
 }
 
 // Makes this the person's home. Returns any household that they left, as `leave` does.
@@ -396,54 +299,4 @@ fn Households.strike_off(edit self, home: HouseholdId) {
   } else {
     @all[home].members.retain(id => not gone.has(id))
   }
-}
-
-// If a household has lost its head, it passes to their widow or widower, their eldest adult child
-// at home, or its eldest member. If it's empty, it ends.
-fn Households.settle(edit self, register: Register, home: HouseholdId) {
-  claim @has_head(@all[home])
-  claim keeps_past(old self, self, register.year)
-  claim every at, household in old @all { at == Int(home) or @all[at] == household }
-
-  head = @all[home].head() else return
-  if @home(head) == home { return }
-  @strike_off(home)
-  if @is_mid_stage and @was_passing(register, @all[home]) { _ = @all[home].heads.pop() }
-  adult_children = @children_at(register, head, home).filter(id => register.is_adult(id))
-  next = @bereaved_at(register, head, home)
-    else eldest(register, adult_children)
-    else eldest(register, @all[home].members)
-  if next is some(holder) {
-    @all[home].heads.push(Tenure { holder, since: register.year })
-  } else {
-    @all[home].ended_in = register.year
-  }
-}
-
-// A passing head is a minor who takes over a household, and moves out of it in the same year. They
-// head it in the meantime, which may decide where they live with a partner. Within `advance`,
-// they're then dropped from its list. Between years they're kept, since the user may have read it.
-fn Households.was_passing(self, register: Register, household: Household) -> Bool {
-  tenure = household.heads[household.heads.size - 1]
-  household.heads.size > 1
-    and tenure.since == register.year
-    and not register.is_adult(tenure.holder)
-    and @home(tenure.holder) is not none
-}
-
-fn Households.bereaved_at(
-  self,
-  register: Register,
-  head: PersonId,
-  home: HouseholdId,
-) -> PersonId? {
-  couple = register.tree.partnerships[try register.person(head).partnerships.last()]
-  partner = couple.partner_of(head)
-  if couple.ended?.cause == :death and @home(partner) == home { partner } else { none }
-}
-
-fn is_elder(register: Register, a: PersonId, b: PersonId) -> Bool { eldest(register, [a, b]) == a }
-
-fn eldest(register: Register, people: [PersonId]) -> PersonId? {
-  people.min_by(id => (register.person(id).born, Int(id)))
 }

@@ -1,6 +1,8 @@
+// These also cover heads.stet and residence.stet, whose decisions the households record.
 import ./customs { Customs, HouseholdCustoms, Residence }
 import ./helpers { child, founder, strangers }
-import ./tree { Name, Parents, Sex }
+import ./residence { house_couple, split_couple }
+import ./tree { Name, Parents, Partnership, Sex }
 
 type Village { register: Register, households: Households }
 
@@ -24,11 +26,11 @@ fn Village.child(edit self, parents: Parents, sex: Sex, born: Int) -> PersonId {
 
 fn Village.marry(edit self, woman: PersonId, man: PersonId) {
   _ = @register.unite(woman, man)
-  @households.house_couple(@register, woman, man)
+  house_couple(edit @households, @register, woman, man)
 }
 
 fn Village.split_first_couple(edit self) {
-  @households.split_couple(@register, @register.tree.partnerships[0])
+  split_couple(edit @households, @register, @register.tree.partnerships[0])
 }
 
 fn Village.bury(edit self, dead: [PersonId]) {
@@ -182,11 +184,11 @@ fn make(edit homes: Households, register: Register, people: [Parents], move: Mov
   match move {
     :she_lodges(her, him) => homes.move_in_with(register, people[her].mother, people[him].father)
     :he_lodges(him, host) => homes.move_in_with(register, people[him].father, people[host].father)
-    :pairing(her, him) => homes.house_couple(register, people[her].mother, people[him].father)
+    :pairing(her, him) => house_couple(edit homes, register, people[her].mother, people[him].father)
     :parting(her, him) => {
       couple = Partnership { woman: people[her].mother, man: people[him].father, began: 50 }
-      homes.house_couple(register, couple.woman, couple.man)
-      homes.split_couple(register, couple)
+      house_couple(edit homes, register, couple.woman, couple.man)
+      split_couple(edit homes, register, couple)
     }
   }
 }

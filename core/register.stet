@@ -244,6 +244,11 @@ pub fn Register.age(self, id: PersonId) -> Int { @year - id.born }
 
 pub fn Register.is_adult(self, id: PersonId) -> Bool { @age(id) >= @customs.adult_age }
 
+// Of two born in one year, the first recorded is the elder.
+pub fn Register.eldest(self, people: [PersonId]) -> PersonId? {
+  people.min_by(id => (@person(id).born, Int(id)))
+}
+
 // Whether this is a minor who has never had a partner or a child.
 pub fn Register.is_dependent(self, id: PersonId) -> Bool {
   not @is_adult(id) and @person(id).partnerships.is_empty() and @person(id).children.is_empty()

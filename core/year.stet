@@ -127,7 +127,7 @@ fn Population.bury_and_succeed(edit self, edit events: List<Event>, draw: fn() -
   @living.retain(id => @register.person(id).is_alive())
   @held_back.retain(id => @register.person(id).is_alive())
   adopted = adopt_orphans(edit @register, @living, edit events, draw)
-  sheltered = shelter_children(@register, @households, @living)
+  sheltered = residence.shelter_children(@households, @register, @living)
   @households.during_stage((edit homes) => homes.regroup(@register, dead, adopted + sheltered))
   pass_titles(edit @titles, @register, edit events)
 }
@@ -191,17 +191,6 @@ fn adopt_orphans(
   }
 
   wards
-}
-
-// Children who are left with no adult at home are to live with a relative, if they have one. For
-// one who has just been adopted, that's the new mother, so the two moves agree.
-fn shelter_children(register: Register, homes: Households, living: [PersonId]) -> List<Ward> {
-  proved require homes.is_tidy()
-  claim every ward in result { living.has(ward.child) }
-  claim every ward in result { register.may_move_with(ward.child, ward.guardian) }
-
-  homes.left_alone(register, living)
-    .filter_map(child => Ward { child, guardian: try orphans.guardians(register, child).first() })
 }
 
 fn pass_titles(edit all: [Title], register: Register, edit events: List<Event>) {

@@ -24,7 +24,7 @@ import ./core/titles
 import ./core/tree
 import ./core/wording
 
-part core/year
+part core/steps, core/year
 
 // What you give.
 pub type Rates = rates.Rates
@@ -177,24 +177,6 @@ pub fn Population.add_founder(edit self, founder: Founder) -> PersonId fails Ref
   )
 }
 
-fn Population.add_resident(
-  edit self,
-  take name: Name,
-  sex: Sex,
-  born: Int,
-  parents: Parents?,
-) -> PersonId fails Refusal {
-  id = @register.add_person(name, sex, born, parents)
-  @living.push(id)
-  if parents is some(couple) {
-    @households.move_in_with(@register, id, couple.mother)
-  } else {
-    @households.found(@register, [id])
-  }
-
-  id
-}
-
 // Makes two people partners from this year, if the customs allow it. They can be in either order.
 pub fn Population.add_partnership(edit self, a: PersonId, b: PersonId) -> PartnershipId
     fails Refusal uses nothing {
@@ -212,35 +194,6 @@ pub fn Population.add_partnership(edit self, a: PersonId, b: PersonId) -> Partne
   start_couple(edit @register, edit @households, a, b)
 }
 
-// This takes no Population, since one of the two may be an outsider who has no home until now.
-fn start_couple(
-  edit register: Register,
-  edit homes: Households,
-  a: PersonId,
-  b: PersonId,
-) -> PartnershipId fails Refusal {
-  claim if succeeds {
-    register.tree.partnerships.last() is some(couple)
-      and register.tree.partnerships == old register.tree.partnerships + [couple]
-      and couple.joins(a, b)
-  }
-
-  claim past.keeps_tree(old register.tree, register.tree, register.year)
-  claim households.keeps_past(old homes, homes, register.year)
-  claim every id: PersonId {
-    register.tree.is_living(id) == (old register).tree.is_living(id)
-  }
-
-  claim if succeeds { households.takes_in(old homes, homes, [a, b]) }
-  claim if (old homes).has_heads_except([]) { homes.has_heads_except([]) }
-
-  (woman, man) = if register.person(a).sex is :female { (a, b) } else { (b, a) }
-  id = register.unite(woman, man)
-  naming.share_surname(edit register, woman, man)
-  residence.house_couple(edit homes, register, woman, man)
-  id
-}
-
 // Ends a partnership now, just as a separation by chance does.
 pub fn Population.separate(edit self, id: PartnershipId) fails Refusal uses nothing {
   claim if fails { identical(self, old self) }
@@ -255,29 +208,6 @@ pub fn Population.separate(edit self, id: PartnershipId) fails Refusal uses noth
 
   if @partnership(id).ended is not none { fail :already_ended }
   end_couple(edit @register, edit @households, id)
-}
-
-fn end_couple(edit register: Register, edit homes: Households, id: PartnershipId) {
-  claim past.keeps_tree(old register.tree, register.tree, register.year)
-  claim households.keeps_past(old homes, homes, register.year)
-  claim if (old homes).has_heads_except([]) { homes.has_heads_except([]) }
-  claim every person: PersonId {
-    register.tree.is_living(person) == (old register).tree.is_living(person)
-      and (if (old homes).houses(person) { homes.houses(person) })
-      and if homes.houses(person) {
-        (old homes).houses(person) or register.tree.is_living(person)
-      }
-  }
-
-  claim every at, couple in register.tree.partnerships {
-    at == Int(id) or (old register).tree.partnerships.get(at) == couple
-  }
-
-  couple = register.tree.partnerships[id]
-  register.separate(id)
-  naming.resume_own_surname(edit register, couple.woman)
-  naming.resume_own_surname(edit register, couple.man)
-  residence.split_couple(edit homes, register, couple)
 }
 
 // Has these people die now, together, so that none of them succeeds another. Their order makes no
@@ -298,35 +228,15 @@ pub fn Population.kill(edit self, people: [PersonId]) -> List<Event> fails Refus
   var dead = people.sorted()
   dead.dedup()
   prove every id: PersonId { dead.has(id) == people.has(id) }
-  record_named_deaths(edit @register, dead)
-  @living.retain(id => @register.person(id).is_alive())
-  @held_back.retain(id => @register.person(id).is_alive())
+  var events = List<Event>()
+  record_deaths(edit @register, edit @living, edit @held_back, dead, edit events)
 
   // Children who had no adult at home before these deaths wait for the next year.
   guardians = dead.filter(id => not @register.is_dependent(id))
   bereaved = @households.housemates(guardians).filter(id => @register.person(id).is_alive())
   sheltered = residence.shelter_children(@households, @register, bereaved)
-  @households.regroup(@register, dead, sheltered)
-
-  var events = dead.map(id => Event.died(id))
-  pass_titles(edit @titles, @register, edit events)
+  succeed_the_dead(edit @households, edit @titles, @register, dead, sheltered, edit events)
   events
-}
-
-fn record_named_deaths(edit register: Register, dead: [PersonId]) {
-  claim past.keeps_tree(old register.tree, register.tree, register.year)
-  claim every id: PersonId {
-    register.tree.is_living(id) == ((old register).tree.is_living(id) and not dead.has(id))
-  }
-
-  for at, id in dead {
-    invariant every other: PersonId {
-      register.tree.is_living(other)
-        == ((old register).tree.is_living(other) and not dead[..at].has(other))
-    }
-
-    register.record_death(id)
-  }
 }
 
 // Has a couple adopt someone now, who needn't be an orphan or a minor. A minor who has had no
@@ -362,8 +272,8 @@ pub fn Population.adopt(edit self, id: PartnershipId, person: PersonId) fails Re
   parents = Parents { mother: couple.woman, father: couple.man }
   @register.adopt(person, parents)
   if @register.is_dependent(person) {
-    naming.take_adoptive_surname(edit @register, person, parents)
-    @households.move_in_with(@register, person, parents.mother)
+    ward = join_adopters(edit @register, person, parents)
+    @households.move_in_with(@register, ward.child, ward.guardian)
   }
 }
 

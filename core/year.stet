@@ -13,11 +13,6 @@ spec fn spares(held_back: Set<PersonId>, before: [Partnership], after: [Partners
   }
 }
 
-spec fn ends_only_by_death(before: [Partnership], after: [Partnership]) -> Bool {
-  after.size == before.size
-    and every at, couple in after { couple == before[at] or couple.ended?.cause == :death }
-}
-
 fn Population.give_birth(edit self, edit events: List<Event>, draw: fn() -> u64) {
   for mother in copy @living {
     if @person(mother).sex is not :female { continue }
@@ -123,42 +118,15 @@ fn Population.bury_and_succeed(edit self, edit events: List<Event>, draw: fn() -
     @held_back.has(id) == ((old @held_back).has(id) and @register.tree.is_living(id))
   }
 
-  dead = record_deaths(edit @register, @rates, @living, edit events, draw)
-  @living.retain(id => @register.person(id).is_alive())
-  @held_back.retain(id => @register.person(id).is_alive())
+  dead = @living.filter(
+    id => dice.happens(@rates.death_chance(@person(id).sex, @register.age(id)), draw)
+  )
+  record_deaths(edit @register, edit @living, edit @held_back, dead, edit events)
   adopted = adopt_orphans(edit @register, @living, edit events, draw)
-  sheltered = residence.shelter_children(@households, @register, @living)
-  @households.during_stage((edit homes) => homes.regroup(@register, dead, adopted + sheltered))
-  pass_titles(edit @titles, @register, edit events)
-}
-
-// Returns those who died.
-fn record_deaths(
-  edit register: Register,
-  rates: Rates,
-  living: [PersonId],
-  edit events: List<Event>,
-  draw: fn() -> u64,
-) -> List<PersonId> {
-  claim past.keeps_tree(old register.tree, register.tree, register.year)
-  claim every id: PersonId {
-    register.tree.is_living(id) == ((old register).tree.is_living(id) and not result.has(id))
-  }
-
-  claim ends_only_by_death(old register.tree.partnerships, register.tree.partnerships)
-
-  var dead = List<PersonId>()
-  for id in living {
-    invariant ends_only_by_death(old register.tree.partnerships, register.tree.partnerships)
-
-    if dice.happens(rates.death_chance(register.person(id).sex, register.age(id)), draw) {
-      register.record_death(id)
-      dead.push(id)
-      events.push(:died(id))
-    }
-  }
-
-  dead
+  wards = adopted + residence.shelter_children(@households, @register, @living)
+  @households.during_stage((edit homes) => {
+    succeed_the_dead(edit homes, edit @titles, @register, dead, wards, edit events)
+  })
 }
 
 // Records the adoptions, and returns the moves that they call for.
@@ -185,28 +153,9 @@ fn adopt_orphans(
 
     parents = orphans.choose_parents(register, child, couples, draw) else continue
     register.adopt_orphan(child, parents) catch _ { panic("the adoption was allowed") }
-    naming.take_adoptive_surname(edit register, child, parents)
-    wards.push(Ward { child, guardian: parents.mother })
+    wards.push(join_adopters(edit register, child, parents))
     events.push(:adopted(child))
   }
 
   wards
-}
-
-fn pass_titles(edit all: [Title], register: Register, edit events: List<Event>) {
-  claim every at, title in all { titles.is_handed_on((old all)[at], title, register) }
-  claim every title in all {
-    title.holder() is not some(id) or (register.tree.is_living(id) and not title.barred.has(id))
-  }
-
-  claim past.keeps_titles(old all, all)
-
-  for at in 0..all.size { pass_title(edit all[at], register, edit events) }
-}
-
-fn pass_title(edit title: Title, register: Register, edit events: List<Event>) {
-  if not titles.is_vacant(title, register) { return }
-  titles.fill_vacancy(edit title, register)
-  id = title.id
-  events.push(if title.holder() is some(heir) { :inherited(id, heir) } else { :extinct(id) })
 }

@@ -70,17 +70,9 @@ fn Population.form_couples(edit self, edit events: List<Event>, draw: fn() -> u6
 
       prove not @held_back.has(seeker)
       if not @register.is_free(seeker) { continue }
-      outsiders = @register.customs.partners.outsiders
-      looks_outside = outsiders is :welcome(chance) and dice.happens(chance, draw)
-      var found = if looks_outside { none } else { singles.take_match(@register, seeker, draw) }
-      if found is none and outsiders is :welcome(_) {
-        outsider = add_outsider(edit @register, @rates, seeker, draw) else continue
-        @living.push(outsider)
-        events.push(:arrived(outsider))
-        found = outsider
-      }
-
-      partner = found else continue
+      partner = match_inside(edit singles, @register, seeker, draw)
+        else admit_outsider(edit @register, edit @living, @rates, seeker, edit events, draw)
+        else continue
       prove not @held_back.has(partner)
       id = start_couple(edit @register, edit homes, seeker, partner) catch _ {
         panic("the match was allowed")
@@ -91,11 +83,26 @@ fn Population.form_couples(edit self, edit events: List<Event>, draw: fn() -> u6
   })
 }
 
-// Adds a stranger to be the seeker's partner, if there's an age that the customs and rates allow.
-fn add_outsider(
+// Returns a partner from within the population, unless there's none or the seeker looks outside.
+fn match_inside(
+  edit singles: Singles,
+  register: Register,
+  seeker: PersonId,
+  draw: fn() -> u64,
+) -> PersonId? {
+  outsiders = register.customs.partners.outsiders
+  if outsiders is :welcome(chance) and dice.happens(chance, draw) { return none }
+  singles.take_match(register, seeker, draw)
+}
+
+// Adds a stranger to be the seeker's partner, if outsiders are welcome and there's an age that the
+// customs and rates allow.
+fn admit_outsider(
   edit register: Register,
+  edit living: List<PersonId>,
   rates: Rates,
   seeker: PersonId,
+  edit events: List<Event>,
   draw: fn() -> u64,
 ) -> PersonId? {
   claim past.keeps_tree(old register.tree, register.tree, register.year)
@@ -105,10 +112,17 @@ fn add_outsider(
     register.tree.is_living(id) == ((old register).tree.is_living(id) or result == id)
   }
 
+  if register.customs.partners.outsiders is :barred { return none }
   sex = register.person(seeker).sex.opposite()
   age = try matchmaking.outsider_age(register, rates, seeker, draw)
   name = naming.name_outsider(register.customs.naming, sex, draw)
-  register.add_person(name, sex, register.year - age, none) catch _ { panic("no age is negative") }
+  id = register.add_person(name, sex, register.year - age, none) catch _ {
+    panic("no age is negative")
+  }
+
+  living.push(id)
+  events.push(:arrived(id))
+  id
 }
 
 // Records the deaths, finds new homes for the children who need them, and passes on the titles.

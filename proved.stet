@@ -38,31 +38,31 @@ pub proof fn nobody_has_two_partners(register: Register, a: PartnershipId, b: Pa
 pub proof fn the_order_has_no_ties(
   tree: Tree,
   law: Succession,
-  first: PersonId,
+  root: PersonId,
   a: PersonId,
   b: PersonId,
 ) {
-  claim not (comes_before(tree, law, first, a, b) and comes_before(tree, law, first, b, a))
+  claim not (comes_before(tree, law, root, a, b) and comes_before(tree, law, root, b, a))
 }
 
 // The search that stops at the heir agrees with the full order.
 pub proof fn the_heir_is_first_in_the_declared_order(
   register: Register,
   law: Succession,
-  first: PersonId,
+  root: PersonId,
   barred: Set<PersonId>,
 ) {
-  claim if declared_order(register, law, first) returns order
-      and first_eligible(register, law, first, barred) returns found {
+  claim if declared_order(register, law, root) returns order
+      and first_eligible(register, law, root, barred) returns found {
     found == order.first_where(id => is_eligible(register.tree, barred, id))
   }
 
-  if declared_order(register, law, first) returns order
-      and first_eligible(register, law, first, barred) returns found {
+  if declared_order(register, law, root) returns order
+      and first_eligible(register, law, root, barred) returns found {
     prove found is not some(id) or order.has(id)
     at = order.find_where(id => is_eligible(register.tree, barred, id)) else return
     heir = found else return
-    the_order_has_no_ties(register.tree, law, first, heir, order[at])
+    the_order_has_no_ties(register.tree, law, root, heir, order[at])
   }
 }
 

@@ -53,9 +53,9 @@ pub spec fn loses_no_kinship(before: Tree, after: Tree, ties: Ties) -> Bool {
 // Whoever had a claim from any root, under any order of succession, still has it.
 pub spec fn loses_no_claim(before: Tree, after: Tree) -> Bool {
   every law: Succession {
-    every first: PersonId {
+    every root: PersonId {
       every id: PersonId {
-        if is_claimant(before, law, first, id) { is_claimant(after, law, first, id) }
+        if is_claimant(before, law, root, id) { is_claimant(after, law, root, id) }
       }
     }
   }

@@ -10,20 +10,20 @@ part proofs/lines, proofs/walk
 pub spec fn comes_before(
   tree: Tree,
   law: Succession,
-  first: PersonId,
+  root: PersonId,
   a: PersonId,
   b: PersonId,
 ) -> Bool {
   if law.order is :eldest_living {
-    is_senior(tree, law, first, a, b)
+    is_senior(tree, law, root, a, b)
   } else {
-    has_better_line(tree, law, first, a, b)
+    has_better_line(tree, law, root, a, b)
   }
 }
 
-pub spec fn is_in_order(tree: Tree, law: Succession, first: PersonId, people: [PersonId]) -> Bool {
+pub spec fn is_in_order(tree: Tree, law: Succession, root: PersonId, people: [PersonId]) -> Bool {
   every j in 0..people.size {
-    every i in 0..j { comes_before(tree, law, first, people[i], people[j]) }
+    every i in 0..j { comes_before(tree, law, root, people[i], people[j]) }
   }
 }
 
@@ -35,19 +35,15 @@ pub spec fn is_eligible(tree: Tree, barred: Set<PersonId>, id: PersonId) -> Bool
 pub spec fn is_heir(
   tree: Tree,
   law: Succession,
-  first: PersonId,
+  root: PersonId,
   barred: Set<PersonId>,
   heir: PersonId,
 ) -> Bool {
-  is_eligible(tree, barred, heir)
-    and is_claimant(tree, law, first, heir)
-    and every other: PersonId {
-      if other != heir
-          and is_eligible(tree, barred, other)
-          and is_claimant(tree, law, first, other) {
-        comes_before(tree, law, first, heir, other)
-      }
+  is_eligible(tree, barred, heir) and is_claimant(tree, law, root, heir) and every other: PersonId {
+    if other != heir and is_eligible(tree, barred, other) and is_claimant(tree, law, root, other) {
+      comes_before(tree, law, root, heir, other)
     }
+  }
 }
 
 spec fn is_elder(a: Person, b: Person) -> Bool {
@@ -90,7 +86,7 @@ pub spec fn is_better_child(
 pub spec fn is_senior(
   tree: Tree,
   law: Succession,
-  first: PersonId,
+  root: PersonId,
   a: PersonId,
   b: PersonId,
 ) -> Bool {
@@ -101,8 +97,8 @@ pub spec fn is_senior(
       law,
       tree.people[a],
       tree.people[b],
-      is_claimant(tree, by_birth, first, a),
-      is_claimant(tree, by_birth, first, b),
+      is_claimant(tree, by_birth, root, a),
+      is_claimant(tree, by_birth, root, b),
     )
 }
 
@@ -112,14 +108,8 @@ pub spec data Line { people: List<PersonId> }
 pub spec fn Line.to(self, child: PersonId) -> Line { Line { people: @people + [child] } }
 
 // Whether the root's claim passes down this line to this person.
-pub spec fn is_line(
-  tree: Tree,
-  law: Succession,
-  first: PersonId,
-  line: Line,
-  id: PersonId,
-) -> Bool {
-  line.people.first() == first and line.people.last() == id and every at in 1..line.people.size {
+pub spec fn is_line(tree: Tree, law: Succession, root: PersonId, line: Line, id: PersonId) -> Bool {
+  line.people.first() == root and line.people.last() == id and every at in 1..line.people.size {
     tree.has(line.people[at]) and passes_to(law, line.people[at - 1], tree.people[line.people[at]])
   }
 }
@@ -143,13 +133,13 @@ spec fn precedes(tree: Tree, law: Succession, a: Line, b: Line) -> Bool {
 pub spec fn has_better_line(
   tree: Tree,
   law: Succession,
-  first: PersonId,
+  root: PersonId,
   a: PersonId,
   b: PersonId,
 ) -> Bool {
   any line: Line {
-    is_line(tree, law, first, line, a) and every other: Line {
-      if is_line(tree, law, first, other, b) { precedes(tree, law, line, other) }
+    is_line(tree, law, root, line, a) and every other: Line {
+      if is_line(tree, law, root, other, b) { precedes(tree, law, line, other) }
     }
   }
 }

@@ -1,4 +1,5 @@
-// The order in which people inherit a title. `first` is its root, from whom every claim descends.
+// The order in which people inherit a title. Every claim descends from its root, who is the person
+// to whom it was last granted, or else its first holder.
 import ./customs { Succession }
 import ./ranking { Walk, has_better_line, is_better_child, is_eligible, is_heir, is_in_order }
 import ./register { Register, lists_every_child }
@@ -16,42 +17,42 @@ pub spec fn passes_to(law: Succession, parent: PersonId, child: Person) -> Bool 
 pub spec fn has_claim(
   tree: Tree,
   law: Succession,
-  first: PersonId,
+  root: PersonId,
   id: PersonId,
   generations: Int,
 ) -> Bool {
   decreases max(generations, 0)
 
-  id == first
+  id == root
     or (generations > 0 and tree.has(id) and any parent: PersonId {
       passes_to(law, parent, tree.people[id])
-        and has_claim(tree, law, first, parent, generations - 1)
+        and has_claim(tree, law, root, parent, generations - 1)
     })
 }
 
-pub spec fn is_claimant(tree: Tree, law: Succession, first: PersonId, id: PersonId) -> Bool {
-  any generations: Size { has_claim(tree, law, first, id, generations) }
+pub spec fn is_claimant(tree: Tree, law: Succession, root: PersonId, id: PersonId) -> Bool {
+  any generations: Size { has_claim(tree, law, root, id, generations) }
 }
 
 // Returns everyone who has a claim, living or dead, with the best claim first.
-pub fn declared_order(register: Register, law: Succession, first: PersonId) -> List<PersonId> {
+pub fn declared_order(register: Register, law: Succession, root: PersonId) -> List<PersonId> {
   claim every id: PersonId {
     every generations: Size {
-      if has_claim(register.tree, law, first, id, generations) { result.has(id) }
+      if has_claim(register.tree, law, root, id, generations) { result.has(id) }
     }
   }
 
   claim every id in result {
-    is_claimant(register.tree, law, first, id) and result.count_of(id) == 1
+    is_claimant(register.tree, law, root, id) and result.count_of(id) == 1
   }
 
-  claim is_in_order(register.tree, law, first, result)
+  claim is_in_order(register.tree, law, root, result)
 
-  var order = by_lines(register, law, first)
+  var order = by_lines(register, law, root)
   if law.order is :eldest_living {
     // Only one law ranks by this, and it takes a second walk.
     by_birth = if law.adopted is :after_birth_heirs {
-      Set.of(by_lines(register, Succession { ..law, adopted: :excluded }, first))
+      Set.of(by_lines(register, Succession { ..law, adopted: :excluded }, root))
     } else {
       Set<PersonId>()
     }
@@ -60,7 +61,7 @@ pub fn declared_order(register: Register, law: Succession, first: PersonId) -> L
     prove every id in order {
       law.adopted is not :after_birth_heirs
         or by_birth.has(id)
-          == is_claimant(register.tree, Succession { ..law, adopted: :excluded }, first, id)
+          == is_claimant(register.tree, Succession { ..law, adopted: :excluded }, root, id)
     }
 
     proof has_no_repeats(order)
@@ -81,12 +82,12 @@ pub fn declared_order(register: Register, law: Succession, first: PersonId) -> L
 pub spec fn has_died_out(
   tree: Tree,
   law: Succession,
-  first: PersonId,
+  root: PersonId,
   barred: Set<PersonId>,
 ) -> Bool {
   every id: PersonId {
     every generations: Size {
-      if has_claim(tree, law, first, id, generations) { not is_eligible(tree, barred, id) }
+      if has_claim(tree, law, root, id, generations) { not is_eligible(tree, barred, id) }
     }
   }
 }
@@ -99,17 +100,17 @@ pub fn may_hold(register: Register, barred: Set<PersonId>, id: PersonId) -> Bool
 pub fn first_eligible(
   register: Register,
   law: Succession,
-  first: PersonId,
+  root: PersonId,
   barred: Set<PersonId>,
 ) -> PersonId? {
   claim if result is some(heir) {
-    is_heir(register.tree, law, first, barred, heir)
+    is_heir(register.tree, law, root, barred, heir)
   } else {
-    has_died_out(register.tree, law, first, barred)
+    has_died_out(register.tree, law, root, barred)
   }
 
-  if law.order is not :eldest_living { return find_in_lines(register, law, first, barred) }
-  declared_order(register, law, first).first_where(id => may_hold(register, barred, id))
+  if law.order is not :eldest_living { return find_in_lines(register, law, root, barred) }
+  declared_order(register, law, root).first_where(id => may_hold(register, barred, id))
 }
 
 // Walks as `by_lines` does, but stops at the heir. After many generations, nearly everyone has a
@@ -117,45 +118,45 @@ pub fn first_eligible(
 fn find_in_lines(
   register: Register,
   law: Succession,
-  first: PersonId,
+  root: PersonId,
   barred: Set<PersonId>,
 ) -> PersonId? {
   proved require law.order is not :eldest_living
   claim if result is some(heir) {
-    is_heir(register.tree, law, first, barred, heir)
+    is_heir(register.tree, law, root, barred, heir)
   } else {
-    has_died_out(register.tree, law, first, barred)
+    has_died_out(register.tree, law, root, barred)
   }
 
-  var listed = Set<PersonId>(), waiting: List<PersonId> = [first]
-  spec var walk = Walk.start(first)
-  proof ranking.walk_starts(register.tree, law, first)
+  var listed = Set<PersonId>(), waiting: List<PersonId> = [root]
+  spec var walk = Walk.start(root)
+  proof ranking.walk_starts(register.tree, law, root)
   while waiting.pop() is some(next) {
-    invariant leaves_nobody_out(register.tree, law, first, listed, waiting)
+    invariant leaves_nobody_out(register.tree, law, root, listed, waiting)
     invariant every id in listed { not is_eligible(register.tree, barred, id) }
-    invariant every id in waiting { has_claim(register.tree, law, first, id, listed.size) }
-    invariant ranking.is_walk(register.tree, law, first, walk, listed.keys(), waiting)
+    invariant every id in waiting { has_claim(register.tree, law, root, id, listed.size) }
+    invariant ranking.is_walk(register.tree, law, root, walk, listed.keys(), waiting)
 
     if listed.has(next) {
-      proof ranking.walk_skips(register.tree, law, first, walk, listed.keys(), waiting, next)
+      proof ranking.walk_skips(register.tree, law, root, walk, listed.keys(), waiting, next)
       spec walk = walk.skip()
       continue
     }
 
     if may_hold(register, barred, next) {
-      proof ranking.walk_stops(register.tree, law, first, walk, listed.keys(), waiting, next)
+      proof ranking.walk_stops(register.tree, law, root, walk, listed.keys(), waiting, next)
       return next
     }
 
-    prove every id in waiting { has_claim(register.tree, law, first, id, listed.size + 1) } by {
-      has_claim_within_more(register.tree, law, first, id, listed.size)
+    prove every id in waiting { has_claim(register.tree, law, root, id, listed.size + 1) } by {
+      has_claim_within_more(register.tree, law, root, id, listed.size)
     }
 
     worst_first = heirs(register, law, next).reversed()
     proof ranking.walk_visits(
       register.tree,
       law,
-      first,
+      root,
       walk,
       listed.keys(),
       waiting,
@@ -167,53 +168,53 @@ fn find_in_lines(
     waiting.extend(worst_first)
   }
 
-  proof has_every_claimant(register.tree, law, first, listed)
+  proof has_every_claimant(register.tree, law, root, listed)
   none
 }
 
 // Lists each person before their descendants, and those before the person's next sibling. Someone
 // who descends by several lines takes the best of their places.
-fn by_lines(register: Register, law: Succession, first: PersonId) -> List<PersonId> {
+fn by_lines(register: Register, law: Succession, root: PersonId) -> List<PersonId> {
   claim every id: PersonId {
     every generations: Size {
-      if has_claim(register.tree, law, first, id, generations) { result.has(id) }
+      if has_claim(register.tree, law, root, id, generations) { result.has(id) }
     }
   }
 
   claim every id in result {
-    is_claimant(register.tree, law, first, id) and result.count_of(id) == 1
+    is_claimant(register.tree, law, root, id) and result.count_of(id) == 1
   }
 
   claim every j in 0..result.size {
     every i in 0..j {
-      has_better_line(register.tree, law, first, result[i], result[j])
+      has_better_line(register.tree, law, root, result[i], result[j])
     }
   }
 
-  var listed = Set<PersonId>(), waiting: List<PersonId> = [first]
-  spec var walk = Walk.start(first)
-  proof ranking.walk_starts(register.tree, law, first)
+  var listed = Set<PersonId>(), waiting: List<PersonId> = [root]
+  spec var walk = Walk.start(root)
+  proof ranking.walk_starts(register.tree, law, root)
   while waiting.pop() is some(next) {
-    invariant leaves_nobody_out(register.tree, law, first, listed, waiting)
-    invariant every id in listed { is_claimant(register.tree, law, first, id) }
-    invariant every id in waiting { has_claim(register.tree, law, first, id, listed.size) }
-    invariant ranking.is_walk(register.tree, law, first, walk, listed.keys(), waiting)
+    invariant leaves_nobody_out(register.tree, law, root, listed, waiting)
+    invariant every id in listed { is_claimant(register.tree, law, root, id) }
+    invariant every id in waiting { has_claim(register.tree, law, root, id, listed.size) }
+    invariant ranking.is_walk(register.tree, law, root, walk, listed.keys(), waiting)
 
     if listed.has(next) {
-      proof ranking.walk_skips(register.tree, law, first, walk, listed.keys(), waiting, next)
+      proof ranking.walk_skips(register.tree, law, root, walk, listed.keys(), waiting, next)
       spec walk = walk.skip()
       continue
     }
 
-    prove every id in waiting { has_claim(register.tree, law, first, id, listed.size + 1) } by {
-      has_claim_within_more(register.tree, law, first, id, listed.size)
+    prove every id in waiting { has_claim(register.tree, law, root, id, listed.size + 1) } by {
+      has_claim_within_more(register.tree, law, root, id, listed.size)
     }
 
     worst_first = heirs(register, law, next).reversed()
     proof ranking.walk_visits(
       register.tree,
       law,
-      first,
+      root,
       walk,
       listed.keys(),
       waiting,
@@ -225,8 +226,8 @@ fn by_lines(register: Register, law: Succession, first: PersonId) -> List<Person
     waiting.extend(worst_first)
   }
 
-  proof has_every_claimant(register.tree, law, first, listed)
-  proof ranking.walk_ends(register.tree, law, first, walk, listed.keys())
+  proof has_every_claimant(register.tree, law, root, listed)
+  proof ranking.walk_ends(register.tree, law, root, walk, listed.keys())
   listed.keys()
 }
 

@@ -51,13 +51,13 @@ pub fn is_vacant(title: Title, register: Register) -> Bool {
 // order. An extinct title has none.
 pub spec fn is_line_of_succession(line: [PersonId], title: Title, tree: Tree) -> Bool {
   if title.extinct_in is not none { return line.is_empty() }
-  first = title.root()
+  root = title.root()
   holder = title.tenures[title.tenures.size - 1].holder
-  is_in_order(tree, title.succession, first, line) and every id: PersonId {
+  is_in_order(tree, title.succession, root, line) and every id: PersonId {
     line.has(id)
       == (id != holder
         and is_eligible(tree, title.barred, id)
-        and is_claimant(tree, title.succession, first, id))
+        and is_claimant(tree, title.succession, root, id))
   }
 }
 
@@ -78,17 +78,17 @@ pub spec fn is_handed_on(before: Title, after: Title, register: Register) -> Boo
     return after == before
   }
 
-  first = before.root()
+  root = before.root()
   holder = after.tenures[after.tenures.size - 1].holder
   after.id == before.id
     and after.name == before.name
     and after.succession == before.succession
     and after.barred == before.barred
     and if after.extinct_in is none {
-      is_heir(register.tree, before.succession, first, before.barred, holder)
+      is_heir(register.tree, before.succession, root, before.barred, holder)
         and after.tenures == before.tenures + [Tenure { holder, since: register.year }]
     } else {
-      has_died_out(register.tree, before.succession, first, before.barred)
+      has_died_out(register.tree, before.succession, root, before.barred)
         and after.extinct_in == register.year
         and after.tenures == before.tenures
     }

@@ -261,15 +261,15 @@ pub fn best_ways(world: Population, start: PersonId) -> Map<PersonId, (Int, Int)
 fn lines_down(
   world: Population,
   law: Succession,
-  first: PersonId,
+  root: PersonId,
   person: Person,
 ) -> List<(List<Int>, Bool)> {
-  if person.id == first { return [([], false)] }
+  if person.id == root { return [([], false)] }
   if law.sex is :only(sex) and person.sex != sex { return [] }
   var lines = List<(List<Int>, Bool)>()
   for (parent, is_adoptive) in parents_of(person) {
     if is_adoptive and law.adopted is :excluded { continue }
-    for (above, has_adoption) in lines_down(world, law, first, world.person(parent)) {
+    for (above, has_adoption) in lines_down(world, law, root, world.person(parent)) {
       lines.push((above + mark(law, person, is_adoptive), has_adoption or is_adoptive))
     }
   }
@@ -285,11 +285,11 @@ fn mark(law: Succession, person: Person, is_adoptive: Bool) -> List<Int> {
 }
 
 // The living who have a claim, in the order of their best lines' numbers.
-pub fn living_claimants(world: Population, law: Succession, first: PersonId) -> List<PersonId> {
+pub fn living_claimants(world: Population, law: Succession, root: PersonId) -> List<PersonId> {
   var numbered = List<(List<Int>, PersonId)>()
   for person in world.people() {
     if person.died is not none { continue }
-    lines = lines_down(world, law, first, person)
+    lines = lines_down(world, law, root, person)
     numbers = lines.map(((number, has_adoption)) => if law.order is :eldest_living {
       mark(law, person, has_adoption)
     } else {

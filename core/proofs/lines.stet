@@ -24,38 +24,38 @@ proof fn precedes_descendants(tree: Tree, law: Succession, a: Line, b: Line, chi
 proof fn line_gets_younger(
   tree: Tree,
   law: Succession,
-  first: PersonId,
+  root: PersonId,
   line: Line,
   id: PersonId,
   at: Int,
 ) {
   require tree.is_ordered()
-    and is_line(tree, law, first, line, id)
+    and is_line(tree, law, root, line, id)
     and 0 <= at < line.people.size - 1
   claim tree.has(id)
     and tree.has(line.people[at])
     and tree.people[line.people[at]].born < tree.people[id].born
   decreases line.people.size - at
 
-  if at < line.people.size - 2 { line_gets_younger(tree, law, first, line, id, at + 1) }
+  if at < line.people.size - 2 { line_gets_younger(tree, law, root, line, id, at + 1) }
 }
 
 // Nobody is their own ancestor, so neither of two lines to one person runs through the other's end.
 proof fn better_line_stays_better(
   tree: Tree,
   law: Succession,
-  first: PersonId,
+  root: PersonId,
   a: Line,
   b: Line,
   parent: PersonId,
   child: PersonId,
 ) {
   require tree.is_ordered() and precedes(tree, law, a, b)
-  require is_line(tree, law, first, a, parent) and is_line(tree, law, first, b, parent)
+  require is_line(tree, law, root, a, parent) and is_line(tree, law, root, b, parent)
   claim precedes(tree, law, a.to(child), b.to(child))
 
   // If `b` did run through the end of `a`, the parent would be older than themselves.
   if precedes_at(tree, law, a, b, a.people.size) {
-    line_gets_younger(tree, law, first, b, parent, a.people.size - 1)
+    line_gets_younger(tree, law, root, b, parent, a.people.size - 1)
   }
 }

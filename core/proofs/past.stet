@@ -44,21 +44,21 @@ proof fn keeps_claim(
   after: Tree,
   year: Int,
   law: Succession,
-  first: PersonId,
+  root: PersonId,
   id: PersonId,
   generations: Int,
 ) {
-  require keeps_tree(before, after, year) and has_claim(before, law, first, id, generations)
-  claim has_claim(after, law, first, id, generations)
+  require keeps_tree(before, after, year) and has_claim(before, law, root, id, generations)
+  claim has_claim(after, law, root, id, generations)
   decreases max(generations, 0)
 
   if generations > 0 {
     prove every parent: PersonId {
-      if has_claim(before, law, first, parent, generations - 1) {
-        has_claim(after, law, first, parent, generations - 1)
+      if has_claim(before, law, root, parent, generations - 1) {
+        has_claim(after, law, root, parent, generations - 1)
       }
     } by {
-      keeps_claim(before, after, year, law, first, parent, generations - 1)
+      keeps_claim(before, after, year, law, root, parent, generations - 1)
     }
   }
 }
@@ -68,16 +68,16 @@ pub proof fn keeps_claims(before: Tree, after: Tree, year: Int) {
   claim loses_no_claim(before, after)
 
   prove every law: Succession {
-    every first: PersonId {
+    every root: PersonId {
       every id: PersonId {
         every generations: Size {
-          if has_claim(before, law, first, id, generations) {
-            has_claim(after, law, first, id, generations)
+          if has_claim(before, law, root, id, generations) {
+            has_claim(after, law, root, id, generations)
           }
         }
       }
     }
   } by {
-    keeps_claim(before, after, year, law, first, id, generations)
+    keeps_claim(before, after, year, law, root, id, generations)
   }
 }

@@ -4,11 +4,11 @@ part of succession
 spec fn leaves_nobody_out(
   tree: Tree,
   law: Succession,
-  first: PersonId,
+  root: PersonId,
   listed: Set<PersonId>,
   waiting: [PersonId],
 ) -> Bool {
-  (listed.has(first) or waiting.has(first)) and every parent in listed {
+  (listed.has(root) or waiting.has(root)) and every parent in listed {
     every id: PersonId {
       if tree.has(id) and passes_to(law, parent, tree.people[id]) {
         listed.has(id) or waiting.has(id)
@@ -20,54 +20,54 @@ spec fn leaves_nobody_out(
 proof fn has_claimant(
   tree: Tree,
   law: Succession,
-  first: PersonId,
+  root: PersonId,
   listed: Set<PersonId>,
   id: PersonId,
   generations: Int,
 ) {
-  require leaves_nobody_out(tree, law, first, listed, [])
-    and has_claim(tree, law, first, id, generations)
+  require leaves_nobody_out(tree, law, root, listed, [])
+    and has_claim(tree, law, root, id, generations)
   claim listed.has(id)
   decreases max(generations, 0)
 
   if generations > 0 {
     prove every parent: PersonId {
-      if has_claim(tree, law, first, parent, generations - 1) { listed.has(parent) }
+      if has_claim(tree, law, root, parent, generations - 1) { listed.has(parent) }
     } by {
-      has_claimant(tree, law, first, listed, parent, generations - 1)
+      has_claimant(tree, law, root, listed, parent, generations - 1)
     }
   }
 }
 
-proof fn has_every_claimant(tree: Tree, law: Succession, first: PersonId, listed: Set<PersonId>) {
-  require leaves_nobody_out(tree, law, first, listed, [])
+proof fn has_every_claimant(tree: Tree, law: Succession, root: PersonId, listed: Set<PersonId>) {
+  require leaves_nobody_out(tree, law, root, listed, [])
   claim every id: PersonId {
     every generations: Size {
-      if has_claim(tree, law, first, id, generations) { listed.has(id) }
+      if has_claim(tree, law, root, id, generations) { listed.has(id) }
     }
   } by {
-    has_claimant(tree, law, first, listed, id, generations)
+    has_claimant(tree, law, root, listed, id, generations)
   }
 }
 
 proof fn has_claim_within_more(
   tree: Tree,
   law: Succession,
-  first: PersonId,
+  root: PersonId,
   id: PersonId,
   generations: Int,
 ) {
-  require has_claim(tree, law, first, id, generations)
-  claim has_claim(tree, law, first, id, generations + 1)
+  require has_claim(tree, law, root, id, generations)
+  claim has_claim(tree, law, root, id, generations + 1)
   decreases max(generations, 0)
 
   if generations > 0 {
     prove every parent: PersonId {
-      if has_claim(tree, law, first, parent, generations - 1) {
-        has_claim(tree, law, first, parent, generations)
+      if has_claim(tree, law, root, parent, generations - 1) {
+        has_claim(tree, law, root, parent, generations)
       }
     } by {
-      has_claim_within_more(tree, law, first, parent, generations - 1)
+      has_claim_within_more(tree, law, root, parent, generations - 1)
     }
   }
 }

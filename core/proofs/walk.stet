@@ -5,8 +5,8 @@ part of ranking
 // The line by which each listed person was reached, and each waiting one.
 pub spec data Walk { best: SpecMap<PersonId, Line>, pending: List<Line> }
 
-pub spec fn Walk.start(first: PersonId) -> Walk {
-  Walk { best: SpecMap<PersonId, Line>(), pending: [Line { people: [first] }] }
+pub spec fn Walk.start(root: PersonId) -> Walk {
+  Walk { best: SpecMap<PersonId, Line>(), pending: [Line { people: [root] }] }
 }
 
 spec fn Walk.next(self) -> Line { @pending.last() else Line { people: [] } }
@@ -26,12 +26,12 @@ pub spec fn Walk.visit(self, id: PersonId, worst_first: [PersonId]) -> Walk {
 spec fn is_stacked(
   tree: Tree,
   law: Succession,
-  first: PersonId,
+  root: PersonId,
   walk: Walk,
   waiting: [PersonId],
 ) -> Bool {
   walk.pending.size == waiting.size
-    and (every at, line in walk.pending { is_line(tree, law, first, line, waiting[at]) })
+    and (every at, line in walk.pending { is_line(tree, law, root, line, waiting[at]) })
     and every j in 0..walk.pending.size {
       every i in 0..j { forks_before(tree, law, walk.pending[j], walk.pending[i]) }
     }
@@ -41,12 +41,12 @@ spec fn is_stacked(
 spec fn is_listed(
   tree: Tree,
   law: Succession,
-  first: PersonId,
+  root: PersonId,
   walk: Walk,
   listed: [PersonId],
 ) -> Bool {
   (every id: PersonId { walk.best.has(id) == listed.has(id) })
-    and (every id, line in walk.best { is_line(tree, law, first, line, id) })
+    and (every id, line in walk.best { is_line(tree, law, root, line, id) })
     and every j in 0..listed.size {
       every i in 0..j {
         walk.best.get(listed[i]) is some(a)
@@ -67,8 +67,8 @@ spec fn is_tried(tree: Tree, law: Succession, walk: Walk, line: Line, id: Person
   walk.pending.has(line) or (walk.best.get(id) is some(best) and is_no_worse(tree, law, best, line))
 }
 
-spec fn tries_every_line(tree: Tree, law: Succession, first: PersonId, walk: Walk) -> Bool {
-  is_tried(tree, law, walk, Line { people: [first] }, first) and every parent, line in walk.best {
+spec fn tries_every_line(tree: Tree, law: Succession, root: PersonId, walk: Walk) -> Bool {
+  is_tried(tree, law, walk, Line { people: [root] }, root) and every parent, line in walk.best {
     every id: PersonId {
       if tree.has(id) and passes_to(law, parent, tree.people[id]) {
         is_tried(tree, law, walk, line.to(id), id)
@@ -80,34 +80,34 @@ spec fn tries_every_line(tree: Tree, law: Succession, first: PersonId, walk: Wal
 pub spec fn is_walk(
   tree: Tree,
   law: Succession,
-  first: PersonId,
+  root: PersonId,
   walk: Walk,
   listed: [PersonId],
   waiting: [PersonId],
 ) -> Bool {
   opaque
 
-  is_stacked(tree, law, first, walk, waiting)
-    and is_listed(tree, law, first, walk, listed)
+  is_stacked(tree, law, root, walk, waiting)
+    and is_listed(tree, law, root, walk, listed)
     and lists_the_best_first(tree, law, walk)
-    and tries_every_line(tree, law, first, walk)
+    and tries_every_line(tree, law, root, walk)
 }
 
-pub proof fn walk_starts(tree: Tree, law: Succession, first: PersonId) {
-  claim is_walk(tree, law, first, Walk.start(first), [], [first])
+pub proof fn walk_starts(tree: Tree, law: Succession, root: PersonId) {
+  claim is_walk(tree, law, root, Walk.start(root), [], [root])
 }
 
 pub proof fn walk_skips(
   tree: Tree,
   law: Succession,
-  first: PersonId,
+  root: PersonId,
   walk: Walk,
   listed: [PersonId],
   waiting: [PersonId],
   next: PersonId,
 ) {
-  require is_walk(tree, law, first, walk, listed, waiting + [next]) and listed.has(next)
-  claim is_walk(tree, law, first, walk.skip(), listed, waiting)
+  require is_walk(tree, law, root, walk, listed, waiting + [next]) and listed.has(next)
+  claim is_walk(tree, law, root, walk.skip(), listed, waiting)
 }
 
 // These are all the children to whom the parent's claim passes, with the best last.
@@ -130,14 +130,14 @@ pub spec fn are_heirs(
 proof fn visit_stacks(
   tree: Tree,
   law: Succession,
-  first: PersonId,
+  root: PersonId,
   walk: Walk,
   waiting: [PersonId],
   next: PersonId,
   heirs: [PersonId],
 ) {
-  require is_stacked(tree, law, first, walk, waiting + [next]) and are_heirs(tree, law, next, heirs)
-  claim is_stacked(tree, law, first, walk.visit(next, heirs), waiting + heirs)
+  require is_stacked(tree, law, root, walk, waiting + [next]) and are_heirs(tree, law, next, heirs)
+  claim is_stacked(tree, law, root, walk.visit(next, heirs), waiting + heirs)
 
   line = walk.next()
 
@@ -152,22 +152,22 @@ proof fn visit_stacks(
 pub proof fn walk_visits(
   tree: Tree,
   law: Succession,
-  first: PersonId,
+  root: PersonId,
   walk: Walk,
   listed: [PersonId],
   waiting: [PersonId],
   next: PersonId,
   heirs: [PersonId],
 ) {
-  require is_walk(tree, law, first, walk, listed, waiting + [next]) and not listed.has(next)
+  require is_walk(tree, law, root, walk, listed, waiting + [next]) and not listed.has(next)
   require are_heirs(tree, law, next, heirs)
-  claim is_walk(tree, law, first, walk.visit(next, heirs), listed + [next], waiting + heirs)
+  claim is_walk(tree, law, root, walk.visit(next, heirs), listed + [next], waiting + heirs)
 
-  unfold is_walk(tree, law, first, walk, listed, waiting + [next])
+  unfold is_walk(tree, law, root, walk, listed, waiting + [next])
   after = walk.visit(next, heirs)
-  visit_stacks(tree, law, first, walk, waiting, next, heirs)
-  prove is_line(tree, law, first, walk.next(), next)
-  prove is_listed(tree, law, first, after, listed + [next])
+  visit_stacks(tree, law, root, walk, waiting, next, heirs)
+  prove is_line(tree, law, root, walk.next(), next)
+  prove is_listed(tree, law, root, after, listed + [next])
   prove every _, line in after.best {
     every child in heirs { precedes(tree, law, line, walk.next().to(child)) }
   } by {
@@ -176,22 +176,22 @@ pub proof fn walk_visits(
 
   prove lists_the_best_first(tree, law, after)
   prove every child in heirs { after.pending.has(walk.next().to(child)) }
-  prove tries_every_line(tree, law, first, after)
+  prove tries_every_line(tree, law, root, after)
 }
 
 // No line to someone is better than both the one that reached them and the one that's next.
 proof fn no_line_is_better(
   tree: Tree,
   law: Succession,
-  first: PersonId,
+  root: PersonId,
   walk: Walk,
   line: Line,
   id: PersonId,
 ) {
-  require tree.is_ordered() and tries_every_line(tree, law, first, walk)
+  require tree.is_ordered() and tries_every_line(tree, law, root, walk)
   require every other in walk.pending { is_no_worse(tree, law, walk.next(), other) }
-  require every person, best in walk.best { is_line(tree, law, first, best, person) }
-  require is_line(tree, law, first, line, id)
+  require every person, best in walk.best { is_line(tree, law, root, best, person) }
+  require is_line(tree, law, root, line, id)
   claim (walk.best.get(id) is some(best) and is_no_worse(tree, law, best, line))
     or (not walk.pending.is_empty() and is_no_worse(tree, law, walk.next(), line))
   decreases line.people.size
@@ -200,7 +200,7 @@ proof fn no_line_is_better(
 
   above = Line { people: line.people[..line.people.size - 1] }
   parent = line.people[line.people.size - 2]
-  no_line_is_better(tree, law, first, walk, above, parent)
+  no_line_is_better(tree, law, root, walk, above, parent)
 
   // A line that's no worse than the parent's comes before the child's.
   if not walk.pending.is_empty() and is_no_worse(tree, law, walk.next(), above) {
@@ -211,7 +211,7 @@ proof fn no_line_is_better(
   tried = walk.best[parent].to(id)
   prove is_tried(tree, law, walk, tried, id)
   if walk.best[parent] != above {
-    better_line_stays_better(tree, law, first, walk.best[parent], above, parent, id)
+    better_line_stays_better(tree, law, root, walk.best[parent], above, parent, id)
     better = if walk.pending.has(tried) { walk.next() } else { walk.best[id] }
     if better != tried { precedes_is_transitive(tree, law, better, tried, line) }
   }
@@ -221,45 +221,45 @@ proof fn no_line_is_better(
 pub proof fn walk_stops(
   tree: Tree,
   law: Succession,
-  first: PersonId,
+  root: PersonId,
   walk: Walk,
   listed: [PersonId],
   waiting: [PersonId],
   next: PersonId,
 ) {
-  require tree.is_ordered() and is_walk(tree, law, first, walk, listed, waiting + [next])
+  require tree.is_ordered() and is_walk(tree, law, root, walk, listed, waiting + [next])
   claim every id: PersonId {
-    if id != next and not listed.has(id) { has_better_line(tree, law, first, next, id) }
+    if id != next and not listed.has(id) { has_better_line(tree, law, root, next, id) }
   }
 
   prove every id: PersonId {
     every other: Line {
-      if id != next and not listed.has(id) and is_line(tree, law, first, other, id) {
+      if id != next and not listed.has(id) and is_line(tree, law, root, other, id) {
         precedes(tree, law, walk.next(), other)
       }
     }
   } by {
-    no_line_is_better(tree, law, first, walk, other, id)
+    no_line_is_better(tree, law, root, walk, other, id)
   }
 }
 
 pub proof fn walk_ends(
   tree: Tree,
   law: Succession,
-  first: PersonId,
+  root: PersonId,
   walk: Walk,
   listed: [PersonId],
 ) {
-  require tree.is_ordered() and is_walk(tree, law, first, walk, listed, [])
+  require tree.is_ordered() and is_walk(tree, law, root, walk, listed, [])
   claim every j in 0..listed.size {
-    every i in 0..j { has_better_line(tree, law, first, listed[i], listed[j]) }
+    every i in 0..j { has_better_line(tree, law, root, listed[i], listed[j]) }
   } by {
     prove every other: Line {
-      if is_line(tree, law, first, other, listed[j]) {
+      if is_line(tree, law, root, other, listed[j]) {
         precedes(tree, law, walk.best[listed[i]], other)
       }
     } by {
-      no_line_is_better(tree, law, first, walk, other, listed[j])
+      no_line_is_better(tree, law, root, walk, other, listed[j])
       if walk.best[listed[j]] != other {
         precedes_is_transitive(tree, law, walk.best[listed[i]], walk.best[listed[j]], other)
       }

@@ -113,8 +113,8 @@ pub fn first_eligible(
   declared_order(register, law, root).first_where(id => may_hold(register, barred, id))
 }
 
-// Walks as `by_lines` does, but stops at the heir. After many generations, nearly everyone has a
-// claim, and only a few extinct lines come before the heir's.
+// This stops at the heir. After many generations, nearly everyone has a claim, and only a few
+// extinct lines come before the heir's.
 fn find_in_lines(
   register: Register,
   law: Succession,
@@ -128,52 +128,10 @@ fn find_in_lines(
     has_died_out(register.tree, law, root, barred)
   }
 
-  var listed = Set<PersonId>(), waiting: List<PersonId> = [root]
-  spec var walk = Walk.start(root)
-  proof ranking.walk_starts(register.tree, law, root)
-  while waiting.pop() is some(next) {
-    invariant leaves_nobody_out(register.tree, law, root, listed, waiting)
-    invariant every id in listed { not is_eligible(register.tree, barred, id) }
-    invariant every id in waiting { has_claim(register.tree, law, root, id, listed.size) }
-    invariant ranking.is_walk(register.tree, law, root, walk, listed.keys(), waiting)
-
-    if listed.has(next) {
-      proof ranking.walk_skips(register.tree, law, root, walk, listed.keys(), waiting, next)
-      spec walk = walk.skip()
-      continue
-    }
-
-    if may_hold(register, barred, next) {
-      proof ranking.walk_stops(register.tree, law, root, walk, listed.keys(), waiting, next)
-      return next
-    }
-
-    prove every id in waiting { has_claim(register.tree, law, root, id, listed.size + 1) } by {
-      has_claim_within_more(register.tree, law, root, id, listed.size)
-    }
-
-    worst_first = heirs(register, law, next).reversed()
-    proof ranking.walk_visits(
-      register.tree,
-      law,
-      root,
-      walk,
-      listed.keys(),
-      waiting,
-      next,
-      worst_first,
-    )
-    spec walk = walk.visit(next, worst_first)
-    listed.add(next)
-    waiting.extend(worst_first)
-  }
-
-  proof has_every_claimant(register.tree, law, root, listed)
-  none
+  walk_lines(register, law, root, id => may_hold(register, barred, id)).stop
 }
 
-// Lists each person before their descendants, and those before the person's next sibling. Someone
-// who descends by several lines takes the best of their places.
+// Returns everyone who has a claim, in the order of their lines.
 fn by_lines(register: Register, law: Succession, root: PersonId) -> List<PersonId> {
   claim every id: PersonId {
     every generations: Size {
@@ -191,12 +149,59 @@ fn by_lines(register: Register, law: Succession, root: PersonId) -> List<PersonI
     }
   }
 
+  walk_lines(register, law, root, _ => false).listed.keys()
+}
+
+// The people whom a walk went past, in order, and the one at whom it stopped.
+type Walked { listed: Set<PersonId>, stop: PersonId? }
+
+// Visits each person before their descendants, and those before the person's next sibling. Someone
+// who descends by several lines takes the best of their places.
+fn walk_lines(
+  register: Register,
+  law: Succession,
+  root: PersonId,
+  stops_at: pure fn(PersonId) -> Bool,
+) -> Walked {
+  spec order = result.listed.keys()
+
+  claim every id in result.listed {
+    is_claimant(register.tree, law, root, id) and not stops_at(id)
+  }
+
+  // Whoever it stops at comes before everyone whom it hadn't reached.
+  claim if result.stop is some(found) {
+    stops_at(found) and is_claimant(register.tree, law, root, found) and every id: PersonId {
+      id == found or result.listed.has(id) or has_better_line(register.tree, law, root, found, id)
+    }
+  }
+
+  // If it doesn't stop, it lists every claimant in order.
+  claim if result.stop is none {
+    every id: PersonId {
+      every generations: Size {
+        if has_claim(register.tree, law, root, id, generations) { result.listed.has(id) }
+      }
+    }
+  }
+
+  claim if result.stop is none {
+    every j in 0..order.size {
+      every i in 0..j {
+        has_better_line(register.tree, law, root, order[i], order[j])
+      }
+    }
+  }
+
   var listed = Set<PersonId>(), waiting: List<PersonId> = [root]
   spec var walk = Walk.start(root)
   proof ranking.walk_starts(register.tree, law, root)
   while waiting.pop() is some(next) {
     invariant leaves_nobody_out(register.tree, law, root, listed, waiting)
-    invariant every id in listed { is_claimant(register.tree, law, root, id) }
+    invariant every id in listed {
+      is_claimant(register.tree, law, root, id) and not stops_at(id)
+    }
+
     invariant every id in waiting { has_claim(register.tree, law, root, id, listed.size) }
     invariant ranking.is_walk(register.tree, law, root, walk, listed.keys(), waiting)
 
@@ -204,6 +209,11 @@ fn by_lines(register: Register, law: Succession, root: PersonId) -> List<PersonI
       proof ranking.walk_skips(register.tree, law, root, walk, listed.keys(), waiting, next)
       spec walk = walk.skip()
       continue
+    }
+
+    if stops_at(next) {
+      proof ranking.walk_stops(register.tree, law, root, walk, listed.keys(), waiting, next)
+      return Walked { listed, stop: next }
     }
 
     prove every id in waiting { has_claim(register.tree, law, root, id, listed.size + 1) } by {
@@ -228,7 +238,7 @@ fn by_lines(register: Register, law: Succession, root: PersonId) -> List<PersonI
 
   proof has_every_claimant(register.tree, law, root, listed)
   proof ranking.walk_ends(register.tree, law, root, walk, listed.keys())
-  listed.keys()
+  Walked { listed, stop: none }
 }
 
 // Returns the children to whom this parent's claim passes, best first.

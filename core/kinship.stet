@@ -139,7 +139,7 @@ pub fn descendants(tree: Tree, start: PersonId) -> List<PersonId> {
 
 // Marks everyone who is kin of this degree or closer. It only speeds up a search for a partner, and
 // never decides that two people may be partners.
-pub fn kin_within(
+pub fn mark_kin(
   tree: Tree,
   start: PersonId,
   degree: Size,

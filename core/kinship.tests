@@ -81,7 +81,7 @@ test "marking someone's kin agrees with asking about each person" (
   }
 
   seeker = PersonId(Int(start) % tree.people.size)
-  is_kin = kin_within(tree, seeker, degree % 7, ties)
+  is_kin = mark_kin(tree, seeker, degree % 7, ties)
   for person in tree.people {
     expect is_kin[person.id] == is_kin_within(tree, seeker, person.id, degree % 7, ties)
   }

@@ -1,6 +1,6 @@
 // Finds partners for those who seek one.
 import ./dice { below }
-import ./kinship { kin_within }
+import ./kinship { mark_kin }
 import ./rates { Rates }
 import ./register { Register }
 import ./tree { PersonId, Sex }
@@ -70,7 +70,7 @@ pub fn Singles.take_match(
     if is_marked or register.are_too_close(seeker, candidate) {
       kin.push((cohort, candidate))
       if kin.size == refusals_before_marking {
-        marks = kin_within(register.tree, seeker, customs.forbidden_degree, customs.ties)
+        marks = mark_kin(register.tree, seeker, customs.forbidden_degree, customs.ties)
       }
     } else {
       found = candidate

@@ -1,4 +1,5 @@
-// Finds how two people are related, by birth, adoption and partnership.
+// Finds how two people are related, by birth, adoption and partnership. Whether they're too close
+// to be partners is a separate question, which kinship.stet answers.
 import ./kinship { Search, ancestors }
 import ./register { Register }
 import ./tree { Parents, PartnershipId, Person, PersonId, Ties }
@@ -37,8 +38,8 @@ pub type Relation = same_person | related(Connection) | unrelated
 pub fn relation(register: Register, a: PersonId, b: PersonId) -> Relation {
   if a == b { return :same_person }
   by_birth = nearest_by_birth(register, a, b)
-  reach = by_birth?.degree() else Size.largest()
-  kin = nearer_by_adoption(register, a, b, by_birth, reach) else by_birth
+  nearer_than_birth = if by_birth is some(blood) { blood.degree() - 1 } else { Size.largest() }
+  kin = nearest_to_degree(register, a, b, :birth_and_adoption, nearer_than_birth) else by_birth
   if shortest_path(register, a, b, kin?.degree() else Int.max_value()) is some(path) {
     return :related(Connection { links: links_along(register, a, path), also_by_birth: by_birth })
   }
@@ -48,33 +49,43 @@ pub fn relation(register: Register, a: PersonId, b: PersonId) -> Relation {
   :related(Connection { links: [Link { tie: :kin(nearest), to: b }], also_by_birth })
 }
 
-// This looks nearby first, so that close kin never cost a search of a long history.
-fn nearest_by_birth(register: Register, a: PersonId, b: PersonId) -> Kinship? {
-  for generations in [1, 2, 4] {
-    found = nearest_by(register, a, b, :birth, generations) else continue
+// How many generations to go up, in turn, before searching the whole history. One finds a parent or
+// a sibling, and two an aunt or a first cousin. Four finds a great-great-grandparent, who is of a
+// first cousin's degree, and README.md promises that kin so close are quick. The steps double so
+// that few are wasted on distant kin.
+const nearby_generations = [1, 2, 4]
 
-    // A kinship that's as near may go farther up on one side, but no farther than this degree.
+// Returns their nearest kinship by birth, however distant it is.
+fn nearest_by_birth(register: Register, a: PersonId, b: PersonId) -> Kinship? {
+  for generations in nearby_generations {
+    found = compare_ancestors(register, a, b, :birth, generations) else continue
     if found.degree() <= generations { return found }
-    return nearest_by(register, a, b, :birth, found.degree())
+
+    // A kinship that's as near may go farther up on one side.
+    return nearest_to_degree(register, a, b, :birth, found.degree())
   }
 
-  nearest_by(register, a, b, :birth, Size.largest())
+  nearest_to_degree(register, a, b, :birth, Size.largest())
 }
 
-fn nearer_by_adoption(
+// Returns their nearest kinship by these ties, if it's of this degree or closer.
+fn nearest_to_degree(
   register: Register,
   a: PersonId,
   b: PersonId,
-  by_birth: Kinship?,
-  most_generations: Size,
+  ties: Ties,
+  degree: Size,
 ) -> Kinship? {
-  found = try nearest_by(register, a, b, :birth_and_adoption, most_generations)
-  if by_birth is some(blood) and blood.degree() <= found.degree() { return none }
-  Kinship { ..found, is_adoptive: true }
+  found = try compare_ancestors(register, a, b, ties, degree)
+  if found.degree() <= degree { found } else { none }
 }
 
-// Of two kinships of one degree, this takes the one that's nearer to a direct line.
-fn nearest_by(
+// Returns the nearest kinship that goes up no more than this many generations on either side. Of
+// two of one degree, it takes the one that's nearer to a direct line.
+//
+// Follow adoptions only to a degree at which birth gives no kinship, since whatever they lead to is
+// taken to be adoptive.
+fn compare_ancestors(
   register: Register,
   a: PersonId,
   b: PersonId,
@@ -91,7 +102,8 @@ fn nearest_by(
     .keys()
     .first_where(parents => couples_of_a.has(parents))
   is_half = up > 0 and down > 0 and couple is none
-  Kinship { up, down, common_ancestor: couple?.mother else nearest, is_half, is_adoptive: false }
+  is_adoptive = ties is :birth_and_adoption
+  Kinship { up, down, common_ancestor: couple?.mother else nearest, is_half, is_adoptive }
 }
 
 // Returns the couples whose children are the ancestors at this distance.
@@ -183,7 +195,11 @@ fn links_along(register: Register, start: PersonId, path: [Step]) -> List<Link> 
     tie: Tie = if step.direction is :to_partner(id) {
       :partner(id)
     } else {
-      :kin(kinship_within(register, from, step.to, run))
+      // The path is a shortest one, so no kinship is nearer than this run is long.
+      kinship = nearest_to_degree(register, from, step.to, :birth, run)
+        else nearest_to_degree(register, from, step.to, :birth_and_adoption, run)
+        else panic("a path joins them")
+      :kin(kinship)
     }
 
     links.push(Link { tie, to: step.to })
@@ -198,9 +214,4 @@ table is_one_kinship(step: Direction, next: Direction) -> Bool {
   :to_parent | :to_parent or :to_child => true
   :to_child  | :to_child               => true
   _          | _                       => false
-}
-
-fn kinship_within(register: Register, a: PersonId, b: PersonId, degree: Size) -> Kinship {
-  by_birth = nearest_by(register, a, b, :birth, degree)
-  nearer_by_adoption(register, a, b, by_birth, degree) else by_birth else panic("a path joins them")
 }

@@ -16,6 +16,7 @@ import ./core/naming
 import ./core/orphans
 import ./core/past
 import ./core/rates
+import ./core/refusal
 import ./core/register { Register }
 import ./core/relation
 import ./core/residence
@@ -69,7 +70,7 @@ pub type Link = relation.Link
 pub type Tie = relation.Tie
 pub type Kinship = relation.Kinship
 pub type SetupError = setup.SetupError
-pub type Refusal = register.Refusal
+pub type Refusal = refusal.Refusal
 
 // Someone whom you put into the population yourself. To start with a family, add the parents first.
 pub data Founder { given_name: Text, surname: Text, sex: Sex, born: i32, parents: Parents? = none }

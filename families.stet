@@ -233,8 +233,8 @@ pub fn Population.kill(edit self, people: [PersonId]) -> List<Event> fails Refus
   record_deaths(edit @register, edit @living, edit @held_back, dead, edit events)
 
   // Children who had no adult at home before these deaths wait for the next year.
-  guardians = dead.filter(id => not @register.is_dependent(id))
-  bereaved = @households.housemates(guardians).filter(id => @register.person(id).is_alive())
+  dead_carers = dead.filter(id => not @register.is_dependent(id))
+  bereaved = @households.housemates(dead_carers).filter(id => @register.person(id).is_alive())
   sheltered = residence.shelter_children(@households, @register, bereaved)
   succeed_the_dead(edit @households, edit @titles, @register, dead, sheltered, edit events)
   events
@@ -274,7 +274,7 @@ pub fn Population.adopt(edit self, id: PartnershipId, person: PersonId) fails Re
   @register.adopt(person, parents)
   if @register.is_dependent(person) {
     ward = join_adopters(edit @register, person, parents)
-    @households.move_in_with(@register, ward.child, ward.guardian)
+    @households.move_in_with(@register, ward.child, ward.host)
   }
 }
 

@@ -199,8 +199,8 @@ pub fn Households.move_in_with(edit self, register: Register, id: PersonId, host
   @move(register, [id], @home(host) else panic("a host has a home"))
 }
 
-// A child who is to move into a guardian's household.
-pub data Ward { child: PersonId, guardian: PersonId }
+// A child who is to move into a host's household.
+pub data Ward { child: PersonId, host: PersonId }
 
 // Takes out the dead, and moves the wards to their new homes. They all go before any household gets
 // a new head, so that none of them succeeds another.
@@ -220,7 +220,7 @@ pub fn Households.regroup(edit self, register: Register, dead: [PersonId], wards
     invariant if (old self).has_heads_except([]) { @has_heads_except(left) }
     invariant every id: PersonId { @houses(id) == ((old self).houses(id) and not dead.has(id)) }
 
-    home = @home(ward.guardian) else panic("a guardian has a home")
+    home = @home(ward.host) else panic("a host has a home")
     if @enter(ward.child, home) is some(old_home) { left.push(old_home) }
   }
 

@@ -27,18 +27,18 @@ spec fn is_child(tree: Tree, id: PersonId, parent: PersonId) -> Bool {
 
 // Returns the living relatives who could take a child in: parents, then siblings, grandparents, and
 // aunts and uncles, by birth or by adoption.
-pub fn guardians(register: Register, child: PersonId) -> List<PersonId> {
-  claim if result.first() is some(guardian) { register.may_move_with(child, guardian) }
+pub fn possible_hosts(register: Register, child: PersonId) -> List<PersonId> {
+  claim if result.first() is some(host) { register.may_move_with(child, host) }
   claim if register.person(child).adoption is none {
     every id: PersonId { result.has(id) == could_take_in(register, id, child) }
   }
 
-  parents = register.custodians(child)
+  parents = register.acting_parents(child)
   relatives = kin_through(register, parents)
 
-  // A living parent can always be a guardian, and the parents come first.
+  // A living parent can always take the child in, and the parents come first.
   prove every parent in parents { register.person(parent).children.has(child) }
-  relatives.filter(id => register.can_be_guardian(id))
+  relatives.filter(id => register.can_care_for_children(id))
 }
 
 fn kin_through(register: Register, parents: [PersonId]) -> List<PersonId> {
@@ -99,7 +99,7 @@ pub fn choose_parents(
     }
   }
 
-  relatives = guardians(register, child)
+  relatives = possible_hosts(register, child)
   if not relatives.is_empty() {
     related = relatives.filter_map(id => couple_with(register, id))
     return related.first_where(couple => register.adoption_refusal(child, couple) is none)

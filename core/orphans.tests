@@ -12,11 +12,11 @@ test "a child goes to a parent, then a grown sibling, a grandparent, and an aunt
   _ = child(edit register, parents, :female, 55)
   youngest = child(edit register, parents, :male, 60)
   for next in [mother, parents.father, brother, grandparents.mother, grandparents.father, aunt] {
-    expect guardians(register, youngest).first() == next
+    expect possible_hosts(register, youngest).first() == next
     register.record_death(next)
   }
 
-  expect guardians(register, youngest) == []
+  expect possible_hosts(register, youngest) == []
 }
 
 test "each couple that's old enough is as likely to adopt as another" {

@@ -215,13 +215,14 @@ pub fn Register.is_dependent(self, id: PersonId) -> Bool {
   not @is_adult(id) and @person(id).partnerships.is_empty() and @person(id).children.is_empty()
 }
 
-pub fn Register.can_be_guardian(self, id: PersonId) -> Bool {
+// Whether this person counts as the adult at home. A minor who has had a partner or a child does.
+pub fn Register.can_care_for_children(self, id: PersonId) -> Bool {
   @person(id).is_alive() and not @is_dependent(id)
 }
 
 // Returns the parents who count in deciding where this person lives. While either adopter is alive,
 // a minor's birth parents don't.
-pub fn Register.custodians(self, id: PersonId) -> List<PersonId> {
+pub fn Register.acting_parents(self, id: PersonId) -> List<PersonId> {
   claim every parent in result { @may_move_with(id, parent) }
 
   person = @person(id)
@@ -297,8 +298,8 @@ pub fn Register.record_death(edit self, id: PersonId) {
   proof kinship_is_kept(old @tree, @tree, [], @customs.partners)
 }
 
-// Whether chance may adopt them: a living minor who has lost both parents, and has no other family.
-pub fn Register.is_adoptable(self, id: PersonId) -> Bool {
+// Whether this is a living minor who has lost both parents, and has no other family.
+pub fn Register.is_adoptable_by_chance(self, id: PersonId) -> Bool {
   child = @person(id)
   parents = child.parents else return false
   is_orphan = not @person(parents.mother).is_alive() and not @person(parents.father).is_alive()
@@ -342,9 +343,9 @@ pub fn Register.adopt(edit self, id: PersonId, parents: Parents) fails Refusal {
   proof kinship_is_kept(judged, @tree, [], @customs.partners)
 }
 
-// An adoption by chance, which is only ever of an orphan.
-pub fn Register.adopt_orphan(edit self, id: PersonId, parents: Parents) fails Refusal {
-  if not @is_adoptable(id) { fail :not_adoptable }
+// Unlike the user's adoptions, those by chance are only ever of orphans.
+pub fn Register.adopt_by_chance(edit self, id: PersonId, parents: Parents) fails Refusal {
+  if not @is_adoptable_by_chance(id) { fail :not_adoptable }
   @adopt(id, parents)
 }
 

@@ -49,13 +49,13 @@ test "an orphan is adopted once, by a couple who are old enough" {
   id = orphan(edit register, :female)
   too_young = strangers(edit register, 83)
   old_enough = strangers(edit register, 82)
-  expect register.adopt_orphan(id, too_young) fails :wrong_age
-  register.adopt_orphan(id, old_enough)
+  expect register.adopt_by_chance(id, too_young) fails :wrong_age
+  register.adopt_by_chance(id, old_enough)
   expect register.person(id).adoption == Adoption { parents: old_enough, year: 100 }
   expect register.person(old_enough.father).children == [id]
   expect register.person(id).all_parents(:birth).size == 2
   expect register.person(id).all_parents(:birth_and_adoption).size == 4
-  expect register.adopt_orphan(id, old_enough) fails :not_adoptable
+  expect register.adopt_by_chance(id, old_enough) fails :not_adoptable
 }
 
 test "an orphan isn't adopted by a couple of whom one has died" {
@@ -63,7 +63,7 @@ test "an orphan isn't adopted by a couple of whom one has died" {
   id = orphan(edit register, :female)
   couple = strangers(edit register, 70)
   register.record_death(each(couple.mother, couple.father))
-  expect register.adopt_orphan(id, couple) fails :dead
+  expect register.adopt_by_chance(id, couple) fails :dead
 }
 
 test "a child with a living parent isn't adopted by chance" {
@@ -72,16 +72,16 @@ test "a child with a living parent isn't adopted by chance" {
   id = child(edit register, parents, :male, 20)
   register.record_death(each(parents.mother, parents.father))
   others = strangers(edit register, 0)
-  expect register.adopt_orphan(id, others) fails :not_adoptable
+  expect register.adopt_by_chance(id, others) fails :not_adoptable
 }
 
 test "an orphan who has come of age isn't adopted by chance" {
   var register = Register(Customs {}, 100)
   id = orphan(edit register, :male)
   for _ in 0..15 { register.begin_year() }
-  expect register.is_adoptable(id)
+  expect register.is_adoptable_by_chance(id)
   register.begin_year()
-  expect not register.is_adoptable(id)
+  expect not register.is_adoptable_by_chance(id)
 }
 
 test "first cousins may be partners only where degree 4 isn't forbidden" {
@@ -145,7 +145,7 @@ test "an orphan who has had a partner isn't adopted by chance" {
   for _ in 0..18 { register.begin_year() }
   parents = strangers(edit register, 70)
   _ = register.unite(id, child(edit register, parents, :male, 100))
-  expect register.adopt_orphan(id, parents) fails :not_adoptable
+  expect register.adopt_by_chance(id, parents) fails :not_adoptable
 }
 
 test "anyone who is alive may be adopted once, but not by their own parent" {

@@ -69,6 +69,9 @@ fn nearest_by_birth(register: Register, a: PersonId, b: PersonId) -> Kinship? {
 }
 
 // Returns their nearest kinship by these ties, if it's of this degree or closer.
+//
+// Follow adoptions only to a degree at which birth gives no kinship, since what they lead to is
+// called adoptive.
 fn nearest_to_degree(
   register: Register,
   a: PersonId,
@@ -82,9 +85,6 @@ fn nearest_to_degree(
 
 // Returns the nearest kinship that goes up no more than this many generations on either side. Of
 // two of one degree, it takes the one that's nearer to a direct line.
-//
-// Follow adoptions only to a degree at which birth gives no kinship, since whatever they lead to is
-// taken to be adoptive.
 fn compare_ancestors(
   register: Register,
   a: PersonId,

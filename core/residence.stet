@@ -76,7 +76,7 @@ fn home_with_room(homes: Households, register: Register, id: PersonId) -> Househ
 fn home_as_eldest(homes: Households, register: Register, id: PersonId) -> HouseholdId? {
   home = try home_with_room(homes, register, id)
   head = try homes.all[home].head()
-  if not register.custodians(id).has(head) { return none }
+  if not register.acting_parents(id).has(head) { return none }
   is_eldest = register.person(head).children
     .all(child => homes.home(child) != home or is_elder(register, id, child))
   if is_eldest { home } else { none }
@@ -99,7 +99,7 @@ pub fn split_couple(edit homes: Households, register: Register, couple: Partners
   leaver = couple.partner_of(stayer)
   has_custody = register.person(leaver).sex == register.customs.households.custody
   children = dependents(homes, register, leaver)
-    .filter(id => has_custody or not register.custodians(id).has(stayer))
+    .filter(id => has_custody or not register.acting_parents(id).has(stayer))
   homes.found(register, [leaver] + children)
 }
 
@@ -109,7 +109,7 @@ fn dependents(homes: Households, register: Register, parent: PersonId) -> List<P
 
   home = homes.home(parent) else return []
   homes.children_at(register, parent, home)
-    .filter(id => register.is_dependent(id) and register.custodians(id).has(parent))
+    .filter(id => register.is_dependent(id) and register.acting_parents(id).has(parent))
 }
 
 fn is_elder(register: Register, a: PersonId, b: PersonId) -> Bool { register.eldest([a, b]) == a }
@@ -119,10 +119,10 @@ fn is_elder(register: Register, a: PersonId, b: PersonId) -> Bool { register.eld
 pub fn shelter_children(homes: Households, register: Register, people: [PersonId]) -> List<Ward> {
   proved require homes.is_tidy()
   claim every ward in result { people.has(ward.child) }
-  claim every ward in result { register.may_move_with(ward.child, ward.guardian) }
+  claim every ward in result { register.may_move_with(ward.child, ward.host) }
 
   left_alone(homes, register, people)
-    .filter_map(child => Ward { child, guardian: try orphans.guardians(register, child).first() })
+    .filter_map(child => Ward { child, host: try orphans.possible_hosts(register, child).first() })
 }
 
 // Returns the children among these people who have nobody at home to look after them.
@@ -130,17 +130,17 @@ fn left_alone(homes: Households, register: Register, people: [PersonId]) -> List
   proved require homes.is_tidy()
   claim every id in result { people.has(id) }
 
-  var has_guardian = Map<HouseholdId, Bool>(), alone = List<PersonId>()
+  var has_carer = Map<HouseholdId, Bool>(), alone = List<PersonId>()
   for id in people {
     if not register.is_dependent(id) { continue }
     home = homes.home(id) else panic("the living have a home")
     members = homes.all[home].members
 
     // The first member usually settles it. Otherwise the list is gone through once for them all.
-    is_looked_after = register.can_be_guardian(members[0])
-      or has_guardian.get_or_insert_by(
+    is_looked_after = register.can_care_for_children(members[0])
+      or has_carer.get_or_insert_by(
         home,
-        () => members.any(other => register.can_be_guardian(other)),
+        () => members.any(other => register.can_care_for_children(other)),
       )
     if not is_looked_after { alone.push(id) }
   }

@@ -125,7 +125,7 @@ fn succeed_the_dead(
 // Gives a child who has just been adopted their new surname, and returns their move to a new home.
 fn join_adopters(edit register: Register, child: PersonId, parents: Parents) -> Ward {
   naming.take_adoptive_surname(edit register, child, parents)
-  Ward { child, guardian: parents.mother }
+  Ward { child, host: parents.mother }
 }
 
 fn pass_titles(edit all: [Title], register: Register, edit events: List<Event>) {

@@ -157,7 +157,7 @@ fn adopt_orphans(
   }
 
   chance = register.customs.adoption.chance
-  offered = living.filter(id => register.is_adoptable(id) and dice.happens(chance, draw))
+  offered = living.filter(id => register.is_adoptable_by_chance(id) and dice.happens(chance, draw))
   if offered.is_empty() { return [] }
 
   couples = orphans.couples_by_age(register, living)
@@ -166,7 +166,7 @@ fn adopt_orphans(
     invariant every ward in wards { living.has(ward.child) }
 
     parents = orphans.choose_parents(register, child, couples, draw) else continue
-    register.adopt_orphan(child, parents) catch _ { panic("the adoption was allowed") }
+    register.adopt_by_chance(child, parents) catch _ { panic("the adoption was allowed") }
     wards.push(join_adopters(edit register, child, parents))
     events.push(:adopted(child))
   }

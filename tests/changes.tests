@@ -211,7 +211,8 @@ fn check_followers(
   for id in world.living().filter(id => not movers.has(id)) {
     home = before.household_of(id) else panic("the living have a home")
     follows = model.is_dependent(world, customs, id)
-      and model.custodians(world, id).any(parent => movers.has(parent) and home.members.has(parent))
+      and model.acting_parents(world, id)
+        .any(parent => movers.has(parent) and home.members.has(parent))
       and is_kept(id)
     expect world.household_of(id)?.id
       == if follows { world.household_of(movers[0])?.id } else { some(home.id) }
@@ -254,7 +255,7 @@ fn separate(edit world: Population, customs: Customs, id: PartnershipId) -> Bool
     world,
     customs,
     [leaver],
-    child => has_custody or not model.custodians(world, child).has(stayer),
+    child => has_custody or not model.acting_parents(world, child).has(stayer),
   )
 
   true
@@ -327,7 +328,7 @@ fn check_bereaved(world: Population, customs: Customs, before: Household) {
   is_left_alone = not adults.is_empty() and adults.all(id => world.person(id).died is not none)
   for id in before.members {
     home = world.household_of(id) else continue
-    relatives = if is_left_alone { model.guardians(world, customs, id) } else { [] }
+    relatives = if is_left_alone { model.possible_hosts(world, customs, id) } else { [] }
     expect if relatives.is_empty() {
       home.id == before.id
     } else {

@@ -173,16 +173,20 @@ pub fn living_adopters(world: Population, id: PersonId) -> List<PersonId> {
 }
 
 // The parents who count in deciding where a minor lives.
-pub fn custodians(world: Population, child: PersonId) -> List<PersonId> {
+pub fn acting_parents(world: Population, child: PersonId) -> List<PersonId> {
   adopters = living_adopters(world, child)
   if adopters.is_empty() { parents_of(world.person(child)).map(link => link.0) } else { adopters }
 }
 
 // Who could take a child in: an adopter, or with none alive, the parents, siblings, grandparents,
 // aunts and uncles.
-pub fn guardians(world: Population, customs: Customs, child: PersonId) -> List<PersonId> {
+pub fn possible_hosts(world: Population, customs: Customs, child: PersonId) -> List<PersonId> {
   adopters = living_adopters(world, child)
-  if adopters.is_empty() { grown_kin(world, customs, custodians(world, child)) } else { adopters }
+  if adopters.is_empty() {
+    grown_kin(world, customs, acting_parents(world, child))
+  } else {
+    adopters
+  }
 }
 
 // Those of these parents, of their parents, and of the children of either, who could take a child

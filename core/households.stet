@@ -205,8 +205,11 @@ pub data Ward { child: PersonId, host: PersonId }
 // Takes out the dead, and moves the wards to their new homes. They all go before any household gets
 // a new head, so that none of them succeeds another.
 pub fn Households.regroup(edit self, register: Register, dead: [PersonId], wards: [Ward]) {
-  proved require every ward in wards { @houses(ward.child) and not dead.has(ward.child) }
-  claim every id: PersonId { @houses(id) == ((old self).houses(id) and not dead.has(id)) }
+  claim every id: PersonId {
+    @houses(id)
+      == (((old self).houses(id) and not dead.has(id)) or any ward in wards { ward.child == id })
+  }
+
   claim keeps_past(old self, self, register.year)
 
   var left = List<HouseholdId>()
@@ -216,9 +219,12 @@ pub fn Households.regroup(edit self, register: Register, dead: [PersonId], wards
     if @leave(id) is some(home) { left.push(home) }
   }
 
-  for ward in wards {
+  for at, ward in wards {
     invariant if (old self).has_heads_except([]) { @has_heads_except(left) }
-    invariant every id: PersonId { @houses(id) == ((old self).houses(id) and not dead.has(id)) }
+    invariant every id: PersonId {
+      @houses(id)
+        == (((old self).houses(id) and not dead.has(id)) or any i in 0..at { wards[i].child == id })
+    }
 
     home = @home(ward.host) else panic("a host has a home")
     if @enter(ward.child, home) is some(old_home) { left.push(old_home) }
@@ -230,6 +236,7 @@ pub fn Households.regroup(edit self, register: Register, dead: [PersonId], wards
 // Finishes a change, in which people left these households.
 fn Households.settle_all(edit self, register: Register, left: [HouseholdId]) {
   claim if (old self).has_heads_except(left) { @has_heads_except([]) }
+  claim @is_mid_stage == old @is_mid_stage and (@is_mid_stage or @is_tidy())
   claim keeps_past(old self, self, register.year)
 
   for at, home in left {

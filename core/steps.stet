@@ -91,6 +91,13 @@ fn record_deaths(
   }
 
   claim ends_only_by_death(old register.tree.partnerships, register.tree.partnerships)
+  claim every id: PersonId {
+    living.count_of(id) == if register.tree.is_living(id) { (old living).count_of(id) } else { 0 }
+  }
+
+  claim every id: PersonId {
+    held_back.has(id) == ((old held_back).has(id) and register.tree.is_living(id))
+  }
 
   for at, id in dead {
     invariant ends_only_by_death(old register.tree.partnerships, register.tree.partnerships)
@@ -116,8 +123,6 @@ fn succeed_the_dead(
   wards: [Ward],
   edit events: List<Event>,
 ) {
-  proved require every ward in wards { homes.houses(ward.child) and not dead.has(ward.child) }
-
   homes.regroup(register, dead, wards)
   pass_titles(edit all_titles, register, edit events)
 }

@@ -57,7 +57,6 @@ fn Population.form_couples(edit self, edit events: List<Event>, draw: fn() -> u6
   dice.shuffle(edit seekers, draw)
   @households.during_stage((edit homes) => {
     for seeker in seekers {
-      invariant households.keeps_past(old @households, homes, @register.year)
       invariant every id: PersonId {
         homes.houses(id) == @register.tree.is_living(id)
           and @living.count_of(id) == if @register.tree.is_living(id) { 1 } else { 0 }

@@ -4,10 +4,9 @@ import families {
   Adoption, Customs, Ending, Event, Founder, Household, Kinship, Link, Parents, PartnershipId,
   Person, PersonId, Population, Rates, Refusal, Sex, Succession, Tenure, Title,
 }
+import ./choices { hard_times }
 import ./model
-
-// Lives are short and eventful, so that a small history has many generations and orphans.
-pub const hard_times = Rates { births: [(0, 0.45)], deaths: [(0, 0.02), (6, 0.11), (18, 0.4)] }
+import ./record_checks { check_holds_last, check_title }
 
 pub type Times = hard | fertile | plague | war
 
@@ -261,28 +260,6 @@ fn separate(edit world: Population, customs: Customs, id: PartnershipId) -> Bool
   true
 }
 
-pub fn check_title(world: Population, before: Title, now: Title) {
-  if before.extinct_in is not none {
-    expect now == before and world.line_of_succession(before.id) == []
-    return
-  }
-
-  var root = before.tenures[0].holder
-  for tenure in before.tenures {
-    if tenure.is_granted { root = tenure.holder }
-  }
-
-  claimants =
-    model.living_claimants(world, now.succession, root).filter(id => not now.barred.has(id))
-  is_vacant =
-    before.holder() is some(id) and (world.person(id).died is not none or now.barred.has(id))
-  expect now.barred.has_all(before.barred)
-  expect now.holder() == if is_vacant { claimants.first() } else { before.holder() }
-  expect now.extinct_in
-    == if is_vacant and claimants.is_empty() { some(world.year()) } else { before.extinct_in }
-  expect world.line_of_succession(before.id) == claimants.filter(id => id != now.holder())
-}
-
 // Checks every title, and returns an event for each that has changed hands.
 fn successions(before: Population, world: Population) -> List<Event> {
   for title in before.titles() { check_title(world, title, world.title(title.id)) }
@@ -445,9 +422,4 @@ fn set_held(edit world: Population, id: PersonId, is_held: Bool) -> Bool {
 
   expect is_allowed and world.held_back() == Set.of(if is_held { others + [id] } else { others })
   true
-}
-
-// Only a death ends a hold, unless the user does.
-pub fn check_holds_last(before: Population, world: Population) {
-  expect world.held_back() == before.held_back().filter(id => world.person(id).died is none)
 }

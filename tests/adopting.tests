@@ -4,7 +4,7 @@ import families {
   ChildSurname, Customs, HouseholdCustoms, Parents, PartnershipId, PersonId, Population, Refusal,
   Succession, Suffixes,
 }
-import ./helpers {
+import ./support/helpers {
   Realm, add, add_couple, by_royals, certain_adoption, head_of, holders, quiet, run, start_realm,
 }
 

@@ -1,6 +1,8 @@
 // Bars and abdications.
 import families { Parents, Population, Rates, Succession }
-import ./helpers { Court, add, add_rooks, add_royals, holders, quiet, run, start_court, still }
+import ./support/helpers {
+  Court, add, add_rooks, add_royals, holders, quiet, run, start_court, still,
+}
 
 test "a barred heir's son keeps his place, and a barred king abdicates that title alone" {
   var (world, court) = start_court()

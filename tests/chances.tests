@@ -3,7 +3,7 @@
 import families {
   AdoptionCustoms, Customs, NamingCustoms, PartnerCustoms, PersonId, Population, Rates, Sex,
 }
-import ./helpers { add, add_couple, eager, run, settled, still }
+import ./support/helpers { add, add_couple, eager, run, settled, still }
 
 test "single people seek a partner at the given chance" {
   partners = PartnerCustoms { ..eager, seeking_chance: 0.25, outsiders: :welcome(1.0) }

@@ -1,7 +1,7 @@
 import families {
   Ages, Band, Customs, NamingCustoms, PartnerCustoms, Population, Rates, Succession,
 }
-import ./helpers { add, add_couple, still }
+import ./support/helpers { add, add_couple, still }
 
 test "a founding family shares a household, and its children are in line for a title" {
   var world =

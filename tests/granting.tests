@@ -1,6 +1,6 @@
 // Titles that the user gives away.
 import families { Succession }
-import ./helpers { Court, holders, run, start_court }
+import ./support/helpers { Court, holders, run, start_court }
 
 test "a granted title ranks the descendants of its latest grantee, and keeps its bars" {
   var (world, court) = start_court()

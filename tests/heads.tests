@@ -1,6 +1,6 @@
 // Who is recorded as a household's head when a child is left behind in it.
 import families { AdoptionCustoms, Ages, Customs, Parents, PartnerCustoms, Population, Rates }
-import ./helpers { add, add_couple, eager, holders, run, still }
+import ./support/helpers { add, add_couple, eager, holders, run, still }
 
 fn start(certain_death: Size, partners: PartnerCustoms) -> Population {
   customs = Customs { partners, adoption: AdoptionCustoms { chance: 0.0 } }

@@ -1,14 +1,14 @@
 // Grows whole histories under generated customs, and checks each rule on what a user can read.
 import families { Customs, Event, Population, Sex, Succession }
 import random
-import ./changes { Change }
-import ./choices { Choices, customs_from, found, hard_times, usual }
-import ./extremes { Extreme }
-import ./helpers { add, add_couple, run }
-import ./model
-import ./record_checks { check_households, check_partnerships, check_people, check_title }
-import ./relation_checks { check_relations }
-import ./year_checks { check_year }
+import ./support/changes { Change }
+import ./support/choices { Choices, customs_from, found, hard_times, usual }
+import ./support/extremes { Extreme }
+import ./support/helpers { add, add_couple, run }
+import ./support/model
+import ./support/record_checks { check_households, check_partnerships, check_people, check_title }
+import ./support/relation_checks { check_relations }
+import ./support/year_checks { check_year }
 
 // One of the changes is made before each year, over and over.
 fn live_and_check(

@@ -1,6 +1,6 @@
 // People whom the user holds back from chance matches.
 import families { Customs, PartnerCustoms, PersonId, Population, Rates }
-import ./helpers { Court, add, certain_adoption, eager, quiet, run, start_court, still }
+import ./support/helpers { Court, add, certain_adoption, eager, quiet, run, start_court, still }
 
 // By 1201, Hugh and Ada have separated. Tom is the one man whom Nell could take.
 fn fickle_court(seed: Int) -> (Population, Court, PersonId) {

@@ -1,6 +1,6 @@
 // Deaths that the user decides.
 import families { Ages, Band, Customs, Parents, PersonId, Population, Rates }
-import ./helpers {
+import ./support/helpers {
   Court, add, add_couple, certain_adoption, holders, quiet, run, start_court, still,
 }
 

@@ -2,7 +2,7 @@
 import families {
   AdoptionCustoms, Chance, Customs, Parents, PersonId, Population, Rates, Succession,
 }
-import ./helpers {
+import ./support/helpers {
   Realm, add, add_couple, by_royals, certain_adoption, head_of, run, settled, start_realm, still,
 }
 

@@ -1,7 +1,7 @@
 // How old an outsider may be.
 import families { Ages, Band, Customs, PartnerCustoms, Population, Rates, Sex }
-import ./helpers { add, eager, run, still }
-import ./model
+import ./support/helpers { add, eager, run, still }
+import ./support/model
 
 const any_adult = Ages { youngest: 18, oldest: 200 }
 

@@ -1,5 +1,5 @@
 import families { Ages, Customs, NamingCustoms, PartnerCustoms, Population, Rates }
-import ./helpers { add, add_couple, eager, run, still }
+import ./support/helpers { add, add_couple, eager, run, still }
 
 test "the one man who isn't her brother is always found" (seed: u32) {
   var world = Population(40, still, Customs { partners: eager })

@@ -1,6 +1,6 @@
 // How a refusal reads when it's shown as text.
 import families { Customs, NamingCustoms, Parents, Population }
-import ./helpers { Realm, add, start_realm, still }
+import ./support/helpers { Realm, add, start_realm, still }
 
 test "a refused change says why in a sentence" {
   var (world, realm) = start_realm()

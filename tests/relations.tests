@@ -1,6 +1,6 @@
 // Which of several ways between two people is given, and in what words.
 import families { Customs, Parents, PartnerCustoms, PersonId, Population }
-import ./helpers { Realm, add, add_couple, run, start_realm, still }
+import ./support/helpers { Realm, add, add_couple, run, start_realm, still }
 
 // Nobody seeks a partner, and every couple separates in the next year.
 const fickle = Customs { partners: PartnerCustoms { seeking_chance: 0.0, separation_chance: 1.0 } }

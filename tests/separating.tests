@@ -2,7 +2,9 @@
 import families {
   Ages, Customs, HouseholdCustoms, NamingCustoms, Parents, PartnerCustoms, Population, Rates, Sex,
 }
-import ./helpers { Realm, add, add_couple, holders, quiet, run, start_court, start_realm, still }
+import ./support/helpers {
+  Realm, add, add_couple, holders, quiet, run, start_court, start_realm, still,
+}
 
 test "a couple whom the user separates part at once, and wait a year to reunite" (seed: u32) {
   naming = NamingCustoms { partner_surname: :wife_takes_his }

@@ -1,5 +1,5 @@
 import families { Ages, Customs, Parents, Population, Rates }
-import ./helpers { add, add_couple, run, settled, still }
+import ./support/helpers { add, add_couple, run, settled, still }
 
 test "however high the rate, children come only at the allowed ages" {
   customs = Customs {

@@ -129,6 +129,12 @@ fn succeed_the_dead(
 
 // Gives a child who has just been adopted their new surname, and returns their move to a new home.
 fn join_adopters(edit register: Register, child: PersonId, parents: Parents) -> Ward {
+  claim result.child == child
+  claim past.keeps_tree(old register.tree, register.tree, register.year)
+  claim every id: PersonId {
+    register.tree.is_living(id) == (old register).tree.is_living(id)
+  }
+
   naming.take_adoptive_surname(edit register, child, parents)
   Ward { child, host: parents.mother }
 }

@@ -164,6 +164,7 @@ fn adopt_orphans(
   for child in offered {
     invariant every ward in wards { living.has(ward.child) }
 
+    prove living.has(child)
     parents = orphans.choose_parents(register, child, couples, draw) else continue
     register.adopt_by_chance(child, parents) catch _ { panic("the adoption was allowed") }
     wards.push(join_adopters(edit register, child, parents))

@@ -11,10 +11,12 @@ pub fn house_couple(edit homes: Households, register: Register, woman: PersonId,
   claim homes.home(woman) == homes.home(man)
   claim keeps_past(old homes, homes, register.year)
   claim if (old homes).has_heads_except([]) { homes.has_heads_except([]) }
-
   claim every id: PersonId {
     homes.home(id) == (old homes).home(id)
-      or [woman, man].any(partner => id == partner or register.may_move_with(id, partner))
+      or [woman, man].any(
+        partner => homes.home(id) == homes.home(partner)
+          and (id == partner or register.may_move_with(id, partner))
+      )
   }
 
   // Whatever the customs, no head has to leave home for a partner who already lives there.

@@ -26,61 +26,61 @@ None.
 14. No year begins or separates a partnership of someone who is held back.
 15. Nobody is adopted twice.
 16. An adoption takes away no kinship by birth, and takes nobody out of a line of succession.
-17. While either adopter lives, an adopted minor never changes home to follow or join a birth
-    parent.
+17. While either adopter lives, a minor's birth parents don't count as parents in deciding where the
+    minor lives: at a new partnership, even the minor's own, at a separation, or with no adult at
+    home. So the minor never changes home to follow or join one. A birth parent who shares their
+    home is still an adult there, and birth parents count again once both adopters have died.
 18. Chance never gives an orphan to strangers while a relative could take them in.
 
 ## Other rules that a user would notice
+
+### Years and births
 - A year goes in this order: births, separations, new partnerships, deaths, adoptions, new homes
   for children left alone, and then titles.
 - An age is the year minus the year of birth. Of two born in one year, the first recorded is elder.
-- A partnership is one woman and one man, and `advance` gives children only to partners.
+- `advance` gives children only to partners, and a woman at most one in a year. No child is born
+  after its father's death.
+- Founders may be twins. A founder's parents have to be alive when the founder is added, but needn't
+  be partners.
+
+### Partners
+- A partnership is one woman and one man. It begins when it's added, so founders have to be of the
+  allowed ages in that year.
 - Kinship is the civil degree, by birth and adoption alone, so no custom keeps a widower from his
   stepdaughter. A person's own ancestor is forbidden whatever the customs say.
-- A title's declared order ranks the descendants of its root, who is the person to whom it was last
-  granted, or else its first holder.
-- `advance` gives a woman at most one child in a year, but founders may be twins. No child is born
-  after its father's death.
-- A founder's parents have to be alive when the founder is added, but needn't be partners.
-- A partnership begins when it's added, so founders have to be of the allowed ages in that year.
 - A seeker's partner is picked evenly from all the single people whom the customs allow.
-- An outsider arrives with no kin. Their age is picked evenly from those that the customs and the
-  rates in force allow, but they're never born before the year -2^31, which is the earliest that a
-  founder can have.
+- An outsider arrives with no kin. Their age is picked evenly from those allowed, but they're never
+  born before the year -2^31, which is the earliest that a founder can have.
+- One held partner is enough to keep a couple from separating by chance. A hold ends at death.
+
+### Names
 - Parents pass on their own surnames, and never one taken from a partner. A taken surname is given
   up at a separation, and kept by a widow or widower.
 - A child isn't given a living sibling's name while the list has another.
-- Chance adopts only a minor whose birth parents are known and have both died, and who has had no
-  partner or child. Adopters are an adult couple, and the child takes their surname and home.
-- While a relative lives who could take an orphan in, by the rule for children left alone, chance
-  gives them only to such a relative's couple, nearest first. The user's adoptions aren't limited.
-- Adopters are at least a year older than the person, even if the customs ask for no gap.
-- An adoption that the user chooses is refused if it would make forbidden kin of any two partners,
-  past or present. Rule 3 requires that. It can be a partnership of the person or of a descendant.
-- If an adoption could be refused for several reasons, it gives the first of these: the partnership
-  has ended, the person is dead, they were adopted before, they were born to an adopter, an adopter
-  is too young, it would make partners kin.
-- While either adopter lives, a minor's birth parents don't count as parents in deciding where the
-  minor lives: at a new partnership, even the minor's own, at a separation, or with no adult at
-  home. One who shares their home is still an adult there. Once both adopters have died, the birth
-  parents count again.
-- Children left with no adult at home move in with a parent, sibling, grandparent, aunt or uncle, in
-  that order. With none of those, they stay, and the eldest heads the household.
-- A household passes to its head's widow or widower, then to their eldest adult child at home, and
-  then to its eldest member. It keeps its founder's surname, and ends when it's empty.
-- A minor who is left behind during `advance`, and gets a new home in that same year, is never
-  listed among the old household's heads. That's so whether they're taken in or take a partner. One
-  who dies there is listed, and so is a household's founder.
-- A child who is left behind by `add_partnership` heads the home until a new one is found.
-- A minor who takes over a household between years stays in its list, even if `kill` or `separate`
-  moves them out in that same year. Rule 12 requires that.
-- A founder with no parents starts a household, which ends if they move in with a partner.
+
+### Households
+- A founder with no parents starts a household. A household keeps its founder's surname, and ends
+  when it's empty.
 - Minor children move with a parent who takes a new partner. At a separation, the partner who came
   to the household later is the one who leaves.
+- `kill` moves only the children of a household in which it took the last adult. Those who had none
+  already, as after `add_partnership`, wait for the next year.
+- A household passes to its head's widow or widower, then to their eldest adult child at home, and
+  then to its eldest member.
+- So a minor who is left behind heads the household until they get a new home, and stays in its list
+  of heads. The one exception is a minor who takes it over and moves out within one `advance`,
+  whether they're taken in or take a partner: they're never listed. One who founded it, or dies
+  there, is.
+
+### Titles
 - Someone who descends from a title's root by several lines takes the best of their places.
   Being adopted counts against an heir before their sex does.
 - A holder is never displaced by a later birth, a minor may hold a title, and one person may hold
   several. An extinct title stays extinct, even if someone who was barred has a child later.
+- A bar is from one title, and outlasts the person's death.
+- A holder who loses a title by a grant has whatever place the new order gives.
+
+### Relations
 - Of equally short ways between two people, kinship by birth comes first, then kinship by adoption,
   and then a way through partnerships. A partnership that a death ended is no separation, and a
   couple who reunited are judged by their latest partnership.
@@ -88,14 +88,8 @@ None.
   wasn't alive during the partnership.
 - It calls a descendant through an adoption "adopted" just when their own adoption lies on a
   shortest way down to them. All other kinship through an adoption is "adoptive".
+
+### What the user's calls report
 - `kill` reports the deaths in the order that the people were added, and then the titles in theirs.
-  Those who die together never succeed one another, as holder or as head.
-- `kill` moves only the children of a household in which it took the last adult. Those who had none
-  already wait for the next year, as adoptions do.
-- A bar is from one title, and outlasts a grant and the person's death. Their descendants keep their
-  places.
-- A holder who loses a title by a grant isn't barred, and has whatever place the new order gives.
-- If a bar or a grant could be refused for several reasons, it gives the first of these: the title
-  is extinct, the person is dead, they're barred, they hold it already.
-- A hold affects only the matches and separations that come by chance, and one held partner is
-  enough to keep a couple together. It ends at death, so only the living are listed as held back.
+- If `adopt`, `bar` or `grant` could be refused for several reasons, it gives the first that
+  README.md's table lists for it.
